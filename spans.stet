@@ -1,0 +1,115 @@
+// Stretches of time, and the working time that's left when outages are taken out of them.
+
+// Whole seconds since 1970 (UTC), in a year that has four digits, as a photograph's stamp does.
+pub const earliest_time = -30_610_224_000
+pub const latest_time = 253_402_300_799
+
+pub fn is_time(time: Int) -> Bool { earliest_time <= time <= latest_time }
+
+// A stretch of time, which includes its start and not its end.
+pub data Span { start: Int, end: Int }
+
+pub fn Span.is_valid(self) -> Bool { is_time(@start) and is_time(@end) and @start < @end }
+
+pub fn Span.has(self, time: Int) -> Bool {
+  claim result == (@start <= time < @end)
+
+  @start <= time and time < @end
+}
+
+pub fn Span.overlaps(self, other: Span) -> Bool { max(@start, other.start) < min(@end, other.end) }
+
+pub spec fn covers(spans: [Span], time: Int) -> Bool {
+  any span in spans { span.start <= time < span.end }
+}
+
+// How many of the spans include this time.
+pub spec fn depth(spans: [Span], time: Int) -> Int {
+  spans.count(span => span.start <= time < span.end)
+}
+
+// Returns the parts of the spans that are outside every gap. The gaps may overlap, in any order.
+pub fn without(spans: [Span], gaps: [Span]) -> List<Span> {
+  claim every time: Int {
+    depth(result, time) == if covers(gaps, time) { 0 } else { depth(spans, time) }
+  }
+
+  var left = copy spans
+  for at, gap in gaps {
+    invariant every time: Int {
+      depth(left, time) == if covers(gaps[..at], time) { 0 } else { depth(spans, time) }
+    }
+
+    left = without_one(left, gap)
+  }
+
+  left
+}
+
+fn without_one(spans: [Span], gap: Span) -> List<Span> {
+  claim every time: Int {
+    depth(result, time) == if gap.start <= time < gap.end { 0 } else { depth(spans, time) }
+  }
+
+  var left = List<Span>()
+  for at, span in spans {
+    invariant every time: Int {
+      depth(left, time) == if gap.start <= time < gap.end { 0 } else { depth(spans[..at], time) }
+    }
+
+    if not span.overlaps(gap) {
+      left.push(span)
+      continue
+    }
+
+    if span.start < gap.start { left.push(Span { start: span.start, end: gap.start }) }
+    if gap.end < span.end { left.push(Span { start: gap.end, end: span.end }) }
+  }
+
+  left
+}
+
+// Goes through the period a second at a time, and counts the spans that include each.
+pub spec fn counted_seconds(spans: [Span], start: Int, end: Int) -> Int {
+  claim result >= 0
+  decreases max(0, end - start)
+
+  if end <= start {
+    0
+  } else {
+    counted_seconds(spans, start, end - 1) + depth(spans, end - 1)
+  }
+}
+
+// Adds up the seconds that each span shares with the period.
+pub fn seconds_within(spans: [Span], period: Span) -> Int {
+  claim result == counted_seconds(spans, period.start, period.end)
+
+  var seconds = 0
+  proof no_spans_count_nothing(period.start, period.end)
+  for at, span in spans {
+    invariant seconds == counted_seconds(spans[..at], period.start, period.end)
+
+    proof one_more_span(spans[..at], span, period.start, period.end)
+    if span.overlaps(period) {
+      seconds += min(span.end, period.end) - max(span.start, period.start)
+    }
+  }
+
+  seconds
+}
+
+proof fn no_spans_count_nothing(start: Int, end: Int) {
+  claim counted_seconds([], start, end) == 0
+  decreases max(0, end - start)
+
+  if start < end { no_spans_count_nothing(start, end - 1) }
+}
+
+proof fn one_more_span(spans: [Span], span: Span, start: Int, end: Int) {
+  claim counted_seconds(spans + [span], start, end)
+    == counted_seconds(spans, start, end) + max(0, min(span.end, end) - max(span.start, start))
+  decreases max(0, end - start)
+
+  if start < end { one_more_span(spans, span, start, end - 1) }
+}
