@@ -4,6 +4,8 @@
 pub const earliest_time = -30_610_224_000
 pub const latest_time = 253_402_300_799
 
+pub type Time = Int where earliest_time <= it <= latest_time
+
 pub fn is_time(time: Int) -> Bool { earliest_time <= time <= latest_time }
 
 // A stretch of time, which includes its start and not its end.

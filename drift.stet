@@ -1,0 +1,66 @@
+// Turns a camera's stamps into true times, over a stretch in which nobody set its clock.
+
+import ./spans { Time }
+
+// At the true time `actual`, the camera's clock said `shown`.
+pub data Reading { actual: Time, shown: Time }
+
+pub type Drift { pub readonly readings: List<Reading> = [] }
+  // The clock only runs forward.
+  claim every j in 0..@readings.size {
+    every i in 0..j {
+      @readings[i].actual < @readings[j].actual and @readings[i].shown < @readings[j].shown
+    }
+  }
+
+// Adds the next reading. Returns false, and adds nothing, unless it's later by both clocks.
+pub fn Drift.add(edit self, reading: Reading) -> Bool {
+  claim result == every earlier in old @readings {
+    earlier.actual < reading.actual and earlier.shown < reading.shown
+  }
+
+  claim @readings == if result { old @readings + [reading] } else { old @readings }
+
+  if @readings.last() is some(last) {
+    if reading.actual <= last.actual or reading.shown <= last.shown { return false }
+  }
+
+  @readings.push(reading)
+  true
+}
+
+// Between two readings the clock is taken to drift steadily. Outside them its error is held as it
+// was at the nearest, since two readings made close together would project a wild rate.
+pub fn Drift.true_time(self, stamp: Time) -> Int {
+  claim if @readings.is_empty() { result == stamp }
+
+  // A photograph stays on its own side of each check, and one taken at a check gets its time.
+  claim every reading in @readings {
+    (stamp > reading.shown or result <= reading.actual)
+      and (stamp < reading.shown or result >= reading.actual)
+  }
+
+  if @readings.is_empty() { return stamp }
+
+  next = @readings.partition_point(reading => reading.shown <= stamp)
+  if next == 0 { return shifted(stamp, @readings[0]) }
+  if next == @readings.size { return shifted(stamp, @readings[next - 1]) }
+  interpolated(stamp, @readings[next - 1], @readings[next])
+}
+
+fn shifted(stamp: Time, reading: Reading) -> Int { stamp + (reading.actual - reading.shown) }
+
+fn interpolated(stamp: Time, before: Reading, after: Reading) -> Int {
+  require before.shown <= stamp < after.shown, before.actual < after.actual
+  claim before.actual <= result < after.actual
+
+  // The product can be too large for an Int.
+  scaled = i128(stamp - before.shown) * i128(after.actual - before.actual)
+  before.actual + Int(scaled / i128(after.shown - before.shown))
+}
+
+// Correcting for drift never swaps two photographs.
+pub proof fn order_is_kept(drift: Drift, earlier: Time, later: Time) {
+  require earlier <= later
+  claim drift.true_time(earlier) <= drift.true_time(later)
+}
