@@ -13,6 +13,8 @@ pub type Drift { pub readonly readings: List<Reading> = [] }
     }
   }
 
+pub fn Drift.new() -> Drift { Drift {} }
+
 // Adds the next reading. Returns false, and adds nothing, unless it's later by both clocks.
 pub fn Drift.add(edit self, reading: Reading) -> Bool {
   claim result == every earlier in old @readings {

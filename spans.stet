@@ -21,6 +21,9 @@ pub fn Span.has(self, time: Int) -> Bool {
 
 pub fn Span.overlaps(self, other: Span) -> Bool { max(@start, other.start) < min(@end, other.end) }
 
+// Returns how many seconds a time is from the nearest one in the span.
+pub fn Span.distance_to(self, time: Int) -> Int { max(0, max(@start - time, time - (@end - 1))) }
+
 pub spec fn covers(spans: [Span], time: Int) -> Bool {
   any span in spans { span.start <= time < span.end }
 }
