@@ -20,6 +20,9 @@ pub type CameraClock {
   settings: List<Setting> = [Setting { span: Span { start: earliest_time, end: latest_time } }],
 }
 
+// A clock that has never been checked is taken to be right.
+pub fn CameraClock.new() -> CameraClock { CameraClock {} }
+
 // The checks may be in any order, and may repeat.
 pub fn CameraClock.of(checks: [ClockCheck]) -> CameraClock fails Problem {
   // A clock is often read and then set in the same minute, so at a tie the reading comes first.

@@ -1,15 +1,30 @@
 // Why the register refuses a call. A call that's refused changes nothing.
 
-import ./spans { Time }
+import ./spans { Span, Time }
 
-pub type Problem = invalid_time | clock_runs_backward(Time)
+pub type Problem =
+  | empty_name
+  | invalid_time
+  | invalid_span
+  // It holds the dates of the card that's in the way.
+  | card_overlaps(Span)
+  | unknown_card
+  | photo_conflict(Text)
+  | clock_runs_backward(Time)
 
 pub Problem is Shown {
   fn text(self) -> Text {
     match self {
+      :empty_name => "a name or an id can't be empty"
       :invalid_time => "a time has to be in the years 1000 to 9999"
-      :clock_runs_backward(time) =>
-        "the clock check at {Moment.from_seconds(time)} contradicts an earlier one"
+      :invalid_span => "a span has to end after it starts, and be in the years 1000 to 9999"
+      :card_overlaps(other) =>
+        "the camera held another card from {date(other.start)} to {date(other.end)}"
+      :unknown_card => "the camera has no card with those dates"
+      :photo_conflict(id) => "photograph {id} already has another card or another stamp"
+      :clock_runs_backward(time) => "the clock check at {date(time)} contradicts an earlier one"
     }
   }
 }
+
+fn date(time: Int) -> Moment { Moment.from_seconds(time) }

@@ -1,0 +1,79 @@
+// One camera: when it held a card, when it was out of action, and so when it was watching.
+
+import ./clock { CameraClock }
+import ./problems { Problem }
+import ./spans { Span, counted_seconds, covers, depth }
+
+pub type Camera {
+  pub readonly cards: List<Span> = [],
+  pub outages: List<Span> = [],
+  pub clock: CameraClock = CameraClock(),
+}
+  // A camera holds one card at a time.
+  claim every time: Int { depth(@cards, time) <= 1 }
+
+pub fn Camera.new() -> Camera { Camera {} }
+
+// A card that's already known is left as it is.
+pub fn Camera.add_card(edit self, card: Span) fails Problem {
+  claim if (old @cards).has(card) { succeeds and identical(self, old self) }
+  claim if not (old @cards).has(card) {
+    fails == (old @cards).any(other => other.overlaps(card))
+      and (fails or identical(self, Camera { ..old self, cards: old @cards + [card] }))
+  }
+
+  claim if fails { identical(self, old self) }
+
+  if @cards.has(card) { return }
+  if @cards.first_where(other => other.overlaps(card)) is some(other) { fail :card_overlaps(other) }
+  @cards.push(card)
+}
+
+pub fn Camera.remove_card(edit self, card: Span) fails Problem {
+  if not @cards.has(card) { fail :unknown_card }
+  @cards.retain(other => other != card)
+}
+
+pub spec fn Camera.is_watching(self, time: Int) -> Bool {
+  covers(@cards, time) and not covers(@outages, time)
+}
+
+// Goes from start to end a second at a time, and counts those in which the camera was watching.
+pub spec fn Camera.seconds_watching(self, start: Int, end: Int) -> Int {
+  claim 0 <= result <= max(0, end - start)
+  decreases max(0, end - start)
+
+  if end <= start {
+    0
+  } else {
+    @seconds_watching(start, end - 1) + Int(@is_watching(end - 1))
+  }
+}
+
+pub fn Camera.is_working(self, time: Int) -> Bool {
+  claim result == @is_watching(time)
+
+  @cards.any(card => card.has(time)) and not @outages.any(outage => outage.has(time))
+}
+
+pub fn Camera.working_seconds(self, period: Span) -> Int {
+  claim result == @seconds_watching(period.start, period.end)
+
+  // Neither an outage nor time with no card in ever adds to the count.
+  claim if @outages.any(out => out.start <= period.start and period.end <= out.end) { result == 0 }
+  claim if not @cards.any(card => card.overlaps(period)) { result == 0 }
+
+  working = spans.without(@cards, @outages)
+  proof counts_agree(self, working, period.start, period.end)
+  spans.seconds_within(working, period)
+}
+
+proof fn counts_agree(camera: Camera, working: [Span], start: Int, end: Int) {
+  require every time: Int { depth(working, time) == Int(camera.is_watching(time)) }
+  claim counted_seconds(working, start, end) == camera.seconds_watching(start, end)
+  claim camera.seconds_watching(start, end) == 0
+    or any time in start..end { camera.is_watching(time) }
+  decreases max(0, end - start)
+
+  if start < end { counts_agree(camera, working, start, end - 1) }
+}
