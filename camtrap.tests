@@ -1,0 +1,62 @@
+fn span(start: Int, end: Int) -> Span { Span { start, end } }
+
+// Each photograph is named for its stamp.
+fn card(camera: Str, start: Int, end: Int, stamps: [Int]) -> Card {
+  frames = stamps.map(stamp => Frame { id: "{camera}-{stamp}", stamp })
+  Card { camera, span: span(start, end), frames }
+}
+
+test "a card that's uploaded again, whole or in parts, only adds what's new" {
+  var register = Register()
+  expect register.upload(card("oak", 0, 100, [1, 2, 2])) == 2
+  expect register.upload(card("oak", 0, 100, [2, 1])) == 0
+  expect register.upload(card("oak", 0, 100, [2, 3])) == 1
+  expect register.cameras["oak"].cards == [span(0, 100)]
+}
+
+test "a photograph can't move to another camera, card or stamp" {
+  var register = Register()
+  _ = register.upload(card("oak", 0, 100, [1]))
+  frames: List<Frame> = [Frame { id: "new", stamp: 5 }, Frame { id: "oak-1", stamp: 1 }]
+  moved = each(
+    Card { camera: "ford", span: span(0, 100), frames },
+    Card { camera: "oak", span: span(100, 200), frames },
+    Card { camera: "oak", span: span(0, 100), frames: [Frame { id: "oak-1", stamp: 2 }] },
+  )
+
+  expect register.upload(moved) fails :photo_conflict("oak-1")
+  expect register.photos.size == 1 and register.cameras.size == 1
+}
+
+test "one card can't give a photograph two stamps" {
+  var register = Register()
+  frames: List<Frame> = [Frame { id: "a", stamp: 1 }, Frame { id: "a", stamp: 2 }]
+  expect register.upload(Card { camera: "oak", span: span(0, 9), frames }) fails :photo_conflict(
+    "a"
+  )
+}
+
+test "a card with the wrong dates can be withdrawn, and uploaded again" {
+  var register = Register()
+  _ = register.upload(card("ford", 0, 100, [1]))
+  _ = register.upload(card("oak", 0, 100, [1]))
+  _ = register.upload(card("oak", 100, 200, [101]))
+  expect register.upload(card("oak", 0, 90, [])) fails :card_overlaps(_)
+
+  register.withdraw_card("oak", span(0, 100))
+  expect register.photos.keys() == ["ford-1", "oak-101"]
+  expect register.withdraw_card(each("oak", "elm"), span(0, 100)) fails :unknown_card
+  expect register.upload(card("oak", 0, 90, [1])) == 1
+}
+
+test "bad names and times are refused" {
+  var register = Register()
+  nameless = Card { ..card("oak", 0, 9, []), frames: [Frame { id: "", stamp: 1 }] }
+  expect register.upload(each(card("", 0, 9, []), nameless)) fails :empty_name
+  expect register.upload(card("oak", 0, each(0, -1, Int.max_value()), [])) fails :invalid_span
+  expect register.upload(card("oak", 0, 9, [Int.min_value()])) fails :invalid_time
+  expect register.set_outages("oak", [span(0, 9), span(9, 0)]) fails :invalid_span
+  expect register.set_outages("", []) fails :empty_name
+  expect register.set_clock_checks("", []) fails :empty_name
+  expect register.cameras.is_empty()
+}
