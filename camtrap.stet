@@ -8,6 +8,7 @@ import ./camera { Camera }
 import ./clock { CameraClock, ClockCheck }
 import ./problems { Problem }
 import ./spans { Span, Time }
+import ./tags { Agreement, Ballot, Tag, Vote, is_agreed }
 
 // A photograph as it's found on a card. Its id has to be the same each time the card is read, and
 // its stamp is the time by the camera's own clock.
@@ -18,7 +19,12 @@ pub data Card { camera: Text, span: Span, frames: List<Frame> }
 
 data Photo { camera: Text, card: Span, stamp: Time }
 
-pub type Register { cameras: Map<Text, Camera> = Map(), photos: Map<Text, Photo> = Map() }
+pub type Register {
+  cameras: Map<Text, Camera> = Map(),
+  photos: Map<Text, Photo> = Map(),
+  // These are kept apart from the photographs, so that withdrawing a card loses nobody's work.
+  ballots: Map<Text, Ballot> = Map(),
+}
 
 export fn Register.new() -> Register { Register {} }
 
@@ -99,6 +105,7 @@ spec fn Register.are_new_photos(
 }
 
 // Takes out a card and its photographs, so that it can be uploaded with the right camera or dates.
+// Their votes count again when they come back.
 export fn Register.withdraw_card(edit self, camera: Str, span: Span) fails Problem {
   claim if fails { identical(self, old self) }
 
@@ -127,4 +134,77 @@ export fn Register.set_clock_checks(edit self, camera: Str, checks: [ClockCheck]
   if camera.is_empty() { fail :empty_name }
   clock = CameraClock.of(checks)
   @cameras.get_or_insert(camera, Camera()).clock = clock
+}
+
+// Records a volunteer's tag for a photograph, in place of any that they gave it before.
+export fn Register.vote(edit self, photo: Str, volunteer: Str, tag: Tag) fails Problem {
+  claim if succeeds { @votes_on(photo).has(Vote { volunteer, tag }) }
+  claim if fails { identical(self, old self) }
+
+  if volunteer.is_empty() or tag == :species("") { fail :empty_name }
+  if not @photos.has(photo) { fail :unknown_photo(photo) }
+  @ballots.get_or_insert(photo, Ballot()).cast(volunteer, tag)
+}
+
+// Takes back a volunteer's vote on a photograph, if they gave one.
+export fn Register.withdraw_vote(edit self, photo: Str, volunteer: Str) {
+  claim not @votes_on(photo).any(vote => vote.volunteer == volunteer)
+
+  if edit @ballots.get(photo) is some(ballot) { ballot.withdraw(volunteer) }
+}
+
+fn Register.votes_on(self, photo: Str) -> [Vote] {
+  if @ballots.get(photo) is some(ballot) { ballot.votes[..] } else { [] }
+}
+
+fn Register.camera_of(self, photo: Photo) -> read Camera {
+  @cameras.get(photo.camera) else panic("a photograph's camera is added with its card")
+}
+
+fn Register.true_time(self, photo: Photo) -> Int {
+  @camera_of(photo).clock.true_time(photo.stamp, photo.card)
+}
+
+// A photograph that needs another opinion, with its true time.
+pub data Unsettled {
+  photo: Text,
+  camera: Text,
+  time: Int,
+  // Those who have voted, in order of name, so that someone else can be asked.
+  voters: List<Text>,
+  // The votes differ. Otherwise there are just too few.
+  is_disputed: Bool,
+}
+
+// Whether the volunteers agree on some tag for this photograph, which may be that it's blank.
+spec fn Register.is_settled(self, photo: Str, agreement: Agreement) -> Bool {
+  any vote in @votes_on(photo) { is_agreed(@votes_on(photo), vote.tag, agreement) }
+}
+
+// Returns the photographs whose votes don't settle them, in order of camera and time.
+export fn Register.needs_opinion(self, agreement: Agreement) -> List<Unsettled> fails Problem {
+  claim succeeds == agreement.is_valid()
+  claim if succeeds {
+    every id: Text {
+      result.any(each => each.photo == id) == (@photos.has(id) and not @is_settled(id, agreement))
+    }
+  }
+
+  if not agreement.is_valid() { fail :invalid_agreement }
+
+  var unsettled = List<Unsettled>()
+  for id, photo in @photos {
+    votes = @votes_on(id)
+    if tags.settled_tag(votes, agreement) is not none { continue }
+    unsettled.push(Unsettled {
+      photo: id,
+      camera: photo.camera,
+      time: @true_time(photo),
+      voters: votes.map(vote => copy vote.volunteer).sorted(),
+      is_disputed: votes.any(vote => vote.tag != votes[0].tag),
+    })
+  }
+
+  unsettled.sort_by(each => (each.camera[..], each.time, each.photo[..]))
+  unsettled
 }

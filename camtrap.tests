@@ -60,3 +60,55 @@ test "bad names and times are refused" {
   expect register.set_clock_checks("", []) fails :empty_name
   expect register.cameras.is_empty()
 }
+
+const two_agree = Agreement { min_votes: 2, min_percent: 66 }
+
+fn Register.agree(edit self, photo: Str, species: Str) {
+  for volunteer in ["ann", "bob"] { @vote(photo, volunteer, :species(species)) }
+}
+
+test "photographs with too few votes, or with split votes, need another opinion" {
+  var register = Register()
+  _ = register.upload(card("oak", 0, 100, [50, 40, 30, 20, 10]))
+  register.set_clock_checks("oak", [ClockCheck { actual: 0, shown: 5 }])
+  register.vote("oak-20", "ann", :species("fox"))
+  register.vote("oak-30", "bob", :species("fox"))
+  register.vote("oak-30", "ann", :blank)
+  register.agree("oak-40", "fox")
+  for volunteer in ["ann", "bob"] { register.vote("oak-50", volunteer, :blank) }
+
+  expect register.needs_opinion(two_agree) == [
+    Unsettled { photo: "oak-10", camera: "oak", time: 5, voters: [], is_disputed: false },
+    Unsettled { photo: "oak-20", camera: "oak", time: 15, voters: ["ann"], is_disputed: false },
+    Unsettled {
+      photo: "oak-30",
+      camera: "oak",
+      time: 25,
+      voters: ["ann", "bob"],
+      is_disputed: true,
+    },
+  ]
+}
+
+test "votes outlast their card's withdrawal, until they're withdrawn too" {
+  var register = Register()
+  _ = register.upload(card("oak", 0, 100, [1]))
+  register.agree("oak-1", "fox")
+  register.withdraw_card("oak", span(0, 100))
+  _ = register.upload(card("oak", 0, 90, [1]))
+  expect register.needs_opinion(two_agree).is_empty()
+
+  register.withdraw_vote("oak-1", "ann")
+  expect register.needs_opinion(two_agree).map(each => each.voters) == [["bob"]]
+}
+
+test "bad votes and bad rules for agreement are refused" {
+  var register = Register()
+  _ = register.upload(card("oak", 0, 100, [1]))
+  expect register.vote("oak-2", "ann", :blank) fails :unknown_photo("oak-2")
+  expect register.vote("oak-1", "", :blank) fails :empty_name
+  expect register.vote("oak-1", "ann", :species("")) fails :empty_name
+
+  (min_votes, min_percent) = each((0, 66), (2, 50), (2, 101))
+  expect register.needs_opinion(Agreement { min_votes, min_percent }) fails :invalid_agreement
+}

@@ -10,7 +10,9 @@ pub type Problem =
   | card_overlaps(Span)
   | unknown_card
   | photo_conflict(Text)
+  | unknown_photo(Text)
   | clock_runs_backward(Time)
+  | invalid_agreement
 
 pub Problem is Shown {
   fn text(self) -> Text {
@@ -22,7 +24,9 @@ pub Problem is Shown {
         "the camera held another card from {date(other.start)} to {date(other.end)}"
       :unknown_card => "the camera has no card with those dates"
       :photo_conflict(id) => "photograph {id} already has another card or another stamp"
+      :unknown_photo(id) => "photograph {id} isn't on any card"
       :clock_runs_backward(time) => "the clock check at {date(time)} contradicts an earlier one"
+      :invalid_agreement => "agreement needs at least 1 vote, and from 51 to 100 percent"
     }
   }
 }

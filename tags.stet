@@ -18,6 +18,8 @@ pub type Ballot { pub readonly votes: List<Vote> = [] }
     @votes.count(other => other.volunteer == vote.volunteer) == 1
   }
 
+pub fn Ballot.new() -> Ballot { Ballot {} }
+
 // Records a vote, in place of any that the volunteer gave before.
 pub fn Ballot.cast(edit self, volunteer: Str, tag: Tag) {
   claim @votes
