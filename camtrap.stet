@@ -9,6 +9,7 @@ import ./clock { CameraClock, ClockCheck }
 import ./problems { Problem }
 import ./spans { Span, Time }
 import ./tags { Agreement, Ballot, Tag, Vote, is_agreed }
+import ./visits { Shot, Sighting, Visit, appearances, are_grouped }
 
 // A photograph as it's found on a card. Its id has to be the same each time the card is read, and
 // its stamp is the time by the camera's own clock.
@@ -207,4 +208,79 @@ export fn Register.needs_opinion(self, agreement: Agreement) -> List<Unsettled> 
 
   unsettled.sort_by(each => (each.camera[..], each.time, each.photo[..]))
   unsettled
+}
+
+// How tags are settled, and how many seconds without a photograph of a species end its visit.
+pub data Rules { agreement: Agreement, quiet_gap: Int }
+
+// Whether the photograph is on a card, and the volunteers agree that it shows some species.
+spec fn Register.has_species(self, photo: Str, agreement: Agreement) -> Bool {
+  @photos.has(photo) and any vote in @votes_on(photo) {
+    vote.tag is :species(_) and is_agreed(@votes_on(photo), vote.tag, agreement)
+  }
+}
+
+// Whether these are the photograph's camera and settled species, and the shot is rightly marked.
+spec fn Register.bears_out(
+  self,
+  camera: Str,
+  species: Text,
+  shot: Shot,
+  agreement: Agreement,
+) -> Bool {
+  @photos.get(shot.photo) is some(photo)
+    and photo.camera == camera
+    and is_agreed(@votes_on(shot.photo), :species(species), agreement)
+    and @cameras.get(camera) is some(known)
+    and shot.in_working_time == known.is_watching(shot.time)
+}
+
+// Returns every visit, in order of camera, species and time.
+export fn Register.visits(self, rules: Rules) -> List<Visit> fails Problem {
+  claim succeeds == (rules.agreement.is_valid() and rules.quiet_gap > 0)
+
+  // A photograph with a settled species is in exactly one visit, and no other is in any.
+  claim if succeeds {
+    every id: Text {
+      appearances(result, id) == Int(@has_species(id, rules.agreement))
+    }
+  }
+
+  claim if succeeds {
+    every visit in result {
+      every shot in visit.shots {
+        @bears_out(visit.camera, visit.species, shot, rules.agreement)
+      }
+    }
+  }
+
+  claim if succeeds { are_grouped(result, rules.quiet_gap) }
+
+  if not rules.agreement.is_valid() { fail :invalid_agreement }
+  if rules.quiet_gap <= 0 { fail :invalid_quiet_gap }
+  visits.group(@sightings(rules.agreement), rules.quiet_gap)
+}
+
+fn Register.sightings(self, agreement: Agreement) -> List<Sighting> {
+  require agreement.is_valid()
+  claim every id: Text {
+    result.count(each => each.shot.photo == id) == Int(@has_species(id, agreement))
+  }
+
+  claim every each in result { @bears_out(each.camera, each.species, each.shot, agreement) }
+
+  var sightings = List<Sighting>()
+  for id, photo in @photos {
+    invariant every other: Text {
+      sightings.count(each => each.shot.photo == other)
+        == Int(not _rest.has(other) and @has_species(other, agreement))
+    }
+
+    some(:species(species)) = tags.settled_tag(@votes_on(id), agreement) else continue
+    time = @true_time(photo)
+    shot = Shot { photo: id, time, in_working_time: @camera_of(photo).is_working(time) }
+    sightings.push(Sighting { camera: photo.camera, species, shot })
+  }
+
+  sightings
 }

@@ -112,3 +112,50 @@ test "bad votes and bad rules for agreement are refused" {
   (min_votes, min_percent) = each((0, 66), (2, 50), (2, 101))
   expect register.needs_opinion(Agreement { min_votes, min_percent }) fails :invalid_agreement
 }
+
+const rules = Rules { agreement: two_agree, quiet_gap: 10 }
+
+// Uploads a card on which everyone sees deer.
+fn Register.upload_deer(edit self, card: Card) {
+  _ = @upload(card)
+  for frame in card.frames { @agree(frame.id, "deer") }
+}
+
+fn Register.visit_times(self) -> List<List<Int>> {
+  @visits(rules).map(visit => visit.shots.map(shot => shot.time))
+}
+
+test "a corrected tag splits a visit, and correcting it back joins it again" {
+  var register = Register()
+  register.upload_deer(card("oak", 0, 100, [0, 8, 16]))
+  expect register.visit_times() == [[0, 8, 16]]
+
+  register.vote("oak-8", "ann", :species("fox"))
+  expect register.visit_times() == [[0], [16]]
+  register.vote("oak-8", "bob", :species("fox"))
+  expect register.visit_times() == [[0], [16], [8]]
+  register.agree("oak-8", "deer")
+  expect register.visit_times() == [[0, 8, 16]]
+}
+
+test "a clock check joins a visit across two cards, and taking it back splits it" {
+  var register = Register()
+  register.upload_deer(card("oak", 0, 100, [98]))
+  register.upload_deer(card("oak", 100, 200, [152]))
+  expect register.visit_times() == [[98], [152]]
+
+  register.set_clock_checks("oak", [ClockCheck { actual: 100, shown: 150, was_set: true }])
+  expect register.visit_times() == [[98, 102]]
+  register.set_clock_checks("oak", [])
+  expect register.visit_times() == [[98], [152]]
+}
+
+test "a photograph taken in an outage, or outside its card's dates, is still in a visit" {
+  var register = Register()
+  register.upload_deer(card("oak", 0, 100, [18, 22, 500]))
+  register.set_outages("oak", [span(20, 30)])
+  expect register.visits(rules).map(visit => visit.shots.map(shot => shot.in_working_time))
+    == [[true, false], [false]]
+}
+
+expect Register().visits(Rules { ..rules, quiet_gap: 0 }) fails :invalid_quiet_gap

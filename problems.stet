@@ -13,6 +13,7 @@ pub type Problem =
   | unknown_photo(Text)
   | clock_runs_backward(Time)
   | invalid_agreement
+  | invalid_quiet_gap
 
 pub Problem is Shown {
   fn text(self) -> Text {
@@ -27,6 +28,7 @@ pub Problem is Shown {
       :unknown_photo(id) => "photograph {id} isn't on any card"
       :clock_runs_backward(time) => "the clock check at {date(time)} contradicts an earlier one"
       :invalid_agreement => "agreement needs at least 1 vote, and from 51 to 100 percent"
+      :invalid_quiet_gap => "the quiet gap has to be more than zero"
     }
   }
 }
