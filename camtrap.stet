@@ -7,6 +7,7 @@
 import ./camera { Camera }
 import ./clock { CameraClock, ClockCheck }
 import ./problems { Problem }
+import ./rates { Rates }
 import ./spans { Span, Time }
 import ./tags { Agreement, Ballot, Tag, Vote, is_agreed }
 import ./visits { Shot, Sighting, Visit, appearances, are_grouped }
@@ -283,4 +284,13 @@ fn Register.sightings(self, agreement: Agreement) -> List<Sighting> {
   }
 
   sightings
+}
+
+// Returns the visits per working camera day in a period, for each camera and for all of them.
+export fn Register.rates(self, rules: Rules, period: Span) -> Rates fails Problem {
+  claim succeeds == (period.is_valid() and rules.agreement.is_valid() and rules.quiet_gap > 0)
+  claim if succeeds { result.has_true_effort(@cameras, period) }
+
+  if not period.is_valid() { fail :invalid_span }
+  Rates.of(@cameras, @visits(rules), period)
 }

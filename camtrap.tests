@@ -1,3 +1,5 @@
+import ./rates { SpeciesRate }
+
 fn span(start: Int, end: Int) -> Span { Span { start, end } }
 
 // Each photograph is named for its stamp.
@@ -159,3 +161,39 @@ test "a photograph taken in an outage, or outside its card's dates, is still in 
 }
 
 expect Register().visits(Rules { ..rules, quiet_gap: 0 }) fails :invalid_quiet_gap
+
+const day = 86_400
+
+test "a rate divides by working days, and a camera that saw nothing adds its days" {
+  var register = Register()
+  register.upload_deer(card("oak", 0, 10 * day, [5, 6, day, 9 * day]))
+  register.set_outages("oak", [span(2 * day, 6 * day)])
+  _ = register.upload(card("ford", 0, 6 * day, []))
+  register.set_outages("never used", [span(0, day)])
+
+  found = register.rates(rules, span(0, 30 * day))
+  expect found.cameras.map(row => (row.camera, row.tally.working_days, row.tally.species))
+    == [("ford", 6.0, []), ("oak", 6.0, [SpeciesRate { species: "deer", visits: 3, per_day: 0.5 }])]
+  expect found.overall.working_days == 12.0
+  expect found.overall.species == [SpeciesRate { species: "deer", visits: 3, per_day: 0.25 }]
+}
+
+test "a visit that crosses two periods counts once, at its first photograph in working time" {
+  var register = Register()
+  register.upload_deer(card("oak", 0, 100, [48, 52]))
+  halves = [span(0, 50), span(50, 100)]
+  expect halves.map(half => register.rates(rules, half).overall.species.size) == [1, 0]
+
+  register.set_outages("oak", [span(40, 49)])
+  expect halves.map(half => register.rates(rules, half).overall.species.size) == [0, 1]
+}
+
+test "a camera that never worked has no rate, and its visits are reported as uncounted" {
+  var register = Register()
+  register.upload_deer(card("oak", 0, 100, [5, 50]))
+  register.set_outages("oak", [span(0, 100)])
+  tally = register.rates(rules, span(0, 100)).overall
+  expect tally.working_seconds == 0 and tally.species.is_empty() and tally.uncounted_visits == 2
+}
+
+expect Register().rates(rules, span(5, 5)) fails :invalid_span
