@@ -33,4 +33,6 @@ pub Problem is Shown {
   }
 }
 
+export fn Problem.message(self) -> Text { "{self}" }
+
 fn date(time: Int) -> Moment { Moment.from_seconds(time) }

@@ -1,8 +1,8 @@
 // Stretches of time, and the working time that's left when outages are taken out of them.
 
 // Whole seconds since 1970 (UTC), in a year that has four digits, as a photograph's stamp does.
-pub const earliest_time = -30_610_224_000
-pub const latest_time = 253_402_300_799
+export const earliest_time = -30_610_224_000
+export const latest_time = 253_402_300_799
 
 pub type Time = Int where earliest_time <= it <= latest_time
 

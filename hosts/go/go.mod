@@ -1,0 +1,3 @@
+module camtrap
+
+go 1.22

@@ -1,0 +1,2 @@
+#include "native/camtrap_rt.c"
+#include "native/camtrap_try.c"

@@ -1,0 +1,9 @@
+#!/bin/sh
+# Builds the library for Go, and runs the Go tests. It runs in the package's folder.
+set -eu
+
+stet build --lib c camtrap.stet -o hosts/go/native
+cd hosts/go
+test -z "$(gofmt -l .)"
+go vet ./...
+go test -race -count=1 ./...
