@@ -76,6 +76,13 @@ func (r *Register) edit(args *arguments, call func() C.camtrap_TryStatus) error 
 	return err
 }
 
+// read makes a call that leaves the register as it is.
+func (r *Register) read(call func() C.camtrap_TryStatus) error {
+	r.mu.RLock()
+	defer r.mu.RUnlock()
+	return r.attempt(call)
+}
+
 // attempt needs the lock to be held. Calls pass nil for the library's heap, since with a shared one
 // they couldn't read side by side, and a read that was aborted would lose the register.
 func (r *Register) attempt(call func() C.camtrap_TryStatus) error {

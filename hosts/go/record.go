@@ -72,3 +72,69 @@ func (r *Register) WithdrawCard(camera string, span Span) error {
 		return C.camtrap_try_Register_withdraw_card(nil, r.handle, name, &dates, result)
 	})
 }
+
+// SetOutages replaces all of a camera's outages. They may overlap. For one that isn't over yet, end
+// it at AllTime().End.
+func (r *Register) SetOutages(camera string, outages []Span) error {
+	var args arguments
+	name, spans := args.str(camera), convert(outages, Span.toC)
+	input := C.camtrap_SpanSlice{data: unsafe.SliceData(spans), size: C.size_t(len(spans))}
+	return r.editOrRefuse(&args, func(result *C.camtrap_NothingOrProblem) C.camtrap_TryStatus {
+		return C.camtrap_try_Register_set_outages(nil, r.handle, name, input, result)
+	})
+}
+
+// A ClockCheck says that at the true time Actual, the camera's clock said Shown.
+type ClockCheck struct {
+	Actual, Shown time.Time
+	// WasSet means that the clock had just been set, or had reset itself, so earlier checks no
+	// longer describe it. If you read a clock and then set it, give a check for each.
+	WasSet bool
+}
+
+// SetClockChecks replaces all of a camera's clock checks. They may be in any order.
+func (r *Register) SetClockChecks(camera string, checks []ClockCheck) error {
+	var args arguments
+	name := args.str(camera)
+	items := convert(checks, func(check ClockCheck) C.camtrap_ClockCheck {
+		return C.camtrap_ClockCheck{
+			actual:  C.int64_t(check.Actual.Unix()),
+			shown:   C.int64_t(check.Shown.Unix()),
+			was_set: C.bool(check.WasSet),
+		}
+	})
+	input := C.camtrap_ClockCheckSlice{data: unsafe.SliceData(items), size: C.size_t(len(items))}
+	return r.editOrRefuse(&args, func(result *C.camtrap_NothingOrProblem) C.camtrap_TryStatus {
+		return C.camtrap_try_Register_set_clock_checks(nil, r.handle, name, input, result)
+	})
+}
+
+// Vote records the species that a volunteer saw in a photograph, in place of any earlier vote of
+// theirs on it. Names are compared exactly, so take them from a fixed list.
+func (r *Register) Vote(photo, volunteer, species string) error {
+	var args arguments
+	tag := C.camtrap_Tag{kind: C.camtrap_Tag_species}
+	*member[C.camtrap_Text](tag.anon0[:]) = args.text(species)
+	return r.vote(&args, photo, volunteer, &tag)
+}
+
+// VoteBlank is a vote that a photograph has no animal in it.
+func (r *Register) VoteBlank(photo, volunteer string) error {
+	return r.vote(&arguments{}, photo, volunteer, &C.camtrap_Tag{kind: C.camtrap_Tag_blank})
+}
+
+func (r *Register) vote(args *arguments, photo, volunteer string, tag *C.camtrap_Tag) error {
+	id, name := args.str(photo), args.str(volunteer)
+	return r.editOrRefuse(args, func(result *C.camtrap_NothingOrProblem) C.camtrap_TryStatus {
+		return C.camtrap_try_Register_vote(nil, r.handle, id, name, tag, result)
+	})
+}
+
+// WithdrawVote takes back a volunteer's vote on a photograph, if they gave one.
+func (r *Register) WithdrawVote(photo, volunteer string) error {
+	var args arguments
+	id, name := args.str(photo), args.str(volunteer)
+	return r.edit(&args, func() C.camtrap_TryStatus {
+		return C.camtrap_try_Register_withdraw_vote(nil, r.handle, id, name)
+	})
+}

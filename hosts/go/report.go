@@ -1,0 +1,188 @@
+package camtrap
+
+// #include "bridge.h"
+import "C"
+
+import (
+	"time"
+	"unsafe"
+)
+
+// AllTime is the years 1000 to 9999, which every time that's given has to be in.
+func AllTime() Span {
+	span := C.all_time()
+	return Span{goTime(span.start), goTime(span.end)}
+}
+
+func goTime(seconds C.int64_t) time.Time { return time.Unix(int64(seconds), 0).UTC() }
+
+// Agreement settles a tag when it has MinVotes votes, and MinPercent of all the photograph's votes.
+// MinVotes is at least 1, and MinPercent is from 51 to 100.
+type Agreement struct{ MinVotes, MinPercent int }
+
+func (a Agreement) toC() C.camtrap_Agreement {
+	return C.camtrap_Agreement{min_votes: C.int64_t(a.MinVotes), min_percent: C.int64_t(a.MinPercent)}
+}
+
+// Rules say how photographs become visits. Each call may use different ones.
+type Rules struct {
+	Agreement Agreement
+	// QuietGap is how long a camera has to go without a photograph of a species for its visit to end.
+	QuietGap time.Duration
+}
+
+func (r Rules) toC() C.camtrap_Rules {
+	// Photographs are whole seconds apart, so rounding up changes no answer.
+	seconds := r.QuietGap / time.Second
+	if r.QuietGap%time.Second > 0 {
+		seconds++
+	}
+	return C.camtrap_Rules{agreement: r.Agreement.toC(), quiet_gap: C.int64_t(seconds)}
+}
+
+// Unsettled is a photograph that needs another opinion.
+type Unsettled struct {
+	Photo, Camera string
+	// Time is corrected for the camera's clock.
+	Time time.Time
+	// Voters have voted already, so ask someone else.
+	Voters []string
+	// Disputed means that the votes differ. Otherwise there are just too few.
+	Disputed bool
+}
+
+// NeedsOpinion returns the photographs whose votes don't settle them, in order of camera and time.
+func (r *Register) NeedsOpinion(agreement Agreement) ([]Unsettled, error) {
+	input := agreement.toC()
+	var result C.camtrap_UnsettledListOrProblem
+	err := r.read(func() C.camtrap_TryStatus {
+		return C.camtrap_try_Register_needs_opinion(nil, r.handle, &input, &result)
+	})
+	if err != nil {
+		return nil, err
+	}
+	if result.kind != C.camtrap_UnsettledListOrProblem_ok {
+		return nil, refusal(result.anon0[:])
+	}
+
+	list := member[C.camtrap_UnsettledList](result.anon0[:])
+	defer C.camtrap_drop_UnsettledList(list)
+	return convert(unsafe.Slice(list.data, list.size), func(each C.camtrap_Unsettled) Unsettled {
+		return Unsettled{
+			Photo:    goString(each.photo),
+			Camera:   goString(each.camera),
+			Time:     goTime(each.time),
+			Voters:   convert(unsafe.Slice(each.voters.data, each.voters.size), goString),
+			Disputed: bool(each.is_disputed),
+		}
+	}), nil
+}
+
+// A Shot is a photograph in a visit.
+type Shot struct {
+	Photo string
+	// Time is corrected for the camera's clock.
+	Time time.Time
+	// InWorkingTime means that the camera held a card at that time, and wasn't out of action.
+	InWorkingTime bool
+}
+
+// A Visit has at least one shot, and they're in order of time.
+type Visit struct {
+	Camera, Species string
+	Shots           []Shot
+}
+
+// Visits returns every visit, in order of camera, species and time.
+func (r *Register) Visits(rules Rules) ([]Visit, error) {
+	input := rules.toC()
+	var result C.camtrap_VisitListOrProblem
+	err := r.read(func() C.camtrap_TryStatus {
+		return C.camtrap_try_Register_visits(nil, r.handle, &input, &result)
+	})
+	if err != nil {
+		return nil, err
+	}
+	if result.kind != C.camtrap_VisitListOrProblem_ok {
+		return nil, refusal(result.anon0[:])
+	}
+
+	list := member[C.camtrap_VisitList](result.anon0[:])
+	defer C.camtrap_drop_VisitList(list)
+	return convert(unsafe.Slice(list.data, list.size), func(visit C.camtrap_Visit) Visit {
+		shots := convert(unsafe.Slice(visit.shots.data, visit.shots.size), goShot)
+		return Visit{goString(visit.camera), goString(visit.species), shots}
+	}), nil
+}
+
+func goShot(shot C.camtrap_Shot) Shot {
+	return Shot{goString(shot.photo), goTime(shot.time), bool(shot.in_working_time)}
+}
+
+// A SpeciesRate gives a species' visits, and those for each working camera day.
+type SpeciesRate struct {
+	Species string
+	Visits  int
+	PerDay  float64
+}
+
+// A Tally is what one camera saw in a period, or what all of them did.
+type Tally struct {
+	WorkingSeconds int64
+	WorkingDays    float64
+	// Species has those that visited in the period, in order of name.
+	Species []SpeciesRate
+	// UncountedVisits are those at any date that no period counts, since they have no photograph in
+	// working time. They often mean that a clock check is missing.
+	UncountedVisits int
+}
+
+// A CameraTally is one camera's part of the rates.
+type CameraTally struct {
+	Camera string
+	Tally
+}
+
+// Rates are visits per working camera day.
+type Rates struct {
+	// Cameras has every camera that has a card, in order of name.
+	Cameras []CameraTally
+	// Overall is all the visits over all the working days, even of cameras that saw nothing.
+	Overall Tally
+}
+
+// Rates returns the rates for a period, which may be AllTime(). A visit counts in the period that
+// has its first photograph in working time.
+func (r *Register) Rates(rules Rules, period Span) (Rates, error) {
+	input, dates := rules.toC(), period.toC()
+	var result C.camtrap_RatesOrProblem
+	err := r.read(func() C.camtrap_TryStatus {
+		return C.camtrap_try_Register_rates(nil, r.handle, &input, &dates, &result)
+	})
+	if err != nil {
+		return Rates{}, err
+	}
+	if result.kind != C.camtrap_RatesOrProblem_ok {
+		return Rates{}, refusal(result.anon0[:])
+	}
+
+	rates := member[C.camtrap_Rates](result.anon0[:])
+	defer C.camtrap_drop_Rates(rates)
+	rows := unsafe.Slice(rates.cameras.data, rates.cameras.size)
+	cameras := convert(rows, func(row C.camtrap_CameraTally) CameraTally {
+		return CameraTally{goString(row.camera), goTally(row.tally)}
+	})
+	return Rates{cameras, goTally(rates.overall)}, nil
+}
+
+func goTally(tally C.camtrap_Tally) Tally {
+	rates := unsafe.Slice(tally.species.data, tally.species.size)
+	return Tally{
+		WorkingSeconds: int64(tally.working_seconds),
+		WorkingDays:    float64(tally.working_days),
+		Species: convert(rates, func(rate C.camtrap_SpeciesRate) SpeciesRate {
+			return SpeciesRate{goString(rate.species), int(rate.visits), float64(rate.per_day)}
+		}),
+		UncountedVisits: int(tally.uncounted_visits),
+	}
+}

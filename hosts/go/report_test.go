@@ -1,0 +1,106 @@
+package camtrap
+
+import (
+	"testing"
+	"time"
+)
+
+var rules = Rules{Agreement{MinVotes: 2, MinPercent: 66}, 30 * time.Minute}
+
+// uploadSeen uploads a card on which two volunteers see the same species throughout.
+func uploadSeen(r *Register, card Card, species string) {
+	must(r.Upload(card))
+	for _, frame := range card.Frames {
+		must(0, r.Vote(frame.ID, "ann", species))
+		must(0, r.Vote(frame.ID, "bob", species))
+	}
+}
+
+func TestVotesSettleAndUnsettleAPhotograph(t *testing.T) {
+	r := open(t)
+	must(r.Upload(card("oak", days(0, 7), 0)))
+	equal(t, must(r.NeedsOpinion(rules.Agreement)), []Unsettled{{"oak-0s", "oak", at(0), []string{}, false}})
+
+	is(t, r.Vote("oak-0s", "zoë", "fox"), nil)
+	is(t, r.VoteBlank("oak-0s", "bob"), nil)
+	equal(t, must(r.NeedsOpinion(rules.Agreement)), []Unsettled{{"oak-0s", "oak", at(0), []string{"bob", "zoë"}, true}})
+
+	is(t, r.VoteBlank("oak-0s", "zoë"), nil)
+	equal(t, must(r.NeedsOpinion(rules.Agreement)), []Unsettled{})
+	equal(t, must(r.Visits(rules)), []Visit{})
+
+	is(t, r.WithdrawVote("oak-0s", "bob"), nil)
+	equal(t, must(r.NeedsOpinion(rules.Agreement)), []Unsettled{{"oak-0s", "oak", at(0), []string{"zoë"}, false}})
+}
+
+func TestClockChecksRegroupVisits(t *testing.T) {
+	r := open(t)
+	uploadSeen(r, card("oak", days(0, 7), day, day+31*time.Minute), "deer")
+	equal(t, len(must(r.Visits(rules))), 2)
+
+	// The clock ran a fifteenth fast until it was put right, so 31 of its minutes were about 29.
+	is(t, r.SetClockChecks("oak", []ClockCheck{
+		{Actual: at(0), Shown: at(0)},
+		{Actual: at(15 * day), Shown: at(16 * day)},
+		{Actual: at(15 * day), Shown: at(15 * day), WasSet: true},
+	}), nil)
+	is(t, r.SetOutages("oak", []Span{{at(22*time.Hour + 45*time.Minute), AllTime().End}}), nil)
+	equal(t, must(r.Visits(rules)), []Visit{{"oak", "deer", []Shot{
+		{"oak-24h0m0s", at(22*time.Hour + 30*time.Minute), true},
+		{"oak-24h31m0s", at(22*time.Hour + 59*time.Minute + 3*time.Second), false},
+	}}})
+
+	is(t, r.SetClockChecks("oak", nil), nil)
+	equal(t, len(must(r.Visits(rules))), 2)
+}
+
+func TestAFractionOfASecondInTheGapIsNotLost(t *testing.T) {
+	r := open(t)
+	uploadSeen(r, card("oak", days(0, 7), 0, time.Second), "deer")
+	equal(t, len(must(r.Visits(Rules{rules.Agreement, time.Second}))), 2)
+	equal(t, len(must(r.Visits(Rules{rules.Agreement, time.Second + 1}))), 1)
+}
+
+func TestRatesLeaveOutOutages(t *testing.T) {
+	r := open(t)
+	uploadSeen(r, card("oak", days(0, 6), 0, time.Minute, day, 3*day), "deer")
+	uploadSeen(r, card("ford", days(0, 4), day), "otter")
+	is(t, r.SetOutages("oak", []Span{days(2, 4), days(3, 4)}), nil)
+
+	equal(t, must(r.Rates(rules, AllTime())), Rates{
+		Cameras: []CameraTally{
+			{"ford", Tally{4 * 86400, 4, []SpeciesRate{{"otter", 1, 0.25}}, 0}},
+			{"oak", Tally{4 * 86400, 4, []SpeciesRate{{"deer", 2, 0.5}}, 1}},
+		},
+		Overall: Tally{8 * 86400, 8, []SpeciesRate{{"deer", 2, 0.25}, {"otter", 1, 0.125}}, 1},
+	})
+	equal(t, must(r.Rates(rules, days(4, 9))).Overall, Tally{2 * 86400, 2, []SpeciesRate{}, 1})
+
+	is(t, r.SetOutages("oak", nil), nil)
+	equal(t, must(r.Rates(rules, AllTime())).Overall.WorkingDays, 10)
+}
+
+func TestBadCallsAreRefused(t *testing.T) {
+	r := open(t)
+	must(r.Upload(card("oak", days(0, 7), 0)))
+	is(t, r.Vote("elm-0s", "ann", "fox"), ErrUnknownPhoto)
+	is(t, r.SetClockChecks("oak", []ClockCheck{{at(0), at(day), false}, {at(day), at(0), false}}), ErrClockConflict)
+
+	for _, err := range []error{
+		r.Vote("oak-0s", "ann", ""),
+		r.Vote("oak-0s", "ann", "\xff"),
+		r.VoteBlank("oak-0s", ""),
+		r.WithdrawVote("\xff", "ann"),
+		r.SetOutages("oak", []Span{{Start: at(0)}}),
+		r.SetClockChecks("oak", []ClockCheck{{Actual: at(0)}}),
+		errorOf(r.NeedsOpinion(Agreement{2, 50})),
+		errorOf(r.Visits(Rules{Agreement: rules.Agreement})),
+		errorOf(r.Visits(Rules{QuietGap: time.Hour})),
+		errorOf(r.Rates(rules, Span{})),
+	} {
+		is(t, err, ErrInvalid)
+	}
+
+	r.Close()
+	is(t, errorOf(r.Visits(rules)), ErrClosed)
+}
