@@ -6,4 +6,5 @@ stet build --lib c camtrap.stet -o hosts/go/native
 cd hosts/go
 test -z "$(gofmt -l .)"
 go vet ./...
-go test -race -count=1 ./...
+go test -race -short -count=1 ./...
+go test -run Million -count=1 .
