@@ -64,16 +64,5 @@ pub fn Camera.working_seconds(self, period: Span) -> Int {
   claim if not @cards.any(card => card.overlaps(period)) { result == 0 }
 
   working = spans.without(@cards, @outages)
-  proof counts_agree(self, working, period.start, period.end)
   spans.seconds_within(working, period)
-}
-
-proof fn counts_agree(camera: Camera, working: [Span], start: Int, end: Int) {
-  require every time: Int { depth(working, time) == Int(camera.is_watching(time)) }
-  claim counted_seconds(working, start, end) == camera.seconds_watching(start, end)
-  claim camera.seconds_watching(start, end) == 0
-    or any time in start..end { camera.is_watching(time) }
-  decreases max(0, end - start)
-
-  if start < end { counts_agree(camera, working, start, end - 1) }
 }

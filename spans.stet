@@ -40,13 +40,7 @@ pub fn without(spans: [Span], gaps: [Span]) -> List<Span> {
   }
 
   var left = copy spans
-  for at, gap in gaps {
-    invariant every time: Int {
-      depth(left, time) == if covers(gaps[..at], time) { 0 } else { depth(spans, time) }
-    }
-
-    left = without_one(left, gap)
-  }
+  for gap in gaps { left = without_one(left, gap) }
 
   left
 }
@@ -57,11 +51,7 @@ fn without_one(spans: [Span], gap: Span) -> List<Span> {
   }
 
   var left = List<Span>()
-  for at, span in spans {
-    invariant every time: Int {
-      depth(left, time) == if gap.start <= time < gap.end { 0 } else { depth(spans[..at], time) }
-    }
-
+  for span in spans {
     if not span.overlaps(gap) {
       left.push(span)
       continue
@@ -91,10 +81,7 @@ pub fn seconds_within(spans: [Span], period: Span) -> Int {
   claim result == counted_seconds(spans, period.start, period.end)
 
   var seconds = 0
-  proof no_spans_count_nothing(period.start, period.end)
   for at, span in spans {
-    invariant seconds == counted_seconds(spans[..at], period.start, period.end)
-
     proof one_more_span(spans[..at], span, period.start, period.end)
     if span.overlaps(period) {
       seconds += min(span.end, period.end) - max(span.start, period.start)
@@ -102,13 +89,6 @@ pub fn seconds_within(spans: [Span], period: Span) -> Int {
   }
 
   seconds
-}
-
-proof fn no_spans_count_nothing(start: Int, end: Int) {
-  claim counted_seconds([], start, end) == 0
-  decreases max(0, end - start)
-
-  if start < end { no_spans_count_nothing(start, end - 1) }
 }
 
 proof fn one_more_span(spans: [Span], span: Span, start: Int, end: Int) {

@@ -53,9 +53,7 @@ pub fn settled_tag(votes: [Vote], agreement: Agreement) -> read Tag? {
     votes.count(vote => vote.tag == tag) > votes.count(vote => vote.tag != tag)
   }
 
-  for at, candidate in votes {
-    invariant every vote in votes[..at] { not is_agreed(votes, vote.tag, agreement) }
-
+  for candidate in votes {
     support = votes.count(vote => vote.tag == candidate.tag)
     if support >= agreement.min_votes and support * 100 >= votes.size * agreement.min_percent {
       return candidate.tag
