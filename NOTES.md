@@ -25,3 +25,27 @@
    photograph that isn't settled is offered for another opinion.
 6. Correcting for drift agrees with each clock check, and never swaps two photographs.
 7. After a correction, the answers are what they'd have been if the mistake had never been made.
+
+## Other rules
+- A camera holds one card at a time, so a card whose dates overlap another's is refused. One with
+  the very same dates is the same card, and any new photographs on it are added.
+- A photograph belongs to one card. A card that repeats an id with another camera, other dates or
+  another stamp is refused whole. So if a card went back out without being wiped, the service has to
+  leave out the photographs that it already has.
+- A vote on a photograph that isn't on any card is refused. Votes outlast their card's withdrawal.
+- Ids and names are compared exactly, and can't be empty. "Roe deer" and "roe deer" are two species.
+- "Blank" is a tag like any other. A photograph that settles as blank is in no visit, and needs no
+  more opinions. A later vote can unsettle any photograph.
+- A quiet of exactly the gap starts a new visit. Only a settled photograph of the same species at the
+  same camera keeps a visit going. A change of card, an outage or another species doesn't end one.
+- A camera with no clock checks is taken to be right. Between two checks its clock drifts steadily,
+  and the corrected time is rounded down to the second. Outside them its error stays as it was at
+  the nearest.
+- A check marked as "set" starts the clock afresh. Without that mark, a check that shows a time no
+  later than an earlier check did is refused.
+- If a clock was set with a card in, each photograph gets the setting that puts it in, or nearest to,
+  the time when that setting and that card were both in use. A stamp that fits two gets the earlier.
+- Cards' dates, outages and periods are in true time, so clock checks don't move them.
+- A visit counts once, in the period that has its first photograph in working time.
+- A species with no counted visit in a period has no row, so a camera that never worked has no rates.
+- A day is 86,400 seconds, and part of a day counts as that fraction.
