@@ -1,7 +1,7 @@
 // Compares the register with a slow, plain model, through any run of uploads and corrections. The
 // model shares no code with the library, and forgets a mistake as soon as it's corrected.
 
-import ../camtrap { Card, Frame, Register, Rules }
+import ../camtrap { Card, Frame, Register, Rules, Unsettled }
 import ../clock { ClockCheck }
 import ../spans { Span }
 import ../tags { Agreement, Tag }
@@ -11,16 +11,28 @@ type Site = ford | oak
 type Person = ann | bob | cy
 type Seen = deer | fox | nothing
 type Slot = Int where 0 <= it <= 4
+type Length = Int where 1 <= it <= 4
 type Second = Int where 0 <= it <= 60
 type Offset = Int where -2 <= it <= 22
 type ClockError = Int where -6 <= it <= 6
+type Dates = (Slot, Length)
 type Gap = Int where 1 <= it <= 12
 type MinVotes = Int where 1 <= it <= 2
 type Percent = Int where 51 <= it <= 100
 
+// A u8 picks one of the cards or photographs that have been offered, even if it's not in the
+// register now.
 type Step =
-  | upload(Site, Slot, List<Offset>)
-  | withdraw_card(Site, Slot)
+  | upload(Site, Dates, List<Offset>)
+  // The same card comes again, perhaps with more photographs.
+  | upload_again(u8, List<Offset>)
+  // A card's photographs are offered for another camera or other dates.
+  | move(u8, Site, Dates)
+  // The same, after the card has been withdrawn.
+  | correct_card(u8, Site, Dates)
+  | restamp(u8, ClockError)
+  | withdraw_card(u8)
+  | withdraw_dates(Site, Dates)
   | vote(u8, Person, Seen)
   | all_vote(Seen)
   | withdraw_vote(u8, Person)
@@ -37,8 +49,8 @@ data Model {
   checks: Map<Site, List<ClockCheck>> = Map(),
 }
 
-// A slot overlaps the next one, and ends where the one after that starts.
-fn span_of(slot: Slot) -> Span { Span { start: slot * 10, end: slot * 10 + 20 } }
+// Two cards may touch, overlap, share one end, or lie one inside the other.
+fn span_of(dates: Dates) -> Span { Span { start: dates.0 * 10, end: (dates.0 + dates.1) * 10 } }
 fn includes(span: Span, time: Int) -> Bool { span.start <= time < span.end }
 
 fn tag_of(seen: Seen) -> Tag {
@@ -107,6 +119,22 @@ fn Model.settled(self, photo: Photo, agreement: Agreement) -> Seen? {
   none
 }
 
+fn Model.unsettled(self, agreement: Agreement) -> List<Unsettled> {
+  var unsettled = List<Unsettled>()
+  for photo in @photos.filter(photo => @settled(photo, agreement) is none) {
+    voters = Person.all.filter(person => @votes.has((photo.id, person)))
+    unsettled.push(Unsettled {
+      photo: photo.id,
+      camera: photo.site.name,
+      time: @time_of(photo),
+      voters: voters.map(person => copy person.name),
+      is_disputed: Set.of(voters.map(person => @votes[(photo.id, person)])).size > 1,
+    })
+  }
+
+  unsettled.sorted_by(each => (each.camera[..], each.time, each.photo[..]))
+}
+
 fn Model.is_working(self, site: Site, time: Int) -> Bool {
   @cards.any(((at, card)) => at == site and includes(card, time))
     and not (@outages.get(site) else []).any(outage => includes(outage, time))
@@ -134,60 +162,115 @@ fn Model.stays(self, rules: Rules) -> List<Stay> {
   stays
 }
 
-fn take_step(edit model: Model, edit register: Register, step: Step) {
-  match step {
-    :upload(site, slot, offsets) => {
-      card = span_of(slot)
-      stamps = offsets.map(offset => card.start + offset)
-      photos = stamps.map(stamp => Photo { id: "{site}-{stamp}", site, card, stamp })
-      frames = photos.map(photo => Frame { id: photo.id, stamp: photo.stamp })
-      added: Int? = register.upload(Card { camera: site.name, span: card, frames }) catch _ { none }
-      expect added == model.upload(site, card, photos)
-    }
-    :withdraw_card(site, slot) => {
-      card = span_of(slot)
-      if not model.cards.has((site, card)) {
-        expect register.withdraw_card(site.name, card) fails :unknown_card
-        return
-      }
+data Offer { site: Site, card: Span, frames: List<Frame> }
 
-      register.withdraw_card(site.name, card)
-      model.cards.retain(each => each != (site, card))
-      model.photos.retain(photo => (photo.site, photo.card) != (site, card))
+// The model and the register, with all that has been offered to them.
+data Run {
+  model: Model = Model {},
+  register: Register = Register(),
+  offers: List<Offer> = [],
+  ids: List<Text> = [],
+}
+
+// An id says nothing of its camera or its stamp, and ids don't sort in the order that they're made.
+fn Run.new_frames(edit self, card: Span, offsets: [Offset]) -> List<Frame> {
+  var frames = List<Frame>()
+  for offset in offsets {
+    id = "{@ids.size * 7 % 10}-{@ids.size}"
+    frames.push(Frame { id, stamp: card.start + offset })
+    @ids.push(id)
+  }
+
+  frames
+}
+
+fn Run.offer_at(self, pick: u8) -> Offer { @offers[pick % @offers.size] }
+
+fn Run.upload(edit self, offer: Offer) {
+  Offer { site, card, frames } = offer
+  photos = frames.map(frame => Photo { id: frame.id, site, card, stamp: frame.stamp })
+  given = Card { camera: site.name, span: card, frames }
+  added: Int? = @register.upload(given) catch _ { none }
+  expect added == @model.upload(site, card, photos)
+  @offers.push_unique(offer)
+}
+
+fn Run.withdraw_card(edit self, site: Site, card: Span) {
+  if not @model.cards.has((site, card)) {
+    expect @register.withdraw_card(site.name, card) fails :unknown_card
+    return
+  }
+
+  @register.withdraw_card(site.name, card)
+  @model.cards.retain(each => each != (site, card))
+  @model.photos.retain(photo => (photo.site, photo.card) != (site, card))
+}
+
+fn Run.vote(edit self, id: Text, person: Person, seen: Seen) {
+  if not @model.photos.any(photo => photo.id == id) {
+    expect @register.vote(id, person.name, tag_of(seen)) fails :unknown_photo(_)
+    return
+  }
+
+  @register.vote(id, person.name, tag_of(seen))
+  @model.votes[(id, person)] = seen
+}
+
+fn Run.take_step(edit self, step: Step) {
+  match step {
+    :upload(site, dates, offsets) => {
+      card = span_of(dates)
+      frames = @new_frames(card, offsets)
+      @upload(Offer { site, card, frames })
     }
+    :upload_again(pick, offsets) => {
+      offer = @offer_at(pick)
+      more = @new_frames(offer.card, offsets)
+      @upload(Offer { ..offer, frames: more + offer.frames.reversed() + more })
+    }
+    :move(pick, site, dates) => @upload(Offer { ..@offer_at(pick), site, card: span_of(dates) })
+    :correct_card(pick, site, dates) => {
+      @take_step(:withdraw_card(pick))
+      @take_step(:move(pick, site, dates))
+    }
+    :restamp(pick, by) => {
+      offer = @offer_at(pick)
+      frames = offer.frames.map(frame => Frame { ..frame, stamp: frame.stamp + by })
+      @upload(Offer { ..offer, frames })
+    }
+    :withdraw_card(pick) => {
+      offer = @offer_at(pick)
+      @withdraw_card(offer.site, offer.card)
+    }
+    :withdraw_dates(site, dates) => @withdraw_card(site, span_of(dates))
     :vote(pick, person, seen) => {
-      if model.photos.is_empty() { return }
-      id = model.photos[pick % model.photos.size].id
-      register.vote(id, person.name, tag_of(seen))
-      model.votes[(id, person)] = seen
+      if not @ids.is_empty() { @vote(@ids[pick % @ids.size], person, seen) }
     }
     :all_vote(seen) => {
-      for pick in 0..model.photos.size {
-        for person in [Person.ann, Person.bob] {
-          take_step(edit model, edit register, :vote(u8(pick), person, seen))
-        }
+      for id in copy @ids {
+        for person in [Person.ann, Person.bob] { @vote(id, person, seen) }
       }
     }
     :withdraw_vote(pick, person) => {
-      if model.photos.is_empty() { return }
-      id = model.photos[pick % model.photos.size].id
-      register.withdraw_vote(id, person.name)
-      model.votes.swap_remove((id, person))
+      if @ids.is_empty() { return }
+      id = @ids[pick % @ids.size]
+      @register.withdraw_vote(id, person.name)
+      @model.votes.swap_remove((id, person))
     }
     :outages(site, drawn) => {
       outages = drawn.map(((start, length)) => Span { start, end: start + length })
-      register.set_outages(site.name, outages)
-      model.outages[site] = outages
+      @register.set_outages(site.name, outages)
+      @model.outages[site] = outages
     }
     :checks(site, drawn) => {
       checks = drawn.map(((at, by, was_set)) => ClockCheck { actual: at, shown: at + by, was_set })
       if not is_consistent(checks) {
-        expect register.set_clock_checks(site.name, checks) fails :clock_runs_backward(_)
+        expect @register.set_clock_checks(site.name, checks) fails :clock_runs_backward(_)
         return
       }
 
-      register.set_clock_checks(site.name, checks)
-      model.checks[site] = checks
+      @register.set_clock_checks(site.name, checks)
+      @model.checks[site] = checks
     }
   }
 }
@@ -218,10 +301,10 @@ fn compare(model: Model, register: Register, rules: Rules, period: Span) {
   visits = register.visits(rules)
   expect visits.map(v => (v.camera, v.species, v.shots.map(shot => (shot.time, copy shot.photo))))
     == stays.map(stay => (copy stay.site.name, copy stay.seen.name, stay.shots))
+  expect visits.map(visit => visit.shots.map(shot => shot.in_working_time))
+    == stays.map(stay => stay.shots.map(shot => model.is_working(stay.site, shot.0)))
 
-  unsettled = model.photos.filter(photo => model.settled(photo, rules.agreement) is none)
-  expect register.needs_opinion(rules.agreement).map(each => (each.camera, each.time, each.photo))
-    == unsettled.map(photo => (copy photo.site.name, model.time_of(photo), photo.id)).sorted()
+  expect register.needs_opinion(rules.agreement) == model.unsettled(rules.agreement)
 
   rates = register.rates(rules, period)
   sites = Site.all.filter(site => model.cards.any(((at, _)) => at == site))
@@ -231,10 +314,22 @@ fn compare(model: Model, register: Register, rules: Rules, period: Span) {
     expect (tally.working_seconds, counts, tally.uncounted_visits)
       == model.tally(if at < sites.size { sites[at..at + 1] } else { sites[..] }, stays, period)
 
+    expect tally.working_days == F64(tally.working_seconds) / 86_400.0
     for rate in tally.species {
       expect (rate.per_day * F64(tally.working_seconds) / 86_400.0 - F64(rate.visits)).abs() < 1e-9
     }
   }
+}
+
+// Compares the answers after each step, and returns the register as it ends up.
+fn play(steps: [Step], rules: Rules, period: Span) -> Register {
+  var run = Run {}
+  for step in steps {
+    run.take_step(step)
+    compare(run.model, run.register, rules, period)
+  }
+
+  run.register
 }
 
 test "the register agrees with a plain model" (
@@ -244,16 +339,49 @@ test "the register agrees with a plain model" (
   agreement: (MinVotes, Percent),
   period: (Offset, Second),
 ) {
-  var model = Model {}, register = Register()
   rules = Rules {
     agreement: Agreement { min_votes: agreement.0, min_percent: agreement.1 },
     quiet_gap,
   }
 
   // There are visits from the start, so that even a short run has something to correct.
-  start: List<Step> = [:upload(:oak, 1, first), :all_vote(:deer)]
-  for step in start + steps {
-    take_step(edit model, edit register, step)
-    compare(model, register, rules, Span { start: period.0, end: period.0 + period.1 + 1 })
-  }
+  start: List<Step> = [:upload(:oak, (1, 2), first), :all_vote(:deer)]
+  _ = play(start + steps, rules, Span { start: period.0, end: period.0 + period.1 + 1 })
+}
+
+// These runs are written out, so that they don't depend on what's generated.
+const usual_rules = Rules { agreement: Agreement { min_votes: 2, min_percent: 66 }, quiet_gap: 5 }
+const whole_survey = Span { start: 0, end: 80 }
+
+// Returns each visit's camera and photographs, after two volunteers see deer on a first card.
+fn visits_after(first: List<Offset>, steps: List<Step>) -> List<(Text, List<Text>)> {
+  start: List<Step> = [:upload(:oak, (1, 2), first), :all_vote(:deer)]
+  visits = play(start + steps, usual_rules, whole_survey).visits(usual_rules)
+  visits.map(visit => (copy visit.camera, visit.shots.map(shot => copy shot.photo)))
+}
+
+test "a burst in one second is one visit, in order of id" {
+  expect visits_after([3, 3, 3, 3], []) == [("oak", ["0-0", "1-3", "4-2", "7-1"])]
+}
+
+test "a photograph only moves to a second camera once its card is withdrawn" {
+  expect visits_after([3], [:move(0, :ford, (1, 2))]) == [("oak", ["0-0"])]
+  expect visits_after([3], [:correct_card(0, :ford, (1, 2))]) == [("ford", ["0-0"])]
+}
+
+test "while a card is out, a vote on it can be withdrawn but not given" {
+  steps: List<Step> = [
+    :withdraw_card(0),
+    :withdraw_vote(0, :ann),
+    :vote(1, :ann, :fox),
+    :upload_again(0, []),
+  ]
+
+  expect visits_after([3, 4], steps) == [("oak", ["7-1"])]
+}
+
+test "a card that shares an end with another, or lies inside or around it, isn't that card" {
+  dates: Dates = each((1, 1), (2, 1), (1, 3), (0, 3), (0, 4))
+  steps: List<Step> = [:upload(:oak, dates, [9]), :all_vote(:deer), :withdraw_dates(:oak, dates)]
+  expect visits_after([3], steps) == [("oak", ["0-0"])]
 }
