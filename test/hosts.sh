@@ -5,6 +5,6 @@ set -eu
 stet build --lib c camtrap.stet -o hosts/go/native
 cd hosts/go
 test -z "$(gofmt -l .)"
-go vet ./...
-go test -race -short -count=1 ./...
+go vet -tags probe ./...
+go test -tags probe -race -short -count=1 ./...
 go test -run Million -count=1 .

@@ -1,0 +1,105 @@
+//go:build probe
+
+package camtrap
+
+import (
+	"runtime"
+	"testing"
+	"time"
+	"unsafe"
+)
+
+// fill gives a register something for every list in every report.
+func fill(r *Register) *Register {
+	uploadSeen(r, card("oak", days(0, 7), 0, time.Minute, day), "deer")
+	must(r.Upload(card("ford", days(0, 7), 0)))
+	must(0, r.Vote("ford-0s", "ann", "otter"))
+	must(0, r.SetOutages("oak", []Span{days(2, 3)}))
+	must(0, r.SetClockChecks("oak", []ClockCheck{{at(day), at(day), true}}))
+	return r
+}
+
+// A call is made on a filled register, and wants is the error that it should return.
+type call struct {
+	name  string
+	make  func(*Register) error
+	wants error
+}
+
+var reads = []call{
+	{"visits", func(r *Register) error { return errorOf(r.Visits(rules)) }, nil},
+	{"rates", func(r *Register) error { return errorOf(r.Rates(rules, AllTime())) }, nil},
+	{"needs opinion", func(r *Register) error { return errorOf(r.NeedsOpinion(rules.Agreement)) }, nil},
+	{"bad visits", func(r *Register) error { return errorOf(r.Visits(Rules{})) }, ErrInvalid},
+	{"bad rates", func(r *Register) error { return errorOf(r.Rates(rules, Span{})) }, ErrInvalid},
+	{"bad agreement", func(r *Register) error { return errorOf(r.NeedsOpinion(Agreement{})) }, ErrInvalid},
+}
+
+var changes = []call{
+	{"upload", func(r *Register) error { return errorOf(r.Upload(card("elm", days(0, 7), 0, day))) }, nil},
+	{"withdraw card", func(r *Register) error { return r.WithdrawCard("oak", days(0, 7)) }, nil},
+	{"outages", func(r *Register) error { return r.SetOutages("elm", []Span{days(0, 1)}) }, nil},
+	{"checks", func(r *Register) error { return r.SetClockChecks("oak", []ClockCheck{{at(0), at(1), true}}) }, nil},
+	{"vote", func(r *Register) error { return r.Vote("oak-0s", "ann", "fox") }, nil},
+	{"blank", func(r *Register) error { return r.VoteBlank("ford-0s", "bob") }, nil},
+	{"withdraw vote", func(r *Register) error { return r.WithdrawVote("oak-0s", "ann") }, nil},
+}
+
+var refusedChanges = []call{
+	{"overlap", func(r *Register) error { return errorOf(r.Upload(card("oak", days(6, 9), 8*day))) }, ErrCardOverlaps},
+	{"conflict", func(r *Register) error { return errorOf(r.Upload(card("oak", days(7, 9), 0))) }, ErrPhotoConflict},
+	{"unknown card", func(r *Register) error { return r.WithdrawCard("oak", days(0, 6)) }, ErrUnknownCard},
+	{"unknown photograph", func(r *Register) error { return r.Vote("elm-0s", "ann", "fox") }, ErrUnknownPhoto},
+	{"clock conflict", func(r *Register) error {
+		return r.SetClockChecks("oak", []ClockCheck{{at(0), at(day), false}, {at(day), at(0), false}})
+	}, ErrClockConflict},
+	{"not UTF-8", func(r *Register) error { return r.Vote("oak-0s", "ann", "\xff") }, ErrInvalid},
+}
+
+func each(t *testing.T, test func(*testing.T, call), lists ...[]call) {
+	for _, list := range lists {
+		for _, c := range list {
+			t.Run(c.name, func(t *testing.T) { test(t, c) })
+		}
+	}
+}
+
+func TestReportsAndRefusalsAreFreed(t *testing.T) {
+	each(t, func(t *testing.T, c call) {
+		r := fill(open(t))
+		before := blocksInUse()
+		is(t, c.make(r), c.wants)
+		equal(t, blocksInUse(), before)
+	}, reads, refusedChanges)
+}
+
+func TestCloseFreesAllThatARegisterHeld(t *testing.T) {
+	each(t, func(t *testing.T, c call) {
+		before := blocksInUse()
+		r := fill(New())
+		is(t, c.make(r), nil)
+		if blocksInUse() <= before {
+			t.Fatal("the probe doesn't see the register's memory")
+		}
+
+		r.Close()
+		equal(t, blocksInUse(), before)
+	}, changes)
+}
+
+// An id that stayed pinned would never be collected.
+func TestAnUploadLetsGoOfItsCard(t *testing.T) {
+	for _, camera := range []string{"oak", "", "\xff"} {
+		collected := make(chan bool, 1)
+		id := new([64]byte)
+		runtime.SetFinalizer(id, func(*[64]byte) { collected <- true })
+		open(t).Upload(Card{camera, days(0, 7), []Frame{{unsafe.String(&id[0], len(id)), at(0)}}})
+
+		runtime.GC()
+		select {
+		case <-collected:
+		case <-time.After(30 * time.Second):
+			t.Fatalf("the card for %q is still held", camera)
+		}
+	}
+}
