@@ -31,7 +31,8 @@ var (
 )
 
 // ErrAborted means that the library ran out of memory or hit a bug. If the call was changing the
-// register, that's now closed, and a new one has to be filled.
+// register, that's now closed, and a new one has to be filled. What the call held is never freed,
+// and for a change that's the whole register, so it's best to restart the process.
 var ErrAborted = errors.New("camtrap: the call was aborted")
 
 // A Register holds a survey in memory. Any number of goroutines may use it at once.
@@ -131,8 +132,6 @@ func member[T any](union []byte) *T { return (*T)(unsafe.Pointer(&union[0])) }
 func refusal(union []byte) error {
 	problem := member[C.camtrap_Problem](union)
 	defer C.camtrap_drop_Problem(problem)
-	message := C.camtrap_Problem_message(problem)
-	defer C.camtrap_drop_Text(&message)
 
 	kind := ErrInvalid
 	switch problem.kind {
@@ -147,6 +146,13 @@ func refusal(union []byte) error {
 	case C.camtrap_Problem_clock_runs_backward:
 		kind = ErrClockConflict
 	}
+
+	// Even with no memory left for the message, the call was refused and the register is whole.
+	var message C.camtrap_Text
+	if C.camtrap_try_Problem_message(nil, problem, &message) != C.camtrap_RETURNED {
+		return kind
+	}
+	defer C.camtrap_drop_Text(&message)
 	return fmt.Errorf("%w: %s", kind, goString(message))
 }
 

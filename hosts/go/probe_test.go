@@ -30,6 +30,9 @@ var reads = []call{
 	{"visits", func(r *Register) error { return errorOf(r.Visits(rules)) }, nil},
 	{"rates", func(r *Register) error { return errorOf(r.Rates(rules, AllTime())) }, nil},
 	{"needs opinion", func(r *Register) error { return errorOf(r.NeedsOpinion(rules.Agreement)) }, nil},
+}
+
+var refusedReads = []call{
 	{"bad visits", func(r *Register) error { return errorOf(r.Visits(Rules{})) }, ErrInvalid},
 	{"bad rates", func(r *Register) error { return errorOf(r.Rates(rules, Span{})) }, ErrInvalid},
 	{"bad agreement", func(r *Register) error { return errorOf(r.NeedsOpinion(Agreement{})) }, ErrInvalid},
@@ -70,7 +73,7 @@ func TestReportsAndRefusalsAreFreed(t *testing.T) {
 		before := blocksInUse()
 		is(t, c.make(r), c.wants)
 		equal(t, blocksInUse(), before)
-	}, reads, refusedChanges)
+	}, reads, refusedReads, refusedChanges)
 }
 
 func TestCloseFreesAllThatARegisterHeld(t *testing.T) {

@@ -1,0 +1,106 @@
+//go:build probe
+
+package camtrap
+
+import (
+	"errors"
+	"strings"
+	"sync"
+	"testing"
+)
+
+func answers(r *Register) []any {
+	return []any{must(r.Visits(rules)), must(r.Rates(rules, AllTime())), must(r.NeedsOpinion(rules.Agreement))}
+}
+
+// starve makes a call on one register after another, and has memory run out at each of its
+// allocations in turn. It checks each of those, and returns how many there were.
+func starve(t *testing.T, c call, check func(r *Register, err error)) int {
+	for allowed := 0; ; allowed++ {
+		r := fill(open(t))
+		var err error
+		if !ration(allowed, func() { err = c.make(r) }) {
+			is(t, err, c.wants)
+			return allowed
+		}
+		check(r, err)
+	}
+}
+
+func isOutOfMemory(t *testing.T, err error) {
+	t.Helper()
+	is(t, err, ErrAborted)
+	equal(t, err.Error(), "camtrap: the call was aborted: Memory")
+}
+
+func TestAnAbortedReportLeavesTheRegisterAsItWas(t *testing.T) {
+	want := answers(fill(open(t)))
+	each(t, func(t *testing.T, c call) {
+		aborts := starve(t, c, func(r *Register, err error) {
+			isOutOfMemory(t, err)
+			equal(t, answers(r), want)
+		})
+		equal(t, aborts > 0, true)
+	}, reads)
+}
+
+func TestAnAbortedChangeClosesOnlyItsOwnRegister(t *testing.T) {
+	other := fill(open(t))
+	want := answers(other)
+	each(t, func(t *testing.T, c call) {
+		aborts := starve(t, c, func(r *Register, err error) {
+			isOutOfMemory(t, err)
+			is(t, c.make(r), ErrClosed)
+			is(t, errorOf(r.Visits(rules)), ErrClosed)
+			r.Close()
+		})
+		equal(t, aborts > 0, !strings.HasPrefix(c.name, "withdraw"))
+	}, changes)
+	equal(t, answers(other), want)
+}
+
+// A refusal is still one if there's no memory left to word it.
+func TestARefusalOutlastsALackOfMemory(t *testing.T) {
+	want := answers(fill(open(t)))
+	each(t, func(t *testing.T, c call) {
+		var last error
+		starve(t, c, func(r *Register, err error) {
+			last = err
+			if errors.Is(err, ErrAborted) {
+				is(t, c.make(r), ErrClosed)
+				return
+			}
+			is(t, err, c.wants)
+			equal(t, answers(r), want)
+		})
+		if last != nil {
+			is(t, last, c.wants)
+		}
+	}, refusedReads, refusedChanges)
+}
+
+func TestCallersThatWaitedForAnAbortedChangeFindItClosed(t *testing.T) {
+	r := fill(open(t))
+	errs := make([]error, 8)
+	ration(0, func() {
+		var group sync.WaitGroup
+		for i := range errs {
+			group.Add(1)
+			go func() {
+				defer group.Done()
+				errs[i] = r.Vote("oak-0s", "cy", "fox")
+			}()
+		}
+		group.Wait()
+	})
+
+	aborted := 0
+	for _, err := range errs {
+		if errors.Is(err, ErrAborted) {
+			aborted++
+		} else {
+			is(t, err, ErrClosed)
+		}
+	}
+	equal(t, aborted, 1)
+}
