@@ -12,13 +12,14 @@ pub data ClockCheck {
   was_set: Bool = false,
 }
 
+// This reaches past both ends of the calendar, so that a clock can be set at any Time.
+const all_time = Span { start: earliest_time - 1, end: latest_time + 1 }
+
 // The clock from one time that it was set until the next.
 data Setting { span: Span, drift: Drift = Drift() }
 
 // Between them the settings cover all time, in order.
-pub type CameraClock {
-  settings: List<Setting> = [Setting { span: Span { start: earliest_time, end: latest_time } }],
-}
+pub type CameraClock { settings: List<Setting> = [Setting { span: all_time }] }
 
 // A clock that has never been checked is taken to be right.
 pub fn CameraClock.new() -> CameraClock { CameraClock {} }
@@ -30,7 +31,7 @@ pub fn CameraClock.of(checks: [ClockCheck]) -> CameraClock fails Problem {
   in_order.dedup()
 
   var settings = List<Setting>()
-  var current = Setting { span: Span { start: earliest_time, end: latest_time } }
+  var current = Setting { span: all_time }
   for check in in_order {
     actual = Time.of(check.actual) else fail :invalid_time
     shown = Time.of(check.shown) else fail :invalid_time
@@ -38,7 +39,7 @@ pub fn CameraClock.of(checks: [ClockCheck]) -> CameraClock fails Problem {
     // A second setting at the same moment is left to clash with the first.
     if check.was_set and actual > current.span.start {
       current.span.end = actual
-      next = Setting { span: Span { start: actual, end: latest_time } }
+      next = Setting { span: Span { start: actual, end: all_time.end } }
       settings.push(replace(edit current, next))
     }
 

@@ -40,6 +40,11 @@ test "checks that contradict each other are refused" {
   expect CameraClock.of([set(5, 1), set(5, 2)]) fails :clock_runs_backward(5)
 }
 
+test "a clock can be read and then set in the calendar's first second, or in its last" {
+  time = each(earliest_time, latest_time)
+  expect CameraClock.of([seen(time, 5), set(time, 0)]) succeeds
+}
+
 test "a check outside the calendar is refused" {
   bad = each(earliest_time - 1, latest_time + 1, Int.max_value())
   expect CameraClock.of([each(seen(bad, 0), set(0, bad))]) fails :invalid_time
