@@ -8,7 +8,7 @@ import ./camera { Camera }
 import ./clock { CameraClock, ClockCheck }
 import ./problems { Problem }
 import ./rates { Rates }
-import ./spans { Span, Time }
+import ./spans { Span, Time, TrueTime }
 import ./tags { Agreement, Ballot, Tag, Vote, is_agreed }
 import ./visits { Shot, Sighting, Visit, appearances, are_grouped }
 
@@ -27,6 +27,14 @@ pub type Register {
   // These are kept apart from the photographs, so that withdrawing a card loses nobody's work.
   ballots: Map<Text, Ballot> = Map(),
 }
+  // Each photograph is on a card that its camera has.
+  claim every _, photo in @photos {
+    photo.card.is_valid() and has_card(@cameras, photo.camera, photo.card)
+  }
+
+spec fn has_card(cameras: Map<Text, Camera>, name: Str, span: Span) -> Bool {
+  cameras.get(name) is some(camera) and camera.cards.has(span)
+}
 
 export fn Register.new() -> Register { Register {} }
 
@@ -36,16 +44,15 @@ spec fn is_from(photo: Photo, card: Card, frame: Frame) -> Bool {
 
 // Whether the card, and everything on it, is already in the register.
 spec fn Register.holds(self, card: Card) -> Bool {
-  @cameras.get(card.camera) is some(camera)
-    and camera.cards.has(card.span)
-    and every frame in card.frames {
-      @photos.get(frame.id) is some(photo) and is_from(photo, card, frame)
-    }
+  has_card(@cameras, card.camera, card.span) and every frame in card.frames {
+    @photos.get(frame.id) is some(photo) and is_from(photo, card, frame)
+  }
 }
 
 // Records a card, and returns how many of its photographs are new. A card may come in several
 // parts, each with the same camera and span.
 export fn Register.upload(edit self, card: Card) -> Int fails Problem {
+  claim never panics
   claim if succeeds { @holds(card) and result == @photos.size - old @photos.size }
   claim if fails or (old self).holds(card) { identical(self, old self) }
   claim every id, photo in old @photos { @photos.get(id) == photo }
@@ -97,8 +104,8 @@ spec fn Register.are_new_photos(
   card: Card,
   frames: [Frame],
 ) -> Bool {
-  (every id, _ in fresh {
-    not @photos.has(id) and any frame in frames { frame.id == id }
+  (every id, photo in fresh {
+    not @photos.has(id) and any frame in frames { frame.id == id and is_from(photo, card, frame) }
   })
     and every frame in frames {
       (@photos.get(frame.id) else fresh.get(frame.id)) is some(photo)
@@ -109,6 +116,7 @@ spec fn Register.are_new_photos(
 // Takes out a card and its photographs, so that it can be uploaded with the right camera or dates.
 // Their votes count again when they come back.
 export fn Register.withdraw_card(edit self, camera: Str, span: Span) fails Problem {
+  claim never panics
   claim if fails { identical(self, old self) }
 
   edit known = @cameras.get(camera) else fail :unknown_card
@@ -118,6 +126,7 @@ export fn Register.withdraw_card(edit self, camera: Str, span: Span) fails Probl
 
 // Replaces all of a camera's outages. They may overlap, and may come before its cards do.
 export fn Register.set_outages(edit self, camera: Str, outages: [Span]) fails Problem {
+  claim never panics
   claim if succeeds {
     @cameras.get(camera) is some(known) and known.outages == outages
   }
@@ -131,6 +140,7 @@ export fn Register.set_outages(edit self, camera: Str, outages: [Span]) fails Pr
 
 // Replaces all of a camera's clock checks. They may be in any order.
 export fn Register.set_clock_checks(edit self, camera: Str, checks: [ClockCheck]) fails Problem {
+  claim never panics
   claim if fails { identical(self, old self) }
 
   if camera.is_empty() { fail :empty_name }
@@ -140,6 +150,7 @@ export fn Register.set_clock_checks(edit self, camera: Str, checks: [ClockCheck]
 
 // Records a volunteer's tag for a photograph, in place of any that they gave it before.
 export fn Register.vote(edit self, photo: Str, volunteer: Str, tag: Tag) fails Problem {
+  claim never panics
   claim if succeeds { @votes_on(photo).has(Vote { volunteer, tag }) }
   claim if fails { identical(self, old self) }
 
@@ -150,6 +161,7 @@ export fn Register.vote(edit self, photo: Str, volunteer: Str, tag: Tag) fails P
 
 // Takes back a volunteer's vote on a photograph, if they gave one.
 export fn Register.withdraw_vote(edit self, photo: Str, volunteer: Str) {
+  claim never panics
   claim not @votes_on(photo).any(vote => vote.volunteer == volunteer)
 
   if edit @ballots.get(photo) is some(ballot) { ballot.withdraw(volunteer) }
@@ -160,10 +172,14 @@ fn Register.votes_on(self, photo: Str) -> [Vote] {
 }
 
 fn Register.camera_of(self, photo: Photo) -> read Camera {
-  @cameras.get(photo.camera) else panic("a photograph's camera is added with its card")
+  proved require @cameras.has(photo.camera)
+
+  @cameras[photo.camera]
 }
 
-fn Register.true_time(self, photo: Photo) -> Int {
+fn Register.true_time(self, photo: Photo) -> TrueTime {
+  proved require @cameras.has(photo.camera) and photo.card.is_valid()
+
   @camera_of(photo).clock.true_time(photo.stamp, photo.card)
 }
 
@@ -185,6 +201,7 @@ spec fn Register.is_settled(self, photo: Str, agreement: Agreement) -> Bool {
 
 // Returns the photographs whose votes don't settle them, in order of camera and time.
 export fn Register.needs_opinion(self, agreement: Agreement) -> List<Unsettled> fails Problem {
+  claim never panics
   claim succeeds == agreement.is_valid()
   claim if succeeds {
     every id: Text {
@@ -238,6 +255,7 @@ spec fn Register.bears_out(
 
 // Returns every visit, in order of camera, species and time.
 export fn Register.visits(self, rules: Rules) -> List<Visit> fails Problem {
+  claim never panics
   claim succeeds == (rules.agreement.is_valid() and rules.quiet_gap > 0)
 
   // A photograph with a settled species is in exactly one visit, and no other is in any.

@@ -2,7 +2,7 @@
 
 import ./drift { Drift, Reading }
 import ./problems { Problem }
-import ./spans { Span, Time, earliest_time, latest_time }
+import ./spans { Span, Time, TrueTime, earliest_time, latest_time }
 
 // At the true time `actual`, the camera's clock said `shown`.
 pub data ClockCheck {
@@ -18,8 +18,21 @@ const all_time = Span { start: earliest_time - 1, end: latest_time + 1 }
 // The clock from one time that it was set until the next.
 data Setting { span: Span, drift: Drift = Drift() }
 
-// Between them the settings cover all time, in order.
 pub type CameraClock { settings: List<Setting> = [Setting { span: all_time }] }
+  claim fill_time(@settings, all_time.end)
+
+// The settings are in order, and one or another has each time before the end.
+spec fn fill_time(settings: [Setting], end: Int) -> Bool {
+  (every setting in settings {
+    all_time.start <= setting.span.start < setting.span.end <= end
+  })
+    and (every j in 0..settings.size {
+      every i in 0..j { settings[i].span.end <= settings[j].span.start }
+    })
+    and every time in all_time.start..end {
+      any setting in settings { setting.span.has(time) }
+    }
+}
 
 // A clock that has never been checked is taken to be right.
 pub fn CameraClock.new() -> CameraClock { CameraClock {} }
@@ -33,6 +46,9 @@ pub fn CameraClock.of(checks: [ClockCheck]) -> CameraClock fails Problem {
   var settings = List<Setting>()
   var current = Setting { span: all_time }
   for check in in_order {
+    invariant fill_time(settings, current.span.start)
+    invariant all_time.start <= current.span.start < current.span.end == all_time.end
+
     actual = Time.of(check.actual) else fail :invalid_time
     shown = Time.of(check.shown) else fail :invalid_time
 
@@ -54,11 +70,15 @@ pub fn CameraClock.of(checks: [ClockCheck]) -> CameraClock fails Problem {
 //
 // A clock that's been set can show the same stamp twice, so the card decides which setting made it.
 // If the clock was set with the card in, the setting that fits best is used, or at a tie the first.
-pub fn CameraClock.true_time(self, stamp: Time, card: Span) -> Int {
+pub fn CameraClock.true_time(self, stamp: Time, card: Span) -> TrueTime {
   require card.is_valid()
+  claim never panics
 
-  var best: (Int, Int)? = none
-  for setting in @settings {
+  prove any setting in @settings { setting.span.has(card.start) }
+  var best: (TrueTime, Int)? = none
+  for at, setting in @settings {
+    invariant (best is none) == every each in @settings[..at] { not each.span.overlaps(card) }
+
     if not setting.span.overlaps(card) { continue }
     time = setting.drift.true_time(stamp)
     misfit = max(setting.span.distance_to(time), card.distance_to(time))
@@ -66,6 +86,6 @@ pub fn CameraClock.true_time(self, stamp: Time, card: Span) -> Int {
     best = (time, misfit)
   }
 
-  (time, _) = best else panic("the settings cover all time")
+  (time, _) = best else never
   time
 }

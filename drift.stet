@@ -1,6 +1,6 @@
 // Turns a camera's stamps into true times, over a stretch in which nobody set its clock.
 
-import ./spans { Time }
+import ./spans { Time, TrueTime }
 
 // At the true time `actual`, the camera's clock said `shown`.
 pub data Reading { actual: Time, shown: Time }
@@ -33,7 +33,7 @@ pub fn Drift.add(edit self, reading: Reading) -> Bool {
 
 // Between two readings the clock is taken to drift steadily. Outside them its error is held as it
 // was at the nearest, since two readings made close together would project a wild rate.
-pub fn Drift.true_time(self, stamp: Time) -> Int {
+pub fn Drift.true_time(self, stamp: Time) -> TrueTime {
   claim if @readings.is_empty() { result == stamp }
 
   // A photograph stays on its own side of each check, and one taken at a check gets its time.

@@ -6,6 +6,10 @@ export const latest_time = 253_402_300_799
 
 pub type Time = Int where earliest_time <= it <= latest_time
 
+// A stamp that's been corrected. A clock's error can be as long as the whole calendar.
+pub type TrueTime = Int
+  where 2 * earliest_time - latest_time <= it <= 2 * latest_time - earliest_time
+
 pub fn is_time(time: Int) -> Bool { earliest_time <= time <= latest_time }
 
 // A stretch of time, which includes its start and not its end.

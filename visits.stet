@@ -1,9 +1,11 @@
 // Groups photographs of one species at one camera into visits, which quiet gaps separate.
 
+import ./spans { TrueTime }
+
 // A photograph in a visit, with its true time.
 pub data Shot {
   photo: Text,
-  time: Int,
+  time: TrueTime,
   // The camera held a card at that time, and wasn't out of action.
   in_working_time: Bool,
 }

@@ -299,8 +299,9 @@ fn Model.tally(self, sites: [Site], stays: [Stay], period: Span) -> (Int, List<(
 fn compare(model: Model, register: Register, rules: Rules, period: Span) {
   stays = model.stays(rules)
   visits = register.visits(rules)
-  expect visits.map(v => (v.camera, v.species, v.shots.map(shot => (shot.time, copy shot.photo))))
-    == stays.map(stay => (copy stay.site.name, copy stay.seen.name, stay.shots))
+  expect visits.map(
+    v => (v.camera, v.species, v.shots.map(shot => (Int(shot.time), copy shot.photo)))
+  ) == stays.map(stay => (copy stay.site.name, copy stay.seen.name, stay.shots))
   expect visits.map(visit => visit.shots.map(shot => shot.in_working_time))
     == stays.map(stay => stay.shots.map(shot => model.is_working(stay.site, shot.0)))
 
