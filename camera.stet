@@ -14,6 +14,18 @@ pub type Camera {
 
 pub fn Camera.new() -> Camera { Camera {} }
 
+// This is the other camera with the card, which it may have had already.
+pub spec fn Camera.is_with_card(self, other: Camera, card: Span) -> Bool {
+  cards = if other.cards.has(card) { other.cards } else { other.cards + [card] }
+  @cards == cards and @outages == other.outages and identical(@clock, other.clock)
+}
+
+pub spec fn Camera.is_without_card(self, other: Camera, card: Span) -> Bool {
+  @cards == other.cards.filter(each => each != card)
+    and @outages == other.outages
+    and identical(@clock, other.clock)
+}
+
 // A card that's already known is left as it is.
 pub fn Camera.add_card(edit self, card: Span) fails Problem {
   claim if (old @cards).has(card) { succeeds and identical(self, old self) }
@@ -30,6 +42,9 @@ pub fn Camera.add_card(edit self, card: Span) fails Problem {
 }
 
 pub fn Camera.remove_card(edit self, card: Span) fails Problem {
+  claim succeeds == (old @cards).has(card)
+  claim @is_without_card(old self, card)
+
   if not @cards.has(card) { fail :unknown_card }
   @cards.retain(other => other != card)
 }

@@ -49,13 +49,53 @@ spec fn Register.holds(self, card: Card) -> Bool {
   }
 }
 
+// Whether the card is well formed, and contradicts neither itself nor the register.
+spec fn Register.accepts(self, card: Card) -> Bool {
+  not card.camera.is_empty()
+    and card.span.is_valid()
+    and (every other in @camera_named(card.camera).cards {
+      other == card.span or not other.overlaps(card.span)
+    })
+    and @accepts_frames(card, card.frames)
+}
+
+spec fn Register.accepts_frames(self, card: Card, frames: [Frame]) -> Bool {
+  every frame in frames {
+    not frame.id.is_empty()
+      and spans.is_time(frame.stamp)
+      and (if @photos.get(frame.id) is some(photo) { is_from(photo, card, frame) })
+      and every other in frames { other.id != frame.id or other.stamp == frame.stamp }
+  }
+}
+
+// A camera that the register hasn't heard of is like one with no cards, outages or clock checks.
+spec fn Register.camera_named(self, name: Str) -> Camera { @cameras.get(name) else Camera() }
+
+// No vote has changed, and nor has any camera but this one.
+spec fn Register.keeps_the_rest(self, before: Register, camera: Str) -> Bool {
+  identical(@ballots, before.ballots) and every other: Text {
+    other == camera or identical(@cameras.get(other), before.cameras.get(other))
+  }
+}
+
 // Records a card, and returns how many of its photographs are new. A card may come in several
 // parts, each with the same camera and span.
 export fn Register.upload(edit self, card: Card) -> Int fails Problem {
   claim never panics
+  claim succeeds == (old self).accepts(card)
   claim if succeeds { @holds(card) and result == @photos.size - old @photos.size }
   claim if fails or (old self).holds(card) { identical(self, old self) }
+
+  // It adds nothing else, and takes nothing away.
   claim every id, photo in old @photos { @photos.get(id) == photo }
+  claim every id, _ in @photos {
+    (old @photos).has(id) or any frame in card.frames { frame.id == id }
+  }
+
+  claim @keeps_the_rest(old self, card.camera)
+  claim if succeeds {
+    @camera_named(card.camera).is_with_card((old self).camera_named(card.camera), card.span)
+  }
 
   if card.camera.is_empty() { fail :empty_name }
   if not card.span.is_valid() { fail :invalid_span }
@@ -78,10 +118,12 @@ fn add_all(edit photos: Map<Text, Photo>, fresh: Map<Text, Photo>) {
 
 // Checks each of a card's frames, and returns those that the register doesn't have.
 fn Register.new_photos(self, card: Card) -> Map<Text, Photo> fails Problem {
+  claim succeeds == @accepts_frames(card, card.frames)
   claim if succeeds { @are_new_photos(result, card, card.frames) }
 
   var fresh = Map<Text, Photo>()
   for at, frame in card.frames {
+    invariant @accepts_frames(card, card.frames[..at])
     invariant @are_new_photos(fresh, card, card.frames[..at])
 
     if frame.id.is_empty() { fail :empty_name }
@@ -117,7 +159,22 @@ spec fn Register.are_new_photos(
 // Their votes count again when they come back.
 export fn Register.withdraw_card(edit self, camera: Str, span: Span) fails Problem {
   claim never panics
+  claim succeeds == has_card(old @cameras, camera, span)
   claim if fails { identical(self, old self) }
+
+  // It takes that card and the photographs on it, and nothing else.
+  claim @camera_named(camera).is_without_card((old self).camera_named(camera), span)
+  claim every id: Text {
+    @photos.get(id)
+      == if (old @photos).get(id) is some(photo)
+          and (photo.camera != camera or photo.card != span) {
+            photo
+          } else {
+            none
+          }
+  }
+
+  claim @keeps_the_rest(old self, camera)
 
   edit known = @cameras.get(camera) else fail :unknown_card
   known.remove_card(span)
@@ -127,11 +184,16 @@ export fn Register.withdraw_card(edit self, camera: Str, span: Span) fails Probl
 // Replaces all of a camera's outages. They may overlap, and may come before its cards do.
 export fn Register.set_outages(edit self, camera: Str, outages: [Span]) fails Problem {
   claim never panics
+  claim succeeds == (not camera.is_empty() and every outage in outages { outage.is_valid() })
+  claim if fails { identical(self, old self) }
   claim if succeeds {
     @cameras.get(camera) is some(known) and known.outages == outages
   }
 
-  claim if fails { identical(self, old self) }
+  spec before = (old self).camera_named(camera)
+  claim @camera_named(camera).cards == before.cards
+    and identical(@camera_named(camera).clock, before.clock)
+  claim identical(@photos, old @photos) and @keeps_the_rest(old self, camera)
 
   if camera.is_empty() { fail :empty_name }
   if not outages.all(outage => outage.is_valid()) { fail :invalid_span }
@@ -143,6 +205,16 @@ export fn Register.set_clock_checks(edit self, camera: Str, checks: [ClockCheck]
   claim never panics
   claim if fails { identical(self, old self) }
 
+  // Nothing is left of the earlier checks.
+  claim if succeeds {
+    identical(@camera_named(camera).clock, CameraClock.of(checks))
+  }
+
+  spec before = (old self).camera_named(camera)
+  claim @camera_named(camera).cards == before.cards
+    and @camera_named(camera).outages == before.outages
+  claim identical(@photos, old @photos) and @keeps_the_rest(old self, camera)
+
   if camera.is_empty() { fail :empty_name }
   clock = CameraClock.of(checks)
   @cameras.get_or_insert(camera, Camera()).clock = clock
@@ -151,8 +223,13 @@ export fn Register.set_clock_checks(edit self, camera: Str, checks: [ClockCheck]
 // Records a volunteer's tag for a photograph, in place of any that they gave it before.
 export fn Register.vote(edit self, photo: Str, volunteer: Str, tag: Tag) fails Problem {
   claim never panics
-  claim if succeeds { @votes_on(photo).has(Vote { volunteer, tag }) }
+  claim succeeds == ((old @photos).has(photo) and not volunteer.is_empty() and tag != :species(""))
   claim if fails { identical(self, old self) }
+  claim if succeeds {
+    @votes_on(photo) == (old self).votes_of_others(photo, volunteer) + [Vote { volunteer, tag }]
+  }
+
+  claim @keeps_all_but_votes_on(old self, photo)
 
   if volunteer.is_empty() or tag == :species("") { fail :empty_name }
   if not @photos.has(photo) { fail :unknown_photo(photo) }
@@ -163,8 +240,20 @@ export fn Register.vote(edit self, photo: Str, volunteer: Str, tag: Tag) fails P
 export fn Register.withdraw_vote(edit self, photo: Str, volunteer: Str) {
   claim never panics
   claim not @votes_on(photo).any(vote => vote.volunteer == volunteer)
+  claim @votes_on(photo) == (old self).votes_of_others(photo, volunteer)
+  claim @keeps_all_but_votes_on(old self, photo)
 
   if edit @ballots.get(photo) is some(ballot) { ballot.withdraw(volunteer) }
+}
+
+spec fn Register.votes_of_others(self, photo: Str, volunteer: Str) -> [Vote] {
+  @votes_on(photo).filter(vote => vote.volunteer != volunteer)
+}
+
+spec fn Register.keeps_all_but_votes_on(self, before: Register, photo: Str) -> Bool {
+  identical(@cameras, before.cameras)
+    and identical(@photos, before.photos)
+    and every other: Text { other == photo or @votes_on(other) == before.votes_on(other) }
 }
 
 fn Register.votes_on(self, photo: Str) -> [Vote] {

@@ -23,7 +23,13 @@ pub fn Span.has(self, time: Int) -> Bool {
   @start <= time and time < @end
 }
 
-pub fn Span.overlaps(self, other: Span) -> Bool { max(@start, other.start) < min(@end, other.end) }
+pub fn Span.overlaps(self, other: Span) -> Bool {
+  claim result == any time: Int { @has(time) and other.has(time) }
+
+  spec first = max(@start, other.start)
+  prove if first < min(@end, other.end) { @has(first) and other.has(first) }
+  max(@start, other.start) < min(@end, other.end)
+}
 
 // Returns how many seconds a time is from the nearest one in the span.
 pub fn Span.distance_to(self, time: Int) -> Int { max(0, max(@start - time, time - (@end - 1))) }
