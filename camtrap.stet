@@ -5,7 +5,7 @@
 // input is a Problem and never stops a call.
 
 import ./camera { Camera }
-import ./clock { CameraClock, ClockCheck }
+import ./clock { CameraClock, ClockCheck, are_consistent }
 import ./problems { Problem }
 import ./rates { Rates }
 import ./spans { Span, Time, TrueTime }
@@ -203,6 +203,7 @@ export fn Register.set_outages(edit self, camera: Str, outages: [Span]) fails Pr
 // Replaces all of a camera's clock checks. They may be in any order.
 export fn Register.set_clock_checks(edit self, camera: Str, checks: [ClockCheck]) fails Problem {
   claim never panics
+  claim succeeds == (not camera.is_empty() and are_consistent(checks))
   claim if fails { identical(self, old self) }
 
   // Nothing is left of the earlier checks.

@@ -2,7 +2,7 @@
 
 import ./drift { Drift, Reading }
 import ./problems { Problem }
-import ./spans { Span, Time, TrueTime, earliest_time, latest_time }
+import ./spans { Span, Time, TrueTime, earliest_time, is_time, latest_time }
 
 // At the true time `actual`, the camera's clock said `shown`.
 pub data ClockCheck {
@@ -34,18 +34,113 @@ spec fn fill_time(settings: [Setting], end: Int) -> Bool {
     }
 }
 
+// Whether a check was made after the clock was set at this time. A clock is often read and then set
+// in the same minute, so at a tie the reading comes first.
+spec fn ClockCheck.is_after(self, set_at: Int) -> Bool {
+  @actual > set_at or (@actual == set_at and @was_set)
+}
+
+spec fn ClockCheck.is_in(self, setting: Span) -> Bool {
+  @is_after(setting.start) and not @is_after(setting.end)
+}
+
+spec fn ClockCheck.is_reading(self, reading: Reading) -> Bool {
+  @actual == reading.actual and @shown == reading.shown
+}
+
+// It starts when the clock was set and lasts until the next time, and its readings are the checks
+// that were made meanwhile.
+spec fn Setting.follows(self, checks: [ClockCheck]) -> Bool {
+  (@span.start == all_time.start
+      or any check in checks { check.was_set and check.actual == @span.start })
+    and (@span.end == all_time.end
+      or any check in checks { check.was_set and check.actual == @span.end })
+    and (every check in checks {
+      not (check.was_set and @span.start < check.actual < @span.end)
+    })
+    and (every check in checks {
+      if check.is_in(@span) {
+        any reading in @drift.readings { check.is_reading(reading) }
+      }
+    })
+    and every reading in @drift.readings {
+      any check in checks { check.is_in(@span) and check.is_reading(reading) }
+    }
+}
+
+pub spec fn CameraClock.follows(self, checks: [ClockCheck]) -> Bool {
+  every setting in @settings { setting.follows(checks) }
+}
+
+// Each check is in the calendar, and the clock ran forward between any two unless it was set.
+pub spec fn are_consistent(checks: [ClockCheck]) -> Bool {
+  every a in checks {
+    is_time(a.actual) and is_time(a.shown) and every b in checks {
+      a == b or was_set_between(checks, a, b) or runs_forward(a, b) or runs_forward(b, a)
+    }
+  }
+}
+
+spec fn was_set_between(checks: [ClockCheck], a: ClockCheck, b: ClockCheck) -> Bool {
+  any check in checks {
+    check.was_set and a.is_after(check.actual) != b.is_after(check.actual)
+  }
+}
+
+spec fn runs_forward(a: ClockCheck, b: ClockCheck) -> Bool {
+  a.actual < b.actual and a.shown < b.shown
+}
+
 // A clock that has never been checked is taken to be right.
-pub fn CameraClock.new() -> CameraClock { CameraClock {} }
+pub fn CameraClock.new() -> CameraClock {
+  claim result.follows([])
+
+  CameraClock {}
+}
 
 // The checks may be in any order, and may repeat.
 pub fn CameraClock.of(checks: [ClockCheck]) -> CameraClock fails Problem {
-  // A clock is often read and then set in the same minute, so at a tie the reading comes first.
+  claim succeeds == are_consistent(checks)
+  claim if succeeds { result.follows(checks) }
+
   var in_order = checks.sorted_by(check => (check.actual, check.was_set, check.shown))
   in_order.dedup()
+  proof order_is_ignored(checks, in_order)
+  CameraClock.of_sorted(in_order)
+}
+
+proof fn order_is_ignored(a: [ClockCheck], b: [ClockCheck]) {
+  require (every check in a { b.has(check) }) and every check in b { a.has(check) }
+  claim are_consistent(a) == are_consistent(b)
+  claim every setting: Setting { setting.follows(a) == setting.follows(b) }
+
+  prove every x: ClockCheck {
+    every y: ClockCheck { was_set_between(a, x, y) == was_set_between(b, x, y) }
+  }
+}
+
+spec fn comes_before(a: ClockCheck, b: ClockCheck) -> Bool {
+  (a.actual, a.was_set, a.shown) < (b.actual, b.was_set, b.shown)
+}
+
+fn CameraClock.of_sorted(checks: [ClockCheck]) -> CameraClock fails Problem {
+  proved require every j in 0..checks.size {
+    every i in 0..j { comes_before(checks[i], checks[j]) }
+  }
+
+  claim succeeds == are_consistent(checks)
+  claim if succeeds { result.follows(checks) }
 
   var settings = List<Setting>()
   var current = Setting { span: all_time }
-  for check in in_order {
+  for at, check in checks {
+    invariant every each in checks[at..] {
+      each.is_after(current.span.start) or not is_time(each.actual)
+    }
+
+    invariant every setting in settings { setting.follows(checks[..at]) }
+    invariant current.follows(checks[..at])
+    invariant are_consistent(checks[..at])
     invariant fill_time(settings, current.span.start)
     invariant all_time.start <= current.span.start < current.span.end == all_time.end
 
