@@ -273,6 +273,15 @@ fn Register.true_time(self, photo: Photo) -> TrueTime {
   @camera_of(photo).clock.true_time(photo.stamp, photo.card)
 }
 
+// Whether this is the photograph's camera, and the time that its clock gives for the stamp and
+// card.
+spec fn Register.was_taken(self, id: Str, camera: Str, time: Int) -> Bool {
+  @photos.get(id) is some(photo)
+    and photo.camera == camera
+    and @cameras.get(camera) is some(known)
+    and time == known.clock.true_time(photo.stamp, photo.card)
+}
+
 // A photograph that needs another opinion, with its true time.
 pub data Unsettled {
   photo: Text,
@@ -297,6 +306,10 @@ export fn Register.needs_opinion(self, agreement: Agreement) -> List<Unsettled> 
     every id: Text {
       result.any(each => each.photo == id) == (@photos.has(id) and not @is_settled(id, agreement))
     }
+  }
+
+  claim if succeeds {
+    every each in result { @was_taken(each.photo, each.camera, each.time) }
   }
 
   if not agreement.is_valid() { fail :invalid_agreement }
@@ -328,7 +341,8 @@ spec fn Register.has_species(self, photo: Str, agreement: Agreement) -> Bool {
   }
 }
 
-// Whether these are the photograph's camera and settled species, and the shot is rightly marked.
+// Whether these are the photograph's camera and settled species, and the shot is rightly timed and
+// marked.
 spec fn Register.bears_out(
   self,
   camera: Str,
@@ -336,8 +350,7 @@ spec fn Register.bears_out(
   shot: Shot,
   agreement: Agreement,
 ) -> Bool {
-  @photos.get(shot.photo) is some(photo)
-    and photo.camera == camera
+  @was_taken(shot.photo, camera, shot.time)
     and is_agreed(@votes_on(shot.photo), :species(species), agreement)
     and @cameras.get(camera) is some(known)
     and shot.in_working_time == known.is_watching(shot.time)

@@ -161,6 +161,24 @@ fn CameraClock.of_sorted(checks: [ClockCheck]) -> CameraClock fails Problem {
   CameraClock { settings }
 }
 
+// How far this setting would put a photograph from the time when it and the card were both in use.
+spec fn Setting.misfit(self, stamp: Time, card: Span) -> Int {
+  time = @drift.true_time(stamp)
+  max(0, max(max(@span.start, card.start) - time, time + 1 - min(@span.end, card.end)))
+}
+
+// This one was in use with the card, and fits better than any before it and no worse than any
+// after.
+spec fn fits_best(settings: [Setting], chosen: Int, stamp: Time, card: Span) -> Bool {
+  0 <= chosen < settings.size
+    and settings[chosen].span.overlaps(card)
+    and every at, other in settings {
+      if other.span.overlaps(card) {
+        settings[chosen].misfit(stamp, card) + Int(at < chosen) <= other.misfit(stamp, card)
+      }
+    }
+}
+
 // Returns when a photograph was really taken, given when its card was in the camera.
 //
 // A clock that's been set can show the same stamp twice, so the card decides which setting made it.
@@ -168,19 +186,30 @@ fn CameraClock.of_sorted(checks: [ClockCheck]) -> CameraClock fails Problem {
 pub fn CameraClock.true_time(self, stamp: Time, card: Span) -> TrueTime {
   require card.is_valid()
   claim never panics
+  claim any at, setting in @settings {
+    fits_best(@settings, at, stamp, card) and result == setting.drift.true_time(stamp)
+  }
 
   prove any setting in @settings { setting.span.has(card.start) }
   var best: (TrueTime, Int)? = none
+  spec var chosen = 0
   for at, setting in @settings {
     invariant (best is none) == every each in @settings[..at] { not each.span.overlaps(card) }
+    invariant if best is some((time, least)) {
+      fits_best(@settings[..at], chosen, stamp, card)
+        and time == @settings[chosen].drift.true_time(stamp)
+        and least == @settings[chosen].misfit(stamp, card)
+    }
 
     if not setting.span.overlaps(card) { continue }
     time = setting.drift.true_time(stamp)
     misfit = max(setting.span.distance_to(time), card.distance_to(time))
     if best is some((_, least)) and least <= misfit { continue }
     best = (time, misfit)
+    spec chosen = at
   }
 
   (time, _) = best else never
+  prove fits_best(@settings, chosen, stamp, card)
   time
 }

@@ -42,6 +42,20 @@ pub fn Drift.true_time(self, stamp: Time) -> TrueTime {
       and (stamp < reading.shown or result >= reading.actual)
   }
 
+  claim if @readings.first() is some(first) and stamp <= first.shown {
+    stamp - result == first.shown - first.actual
+  }
+
+  claim if @readings.last() is some(last) and stamp >= last.shown {
+    stamp - result == last.shown - last.actual
+  }
+
+  claim every i in 1..@readings.size {
+    if @readings[i - 1].shown <= stamp < @readings[i].shown {
+      is_in_step(result, stamp, @readings[i - 1], @readings[i])
+    }
+  }
+
   if @readings.is_empty() { return stamp }
 
   next = @readings.partition_point(reading => reading.shown <= stamp)
@@ -50,11 +64,19 @@ pub fn Drift.true_time(self, stamp: Time) -> TrueTime {
   interpolated(stamp, @readings[next - 1], @readings[next])
 }
 
+// The time is as far between the readings as the stamp is, rounded down to the second.
+spec fn is_in_step(time: Int, stamp: Int, before: Reading, after: Reading) -> Bool {
+  ticks = after.shown - before.shown
+  gone = (stamp - before.shown) * (after.actual - before.actual)
+  (time - before.actual) * ticks <= gone < (time + 1 - before.actual) * ticks
+}
+
 fn shifted(stamp: Time, reading: Reading) -> Int { stamp + (reading.actual - reading.shown) }
 
 fn interpolated(stamp: Time, before: Reading, after: Reading) -> Int {
   require before.shown <= stamp < after.shown, before.actual < after.actual
   claim before.actual <= result < after.actual
+  claim is_in_step(result, stamp, before, after)
 
   // The product can be too large for an Int.
   scaled = i128(stamp - before.shown) * i128(after.actual - before.actual)

@@ -32,7 +32,13 @@ pub fn Span.overlaps(self, other: Span) -> Bool {
 }
 
 // Returns how many seconds a time is from the nearest one in the span.
-pub fn Span.distance_to(self, time: Int) -> Int { max(0, max(@start - time, time - (@end - 1))) }
+pub fn Span.distance_to(self, time: Int) -> Int {
+  claim if @start < @end {
+    result == if time < @start { @start - time } else if time < @end { 0 } else { time - @end + 1 }
+  }
+
+  max(0, max(@start - time, time - (@end - 1)))
+}
 
 pub spec fn covers(spans: [Span], time: Int) -> Bool {
   any span in spans { span.start <= time < span.end }
