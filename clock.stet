@@ -1,5 +1,7 @@
 // A camera's clock through its life, in which it drifts, and now and then is set.
 
+part clock_laws
+
 import ./drift { Drift, Reading }
 import ./problems { Problem }
 import ./spans { Span, Time, TrueTime, earliest_time, is_time, latest_time }

@@ -34,6 +34,16 @@ test "a stamp that one card could have got twice is given the earlier time" {
   expect clock.true_time(1100, card(0, 2000)) == 1100
 }
 
+test "so when a clock is put back with the card in, photographs on either side can be swapped" {
+  clock = CameraClock.of([seen(1000, 1100), set(1000, 1000)])
+  (before, after) = (1090, 1050)  // They were really taken at 990 and at 1050.
+  expect [before, after].map(stamp => Int(clock.true_time(stamp, card(0, 2000)))) == [990, 950]
+
+  // Giving the card as two, which meet where the clock was set, puts that right.
+  expect clock.true_time(before, card(0, 1000)) == 990
+  expect clock.true_time(after, card(1000, 2000)) == 1050
+}
+
 test "checks that contradict each other are refused" {
   expect CameraClock.of([seen(0, 500), seen(100, 400)]) fails :clock_runs_backward(100)
   expect CameraClock.of([seen(5, 1), seen(5, 2)]) fails :clock_runs_backward(5)

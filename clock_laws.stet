@@ -1,0 +1,65 @@
+// What correcting a clock never does. These speak only of the checks that a caller gave.
+
+part of clock
+
+pub proof fn unchecked_clock_is_right(stamp: Time, card: Span) {
+  require card.is_valid()
+  claim CameraClock().true_time(stamp, card) == stamp
+  claim CameraClock.of([]).true_time(stamp, card) == stamp
+}
+
+// A photograph stays on its own side of a check, and one that was taken at the check gets its time.
+pub proof fn agrees_with_check(checks: [ClockCheck], check: ClockCheck, stamp: Time, card: Span) {
+  require card.is_valid(), checks.has(check), bears_on(checks, check, card)
+  claim if CameraClock.of(checks) returns clock {
+    time = clock.true_time(stamp, card)
+    (stamp > check.shown or time <= check.actual) and (stamp < check.shown or time >= check.actual)
+  }
+}
+
+// Nobody set the clock while the card was in, or between then and the check.
+spec fn bears_on(checks: [ClockCheck], check: ClockCheck, card: Span) -> Bool {
+  every set in checks {
+    if set.was_set {
+      if check.is_after(set.actual) { set.actual <= card.start } else { set.actual >= card.end }
+    }
+  }
+}
+
+// Two photographs keep the order of their stamps, on one card or on two.
+pub proof fn never_swaps(
+  checks: [ClockCheck],
+  earlier: Time,
+  its_card: Span,
+  later: Time,
+  other_card: Span,
+) {
+  require its_card.is_valid(), other_card.is_valid(), earlier <= later
+
+  // Nobody set the clock from when the first card went in until the last came out.
+  require not any set in checks {
+    set.was_set
+      and min(its_card.start, other_card.start) < set.actual < max(its_card.end, other_card.end)
+  }
+
+  claim if CameraClock.of(checks) returns clock {
+    clock.true_time(earlier, its_card) <= clock.true_time(later, other_card)
+  }
+
+  if CameraClock.of(checks) returns clock {
+    start = min(its_card.start, other_card.start)
+    if clock.settings.find_where(setting => setting.span.has(start)) is some(at) {
+      setting = clock.settings[at]
+      prove setting.span.end >= max(its_card.end, other_card.end)
+      one_setting_decides(clock, at, earlier, its_card)
+      one_setting_decides(clock, at, later, other_card)
+      drift.order_is_kept(setting.drift, earlier, later)
+    }
+  }
+}
+
+proof fn one_setting_decides(clock: CameraClock, at: Int, stamp: Time, card: Span) {
+  require card.is_valid(), 0 <= at < clock.settings.size
+  require clock.settings[at].span.start <= card.start and card.end <= clock.settings[at].span.end
+  claim clock.true_time(stamp, card) == clock.settings[at].drift.true_time(stamp)
+}
