@@ -410,7 +410,11 @@ fn Register.sightings(self, agreement: Agreement) -> List<Sighting> {
 // Returns the visits per working camera day in a period, for each camera and for all of them.
 export fn Register.rates(self, rules: Rules, period: Span) -> Rates fails Problem {
   claim succeeds == (period.is_valid() and rules.agreement.is_valid() and rules.quiet_gap > 0)
-  claim if succeeds { result.has_true_effort(@cameras, period) }
+  claim if succeeds {
+    result.has_true_effort(@cameras, period) and result.has_rows_for(@cameras)
+  }
+
+  claim if succeeds { result.has_true_counts(@visits(rules), period) }
 
   if not period.is_valid() { fail :invalid_span }
   Rates.of(@cameras, @visits(rules), period)

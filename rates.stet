@@ -31,9 +31,73 @@ pub data Rates {
 // A visit counts at one moment, so that it's never counted in two periods that don't overlap.
 fn counted_at(visit: Visit) -> Int? { visit.shots.first_where(shot => shot.in_working_time)?.time }
 
+// Whether the visit's first photograph in working time is in the period.
+spec fn counts_in(visit: Visit, period: Span) -> Bool {
+  any at, shot in visit.shots {
+    shot.in_working_time
+      and period.has(shot.time)
+      and every i in 0..at { not visit.shots[i].in_working_time }
+  }
+}
+
+// With no camera, these two cover all of them.
+spec fn visit_count(visits: [Visit], camera: Text?, species: Text, period: Span) -> Int {
+  visits.count(
+    visit => is_at(visit, camera) and visit.species == species and counts_in(visit, period)
+  )
+}
+
+spec fn uncounted_count(visits: [Visit], camera: Text?) -> Int {
+  visits.count(visit => is_at(visit, camera) and not visit.shots.any(shot => shot.in_working_time))
+}
+
+spec fn is_at(visit: Visit, camera: Text?) -> Bool { camera is none or camera == visit.camera }
+
 data Counts { visits: Map<Text, Int> = Map(), uncounted: Int = 0 }
 
+spec fn Counts.are_of(self, visits: [Visit], camera: Text?, period: Span) -> Bool {
+  @uncounted == uncounted_count(visits, camera) and every species: Text {
+    count = visit_count(visits, camera, species, period)
+    (@visits.get(species) else 0) == count and @visits.has(species) == (count > 0)
+  }
+}
+
+// Each species that visited has one row, with just its own visits, and no other species has any.
+spec fn Tally.has_true_counts(self, visits: [Visit], camera: Text?, period: Span) -> Bool {
+  @uncounted_visits == uncounted_count(visits, camera)
+    and (every rate in @species {
+      rate.visits == visit_count(visits, camera, rate.species, period)
+    })
+    and every name: Text {
+      @species.count(rate => rate.species == name)
+        == Int(visit_count(visits, camera, name, period) > 0)
+    }
+}
+
+pub spec fn Rates.has_true_counts(self, visits: [Visit], period: Span) -> Bool {
+  @overall.has_true_counts(visits, none, period)
+    and every row in @cameras { row.tally.has_true_counts(visits, row.camera, period) }
+}
+
+// Every camera that has a card has one row, and no other has any.
+pub spec fn Rates.has_rows_for(self, cameras: Map<Text, Camera>) -> Bool {
+  every name: Text {
+    @cameras.count(row => row.camera == name)
+      == Int(cameras.get(name) is some(camera) and not camera.cards.is_empty())
+  }
+}
+
 fn Counts.add(edit self, visit: Visit, period: Span) {
+  claim @uncounted == old @uncounted + Int(not visit.shots.any(shot => shot.in_working_time))
+  claim every species: Text {
+    @visits.get(species)
+      == if species == visit.species and counts_in(visit, period) {
+        min(((old @visits).get(species) else 0) + 1, Int.max_value())
+      } else {
+        (old @visits).get(species)
+      }
+  }
+
   match counted_at(visit) {
     some(time) => if period.has(time) { @visits.increment(visit.species) }
     none => @uncounted += 1
@@ -42,6 +106,12 @@ fn Counts.add(edit self, visit: Visit, period: Span) {
 
 // A visit only counts in a working second, so no rate divides by zero.
 fn Counts.tally(self, working_seconds: Int) -> Tally {
+  claim result.working_seconds == working_seconds and result.uncounted_visits == @uncounted
+  claim every rate in result.species { @visits.get(rate.species) == rate.visits }
+  claim every name: Text {
+    result.species.count(rate => rate.species == name) == Int(@visits.has(name))
+  }
+
   working_days = F64(working_seconds) / seconds_per_day
   var rates = @visits.map((species, visits) => SpeciesRate {
     species,
@@ -66,13 +136,16 @@ spec fn CameraTally.has_true_effort(self, cameras: Map<Text, Camera>, period: Sp
 
 pub fn Rates.of(cameras: Map<Text, Camera>, visits: [Visit], period: Span) -> Rates {
   claim result.has_true_effort(cameras, period)
-  claim every name: Text {
-    result.cameras.count(row => row.camera == name)
-      == Int(cameras.get(name) is some(camera) and not camera.cards.is_empty())
-  }
+  claim result.has_rows_for(cameras)
+  claim result.has_true_counts(visits, period)
 
   var overall = Counts {}, by_camera = Map<Text, Counts>()
-  for visit in visits {
+  for at, visit in visits {
+    invariant overall.are_of(visits[..at], none, period)
+    invariant every name: Text {
+      (by_camera.get(name) else Counts {}).are_of(visits[..at], name, period)
+    }
+
     overall.add(visit, period)
     by_camera.get_or_insert(visit.camera, Counts {}).add(visit, period)
   }
@@ -80,6 +153,12 @@ pub fn Rates.of(cameras: Map<Text, Camera>, visits: [Visit], period: Span) -> Ra
   var rows = List<CameraTally>()
   for name, camera in cameras {
     invariant every row in rows { row.has_true_effort(cameras, period) }
+    invariant every row in rows { row.tally.has_true_counts(visits, row.camera, period) }
+    invariant every other: Text {
+      if _rest.has(other) {
+        (by_camera.get(other) else Counts {}).are_of(visits, other, period)
+      }
+    }
 
     if camera.cards.is_empty() { continue }
     counts = by_camera.swap_remove(name) else Counts {}
