@@ -56,6 +56,7 @@ pub spec fn Camera.is_watching(self, time: Int) -> Bool {
 // Goes from start to end a second at a time, and counts those in which the camera was watching.
 pub spec fn Camera.seconds_watching(self, start: Int, end: Int) -> Int {
   claim 0 <= result <= max(0, end - start)
+  claim (result > 0) == any time in start..end { @is_watching(time) }
   decreases max(0, end - start)
 
   if end <= start {

@@ -7,7 +7,7 @@
 import ./camera { Camera }
 import ./clock { CameraClock, ClockCheck, are_consistent }
 import ./problems { Problem }
-import ./rates { Rates }
+import ./rates { Rates, are_rows_for }
 import ./spans { Span, Time, TrueTime }
 import ./tags { Agreement, Ballot, Tag, Vote, is_agreed }
 import ./visits { Shot, Sighting, Visit, appearances, are_grouped }
@@ -411,10 +411,13 @@ fn Register.sightings(self, agreement: Agreement) -> List<Sighting> {
 export fn Register.rates(self, rules: Rules, period: Span) -> Rates fails Problem {
   claim succeeds == (period.is_valid() and rules.agreement.is_valid() and rules.quiet_gap > 0)
   claim if succeeds {
-    result.has_true_effort(@cameras, period) and result.has_rows_for(@cameras)
+    result.has_true_effort(@cameras, period) and are_rows_for(result.cameras, @cameras)
   }
 
   claim if succeeds { result.has_true_counts(@visits(rules), period) }
+  claim if succeeds {
+    result.overall.has_true_rates() and every row in result.cameras { row.tally.has_true_rates() }
+  }
 
   if not period.is_valid() { fail :invalid_span }
   Rates.of(@cameras, @visits(rules), period)

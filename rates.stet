@@ -80,9 +80,9 @@ pub spec fn Rates.has_true_counts(self, visits: [Visit], period: Span) -> Bool {
 }
 
 // Every camera that has a card has one row, and no other has any.
-pub spec fn Rates.has_rows_for(self, cameras: Map<Text, Camera>) -> Bool {
+pub spec fn are_rows_for(rows: [CameraTally], cameras: Map<Text, Camera>) -> Bool {
   every name: Text {
-    @cameras.count(row => row.camera == name)
+    rows.count(row => row.camera == name)
       == Int(cameras.get(name) is some(camera) and not camera.cards.is_empty())
   }
 }
@@ -104,23 +104,48 @@ fn Counts.add(edit self, visit: Visit, period: Span) {
   }
 }
 
-// A visit only counts in a working second, so no rate divides by zero.
+// Each rate is its visits over the working days, which are never none.
+pub spec fn Tally.has_true_rates(self) -> Bool {
+  identical(@working_days, F64(@working_seconds) / 86_400.0) and every rate in @species {
+    @working_seconds > 0 and is_daily_rate(rate.per_day, rate.visits, @working_seconds)
+  }
+}
+
+spec fn is_daily_rate(per_day: F64, visits: Int, seconds: Int) -> Bool {
+  opaque
+  per_day.is_finite() and per_day == F64(visits) / (F64(seconds) / 86_400.0)
+}
+
+fn days(seconds: Int) -> F64 { F64(seconds) / seconds_per_day }
+
+fn daily_rate(visits: Int, seconds: Int) -> F64 {
+  claim if 0 <= visits <= 1 << 56 and seconds > 0 { is_daily_rate(result, visits, seconds) }
+
+  F64(visits) / days(seconds)
+}
+
 fn Counts.tally(self, working_seconds: Int) -> Tally {
+  proved require every _, count in @visits { 0 <= count <= 1 << 56 and working_seconds > 0 }
+  claim result.has_true_rates()
   claim result.working_seconds == working_seconds and result.uncounted_visits == @uncounted
   claim every rate in result.species { @visits.get(rate.species) == rate.visits }
   claim every name: Text {
     result.species.count(rate => rate.species == name) == Int(@visits.has(name))
   }
 
-  working_days = F64(working_seconds) / seconds_per_day
   var rates = @visits.map((species, visits) => SpeciesRate {
     species,
     visits,
-    per_day: F64(visits) / working_days,
+    per_day: daily_rate(visits, working_seconds),
   })
 
   rates.sort_by(rate => rate.species[..])
-  Tally { working_seconds, working_days, species: rates, uncounted_visits: @uncounted }
+  Tally {
+    working_seconds,
+    working_days: days(working_seconds),
+    species: rates,
+    uncounted_visits: @uncounted,
+  }
 }
 
 // Each camera is credited with just the seconds that it spent watching, and the total is theirs.
@@ -134,26 +159,49 @@ spec fn CameraTally.has_true_effort(self, cameras: Map<Text, Camera>, period: Sp
     and @tally.working_seconds == camera.seconds_watching(period.start, period.end)
 }
 
+// The visit's camera has a card, and was watching at each shot that's marked as in working time.
+pub spec fn was_watched(visit: Visit, cameras: Map<Text, Camera>) -> Bool {
+  cameras.get(visit.camera) is some(camera)
+    and not camera.cards.is_empty()
+    and every shot in visit.shots { shot.in_working_time == camera.is_watching(shot.time) }
+}
+
 pub fn Rates.of(cameras: Map<Text, Camera>, visits: [Visit], period: Span) -> Rates {
+  // So a visit only counts in a working second, and no rate divides by zero.
+  proved require every visit in visits { was_watched(visit, cameras) }
   claim result.has_true_effort(cameras, period)
-  claim result.has_rows_for(cameras)
+  claim are_rows_for(result.cameras, cameras)
+  claim result.overall.has_true_rates()
+    and every row in result.cameras { row.tally.has_true_rates() }
   claim result.has_true_counts(visits, period)
 
-  var overall = Counts {}, by_camera = Map<Text, Counts>()
-  for at, visit in visits {
-    invariant overall.are_of(visits[..at], none, period)
-    invariant every name: Text {
-      (by_camera.get(name) else Counts {}).are_of(visits[..at], name, period)
-    }
-
-    overall.add(visit, period)
-    by_camera.get_or_insert(visit.camera, Counts {}).add(visit, period)
+  rows = camera_rows(cameras, visits, period)
+  total_seconds = rows.sum(row => row.tally.working_seconds)
+  prove every visit in visits {
+    if counts_in(visit, period) { total_seconds > 0 }
+  } by {
+    counted_visit_was_watched(visit, cameras, period)
+    total_has_camera(rows, cameras, visit.camera, period)
   }
 
-  var rows = List<CameraTally>()
+  var overall = Counts {}
+  for at, visit in visits {
+    invariant overall.are_of(visits[..at], none, period)
+
+    overall.add(visit, period)
+  }
+
+  Rates { cameras: rows, overall: overall.tally(total_seconds) }
+}
+
+fn camera_rows(cameras: Map<Text, Camera>, visits: [Visit], period: Span) -> List<CameraTally> {
+  proved require every visit in visits { was_watched(visit, cameras) }
+  claim are_rows_for(result, cameras)
+  claim every row in result { row.is_true(cameras, visits, period) }
+
+  var by_camera = counts_by_camera(visits, period), rows = List<CameraTally>()
   for name, camera in cameras {
-    invariant every row in rows { row.has_true_effort(cameras, period) }
-    invariant every row in rows { row.tally.has_true_counts(visits, row.camera, period) }
+    invariant every row in rows { row.is_true(cameras, visits, period) }
     invariant every other: Text {
       if _rest.has(other) {
         (by_camera.get(other) else Counts {}).are_of(visits, other, period)
@@ -166,6 +214,50 @@ pub fn Rates.of(cameras: Map<Text, Camera>, visits: [Visit], period: Span) -> Ra
   }
 
   rows.sort_by(row => row.camera[..])
-  total_seconds = rows.sum(row => row.tally.working_seconds)
-  Rates { cameras: rows, overall: overall.tally(total_seconds) }
+  rows
+}
+
+spec fn CameraTally.is_true(
+  self,
+  cameras: Map<Text, Camera>,
+  visits: [Visit],
+  period: Span,
+) -> Bool {
+  @has_true_effort(cameras, period)
+    and @tally.has_true_counts(visits, @camera, period)
+    and @tally.has_true_rates()
+}
+
+fn counts_by_camera(visits: [Visit], period: Span) -> Map<Text, Counts> {
+  claim every name: Text {
+    (result.get(name) else Counts {}).are_of(visits, name, period)
+  }
+
+  var by_camera = Map<Text, Counts>()
+  for at, visit in visits {
+    invariant every name: Text {
+      (by_camera.get(name) else Counts {}).are_of(visits[..at], name, period)
+    }
+
+    by_camera.get_or_insert(visit.camera, Counts {}).add(visit, period)
+  }
+
+  by_camera
+}
+
+proof fn counted_visit_was_watched(visit: Visit, cameras: Map<Text, Camera>, period: Span) {
+  require was_watched(visit, cameras), counts_in(visit, period)
+  claim cameras[visit.camera].seconds_watching(period.start, period.end) > 0
+}
+
+proof fn total_has_camera(
+  rows: [CameraTally],
+  cameras: Map<Text, Camera>,
+  name: Text,
+  period: Span,
+) {
+  require rows.count(row => row.camera == name) > 0, cameras.has(name)
+  require every row in rows { row.has_true_effort(cameras, period) }
+  claim rows.sum(row => row.tally.working_seconds)
+    >= cameras[name].seconds_watching(period.start, period.end)
 }
