@@ -1,5 +1,7 @@
 // Visits per working camera day.
 
+part rates_laws
+
 import ./camera { Camera }
 import ./spans { Span }
 import ./visits { Visit }
@@ -243,21 +245,4 @@ fn counts_by_camera(visits: [Visit], period: Span) -> Map<Text, Counts> {
   }
 
   by_camera
-}
-
-proof fn counted_visit_was_watched(visit: Visit, cameras: Map<Text, Camera>, period: Span) {
-  require was_watched(visit, cameras), counts_in(visit, period)
-  claim cameras[visit.camera].seconds_watching(period.start, period.end) > 0
-}
-
-proof fn total_has_camera(
-  rows: [CameraTally],
-  cameras: Map<Text, Camera>,
-  name: Text,
-  period: Span,
-) {
-  require rows.count(row => row.camera == name) > 0, cameras.has(name)
-  require every row in rows { row.has_true_effort(cameras, period) }
-  claim rows.sum(row => row.tally.working_seconds)
-    >= cameras[name].seconds_watching(period.start, period.end)
 }
