@@ -304,7 +304,8 @@ export fn Register.needs_opinion(self, agreement: Agreement) -> List<Unsettled> 
   claim succeeds == agreement.is_valid()
   claim if succeeds {
     every id: Text {
-      result.any(each => each.photo == id) == (@photos.has(id) and not @is_settled(id, agreement))
+      result.count(each => each.photo == id)
+        == Int(@photos.has(id) and not @is_settled(id, agreement))
     }
   }
 
@@ -316,6 +317,11 @@ export fn Register.needs_opinion(self, agreement: Agreement) -> List<Unsettled> 
 
   var unsettled = List<Unsettled>()
   for id, photo in @photos {
+    invariant every other: Text {
+      unsettled.count(each => each.photo == other)
+        == Int(@photos.has(other) and not _rest.has(other) and not @is_settled(other, agreement))
+    }
+
     votes = @votes_on(id)
     if tags.settled_tag(votes, agreement) is not none { continue }
     unsettled.push(Unsettled {

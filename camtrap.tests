@@ -1,4 +1,5 @@
 import ./rates { SpeciesRate }
+import ./spans { earliest_time, latest_time }
 
 fn span(start: Int, end: Int) -> Span { Span { start, end } }
 
@@ -162,6 +163,11 @@ test "a photograph taken in an outage, or outside its card's dates, is still in 
 
 expect Register().visits(Rules { ..rules, quiet_gap: 0 }) fails :invalid_quiet_gap
 
+expect Register().visits(Rules {
+  ..rules,
+  agreement: Agreement { ..two_agree, min_votes: 0 },
+}) fails :invalid_agreement
+
 const day = 86_400
 
 test "a rate divides by working days, and a camera that saw nothing adds its days" {
@@ -197,3 +203,23 @@ test "a camera that never worked has no rate, and its visits are reported as unc
 }
 
 expect Register().rates(rules, span(5, 5)) fails :invalid_span
+
+test "a card may last the whole calendar, and no longer" {
+  var register = Register()
+  (start, end) = each((earliest_time - 1, latest_time), (earliest_time, latest_time + 1))
+  expect register.upload(card("oak", start, end, [])) fails :invalid_span
+
+  register.upload_deer(card("oak", earliest_time, latest_time, [earliest_time, latest_time]))
+  tally = register.rates(rules, span(earliest_time, latest_time)).overall
+  expect tally.working_seconds == latest_time - earliest_time
+  expect tally.species.map(rate => rate.visits) == [1] and tally.uncounted_visits == 1
+}
+
+test "a clock that's wrong by the whole calendar still gives each photograph a time" {
+  var register = Register()
+  register.upload_deer(card("oak", 0, 100, [earliest_time, latest_time]))
+  (actual, shown) = each((earliest_time, latest_time), (latest_time, earliest_time))
+  register.set_clock_checks("oak", [ClockCheck { actual, shown }])
+  expect register.visit_times()
+    == [[earliest_time + actual - shown], [latest_time + actual - shown]]
+}
