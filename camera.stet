@@ -12,7 +12,11 @@ pub type Camera {
   // A camera holds one card at a time.
   claim every time: Int { depth(@cards, time) <= 1 }
 
-pub fn Camera.new() -> Camera { Camera {} }
+pub fn Camera.new() -> Camera {
+  claim result.cards.is_empty() and result.outages.is_empty() and result.clock.follows([])
+
+  Camera {}
+}
 
 // This is the other camera with the card, which it may have had already.
 pub spec fn Camera.is_with_card(self, other: Camera, card: Span) -> Bool {

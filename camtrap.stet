@@ -36,7 +36,11 @@ spec fn has_card(cameras: Map<Text, Camera>, name: Str, span: Span) -> Bool {
   cameras.get(name) is some(camera) and camera.cards.has(span)
 }
 
-export fn Register.new() -> Register { Register {} }
+export fn Register.new() -> Register {
+  claim result.cameras.is_empty() and result.photos.is_empty() and result.ballots.is_empty()
+
+  Register {}
+}
 
 spec fn is_from(photo: Photo, card: Card, frame: Frame) -> Bool {
   photo.camera == card.camera and photo.card == card.span and photo.stamp == frame.stamp
@@ -258,6 +262,8 @@ spec fn Register.keeps_all_but_votes_on(self, before: Register, photo: Str) -> B
 }
 
 fn Register.votes_on(self, photo: Str) -> [Vote] {
+  claim if @ballots.has(photo) { result == @ballots[photo].votes } else { result.is_empty() }
+
   if @ballots.get(photo) is some(ballot) { ballot.votes[..] } else { [] }
 }
 

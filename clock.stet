@@ -111,16 +111,6 @@ pub fn CameraClock.of(checks: [ClockCheck]) -> CameraClock fails Problem {
   CameraClock.of_sorted(in_order)
 }
 
-proof fn order_is_ignored(a: [ClockCheck], b: [ClockCheck]) {
-  require (every check in a { b.has(check) }) and every check in b { a.has(check) }
-  claim are_consistent(a) == are_consistent(b)
-  claim every setting: Setting { setting.follows(a) == setting.follows(b) }
-
-  prove every x: ClockCheck {
-    every y: ClockCheck { was_set_between(a, x, y) == was_set_between(b, x, y) }
-  }
-}
-
 spec fn comes_before(a: ClockCheck, b: ClockCheck) -> Bool {
   (a.actual, a.was_set, a.shown) < (b.actual, b.was_set, b.shown)
 }
@@ -169,8 +159,7 @@ spec fn Setting.misfit(self, stamp: Time, card: Span) -> Int {
   max(0, max(max(@span.start, card.start) - time, time + 1 - min(@span.end, card.end)))
 }
 
-// This one was in use with the card, and fits better than any before it and no worse than any
-// after.
+// The chosen setting was in use with the card, and is the first of those that fit best.
 spec fn fits_best(settings: [Setting], chosen: Int, stamp: Time, card: Span) -> Bool {
   0 <= chosen < settings.size
     and settings[chosen].span.overlaps(card)

@@ -1,4 +1,5 @@
-// What correcting a clock never does. These speak only of the checks that a caller gave.
+// What correcting a clock never does. The public laws speak only of the checks that a caller gave,
+// and the lemmas come last.
 
 part of clock
 
@@ -62,4 +63,14 @@ proof fn one_setting_decides(clock: CameraClock, at: Int, stamp: Time, card: Spa
   require card.is_valid(), 0 <= at < clock.settings.size
   require clock.settings[at].span.start <= card.start and card.end <= clock.settings[at].span.end
   claim clock.true_time(stamp, card) == clock.settings[at].drift.true_time(stamp)
+}
+
+proof fn order_is_ignored(a: [ClockCheck], b: [ClockCheck]) {
+  require (every check in a { b.has(check) }) and every check in b { a.has(check) }
+  claim are_consistent(a) == are_consistent(b)
+  claim every setting: Setting { setting.follows(a) == setting.follows(b) }
+
+  prove every x: ClockCheck {
+    every y: ClockCheck { was_set_between(a, x, y) == was_set_between(b, x, y) }
+  }
 }

@@ -10,12 +10,20 @@ pub type Time = Int where earliest_time <= it <= latest_time
 pub type TrueTime = Int
   where 2 * earliest_time - latest_time <= it <= 2 * latest_time - earliest_time
 
-pub fn is_time(time: Int) -> Bool { earliest_time <= time <= latest_time }
+pub fn is_time(time: Int) -> Bool {
+  claim result == (Time.of(time) is not none)
+
+  earliest_time <= time <= latest_time
+}
 
 // A stretch of time, which includes its start and not its end.
 pub data Span { start: Int, end: Int }
 
-pub fn Span.is_valid(self) -> Bool { is_time(@start) and is_time(@end) and @start < @end }
+pub fn Span.is_valid(self) -> Bool {
+  claim result == (earliest_time <= @start < @end <= latest_time)
+
+  is_time(@start) and is_time(@end) and @start < @end
+}
 
 pub fn Span.has(self, time: Int) -> Bool {
   claim result == (@start <= time < @end)
