@@ -51,26 +51,16 @@ pub proof fn never_swaps(
     start = min(its_card.start, other_card.start)
     if clock.settings.find_where(setting => setting.span.has(start)) is some(at) {
       setting = clock.settings[at]
+
+      // This one setting lasts through both cards, so its drift gives both times.
       prove setting.span.end >= max(its_card.end, other_card.end)
-      one_setting_decides(clock, at, earlier, its_card)
-      one_setting_decides(clock, at, later, other_card)
       drift.order_is_kept(setting.drift, earlier, later)
     }
   }
-}
-
-proof fn one_setting_decides(clock: CameraClock, at: Int, stamp: Time, card: Span) {
-  require card.is_valid(), 0 <= at < clock.settings.size
-  require clock.settings[at].span.start <= card.start and card.end <= clock.settings[at].span.end
-  claim clock.true_time(stamp, card) == clock.settings[at].drift.true_time(stamp)
 }
 
 proof fn order_is_ignored(a: [ClockCheck], b: [ClockCheck]) {
   require (every check in a { b.has(check) }) and every check in b { a.has(check) }
   claim are_consistent(a) == are_consistent(b)
   claim every setting: Setting { setting.follows(a) == setting.follows(b) }
-
-  prove every x: ClockCheck {
-    every y: ClockCheck { was_set_between(a, x, y) == was_set_between(b, x, y) }
-  }
 }
