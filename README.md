@@ -74,28 +74,62 @@ photographs and two million votes, filling it took 4 seconds, each report took 2
 process peaked at 1.5 GB.
 
 ## What's proved
-These hold for every call of the Stet library that returns.
+These hold for every call of the Stet library that returns. The proofs stop at its C interface, so
+none covers the Go wrapper.
+
+**Visits and tags**
 - Each photograph with a settled species is in exactly one visit, for that species and its own
   camera. No other photograph is in any.
 - Within a visit, each photograph follows the last by less than the quiet gap. Two visits of one
   species to one camera are at least the gap apart.
-- After an upload succeeds, the register holds that card and its photographs. Uploading a card that
-  it holds leaves it exactly as it was, and so does any change that's refused.
-- A camera's working seconds are exactly those of the period in which it held a card and had no
-  outage, each counted once. The overall figure is their sum.
 - A tag is only settled with the votes and the share that you ask for, and more votes than all
   others together. Nobody has two votes on a photograph. The photographs that need another opinion
-  are exactly those with no such tag.
-- While nobody sets a clock, correcting for its drift agrees with each of its readings, and never
-  puts a later stamp before an earlier one.
+  are exactly those with no such tag, each listed once.
+
+**Rates**
+- Each camera that has a card gets one row. Its working seconds are exactly those of the period in
+  which it held a card and had no outage, each counted once. The overall figure is their sum.
+- A visit counts if its first photograph in working time is in the period. It then counts once under
+  its own species at its own camera, and once overall. One with no such photograph in any period is
+  reported as uncounted. So the visits and seconds of two periods that meet add up to the whole's.
+- Each rate is its visits divided by its working days, in floating point. No rate divides by zero,
+  and each is a finite number.
+
+**Clocks**
+- A list of checks is accepted exactly when its times are in the calendar and the clock runs forward
+  between settings. The camera's clock is then made of those checks and no others.
+- The time that's reported for a photograph is its stamp, corrected by the checks of one setting of
+  its own camera's clock. That's the first setting that fits its card best. Drift is spread evenly
+  between checks and held outside them, and a camera with no checks is taken to be right.
+- The correction agrees with a check, unless the clock was set with the card in or between the card
+  and the check. It never swaps two photographs, on one card or on two, unless the clock was set
+  between the first card going in and the last coming out. **If a clock is put back with a card in,
+  photographs can be swapped.** NOTES.md has that as an open question.
+
+**Changes**
+- A change is accepted exactly when its input is well formed and contradicts nothing that's held,
+  and any card or photograph that it withdraws or votes on is there. One that's refused leaves the
+  register exactly as it was, and so does uploading a card that it holds.
+- An upload adds that card and its photographs. Withdrawing a card takes out just those, and keeps
+  their votes. A vote, or its withdrawal, replaces only that volunteer's vote on that photograph.
+  New outages or checks replace all of that camera's earlier ones. Nothing else changes.
+
+**Panics.** No change can panic, and nor can listing the visits or the photographs that need another
+opinion. They can still run out of memory.
 
 ## What's only tested
-The first four are compared with a plain model, through generated runs of uploads and corrections.
-- Which cards and clock checks are accepted, and what withdrawing a card takes with it.
-- Which checks apply to a photograph, and so the exact time that it's given.
-- Which period a visit counts in, and the counts and rates that are made from the visits.
-- That a correction leaves no trace of the mistake, and disturbs nothing else.
-- All of the Go wrapper, including many callers at once.
+The first three are compared with a plain model, through generated runs of uploads and corrections.
+- That the answers after any run of corrections are those of a survey with no mistakes. Each
+  correction's effect is proved, but not that the order of the changes never shows in an answer.
+- The order of each list, and of photographs that were taken in the same second.
+- Who has voted on a photograph that needs another opinion, and whether it's disputed.
+- Which reason a refusal gives, and its message.
+- All of the Go wrapper. That includes many callers at once, that it frees the library's reports,
+  refusals and registers, and what it does when any one of a call's allocations in the library fails.
+  Those last two run with `go test -tags probe .`
 
-Indexes and arithmetic that aren't proved safe are checked at run time. If a check failed, the call
-would return `ErrAborted`. No test reaches that path.
+## What's checked at run time
+- That the sums in `Rates` don't overflow. If one did, the call would return `ErrAborted`, as any
+  call does that runs out of memory. Tests only reach that error by a lack of memory.
+- That the dates in a refusal's message can be printed.
+- That text is UTF-8. The wrapper returns `ErrInvalid` if it isn't.
