@@ -90,14 +90,14 @@ none covers the Go wrapper.
 - Each camera that has a card gets one row. Its working seconds are exactly those of the period in
   which it held a card and had no outage, each counted once. The overall figure is their sum.
 - A visit counts if its first photograph in working time is in the period. It then counts once under
-  its own species at its own camera, and once overall. One with no such photograph in any period is
-  reported as uncounted. So the visits and seconds of two periods that meet add up to the whole's.
+  its own species at its own camera, and once overall. One with no photograph in working time is
+  reported as uncounted. The visits and seconds of two periods that meet add up to the whole's.
 - Each rate is its visits divided by its working days, in floating point. No rate divides by zero,
   and each is a finite number.
 
 **Clocks**
-- A list of checks is accepted exactly when its times are in the calendar and the clock runs forward
-  between settings. The camera's clock is then made of those checks and no others.
+- A named camera's checks are accepted exactly when their times are in the calendar and the clock
+  runs forward between settings. Its clock is then made of those checks and no others.
 - The time that's reported for a photograph is its stamp, corrected by the checks of one setting of
   its own camera's clock. That's the first setting that fits its card best. Drift is spread evenly
   between checks and held outside them, and a camera with no checks is taken to be right.
@@ -108,8 +108,8 @@ none covers the Go wrapper.
 
 **Changes**
 - A change is accepted exactly when its input is well formed and contradicts nothing that's held,
-  and any card or photograph that it withdraws or votes on is there. One that's refused leaves the
-  register exactly as it was, and so does uploading a card that it holds.
+  and the card to be withdrawn, or the photograph to be voted on, is there. One that's refused
+  leaves the register exactly as it was, and so does uploading a card that it holds.
 - An upload adds that card and its photographs. Withdrawing a card takes out just those, and keeps
   their votes. A vote, or its withdrawal, replaces only that volunteer's vote on that photograph.
   New outages or checks replace all of that camera's earlier ones. Nothing else changes.
@@ -125,8 +125,8 @@ The first three are compared with a plain model, through generated runs of uploa
 - Who has voted on a photograph that needs another opinion, and whether it's disputed.
 - Which reason a refusal gives, and its message.
 - All of the Go wrapper. That includes many callers at once, that it frees the library's reports,
-  refusals and registers, and what it does when any one of a call's allocations in the library fails.
-  Those last two run with `go test -tags probe .`
+  refusals and registers, and what it does when any one of a call's allocations in the library
+  fails. Those last two run with `go test -tags probe .`
 
 ## What's checked at run time
 - That the sums in `Rates` don't overflow. If one did, the call would return `ErrAborted`, as any
