@@ -223,3 +223,15 @@ test "a clock that's wrong by the whole calendar still gives each photograph a t
   expect register.visit_times()
     == [[earliest_time + actual - shown], [latest_time + actual - shown]]
 }
+
+test "a clock that stood still through an outage doesn't put later photographs inside it" {
+  // The battery died on day 2. A new one went in on day 10, and the clock went on from day 2.
+  var register = Register()
+  register.upload_deer(card("oak", 0, 20 * day, [day, 3 * day, 5 * day, 9 * day]))
+  register.set_outages("oak", [span(2 * day, 10 * day)])
+  register.set_clock_checks("oak", [ClockCheck { actual: 10 * day, shown: 2 * day, was_set: true }])
+
+  expect register.visit_times() == [[day], [11 * day], [13 * day], [17 * day]]
+  tally = register.rates(rules, span(0, 20 * day)).overall
+  expect tally.species.map(rate => rate.visits) == [4] and tally.uncounted_visits == 0
+}
