@@ -368,6 +368,13 @@ spec fn Register.bears_out(
     and shot.in_working_time == known.is_watching(shot.time)
 }
 
+// Whether the camera showed this photograph's stamp while it held its card and was watching.
+spec fn Register.fits_working_time(self, id: Str) -> Bool {
+  @photos.get(id) is some(photo) and @cameras.get(photo.camera) is some(camera) and any time: Int {
+    camera.clock.showed(photo.stamp, time) and photo.card.has(time) and camera.is_watching(time)
+  }
+}
+
 // Returns every visit, in order of camera, species and time.
 export fn Register.visits(self, rules: Rules) -> List<Visit> fails Problem {
   claim never panics
@@ -389,6 +396,13 @@ export fn Register.visits(self, rules: Rules) -> List<Visit> fails Problem {
   }
 
   claim if succeeds { are_grouped(result, rules.quiet_gap) }
+
+  // A photograph that can have been taken in working time is never put outside it.
+  claim if succeeds {
+    every visit in result {
+      every shot in visit.shots { shot.in_working_time or not @fits_working_time(shot.photo) }
+    }
+  }
 
   if not rules.agreement.is_valid() { fail :invalid_agreement }
   if rules.quiet_gap <= 0 { fail :invalid_quiet_gap }

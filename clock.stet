@@ -152,6 +152,13 @@ fn CameraClock.of_sorted(checks: [ClockCheck]) -> CameraClock fails Problem {
   CameraClock { settings }
 }
 
+// Whether the setting that was in use at this time would put the stamp there.
+pub spec fn CameraClock.showed(self, stamp: Time, time: Int) -> Bool {
+  any setting in @settings {
+    setting.span.has(time) and setting.drift.true_time(stamp) == time
+  }
+}
+
 // How far this setting would put a photograph from the time when it and the card were both in use.
 spec fn Setting.misfit(self, stamp: Time, card: Span) -> Int {
   time = @drift.true_time(stamp)
