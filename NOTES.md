@@ -2,10 +2,10 @@
 
 ## Open questions
 - **Which time does a stamp get if the clock showed it twice with one card in?** That happens when a
-  clock is put back or resets itself in the field, and nothing that the service gives tells the two
-  apart. It gets the earlier, so a photograph from just after the change can be put before one from
-  just before it, and may join the wrong visit. That's why rule 6 stops where a clock is set. If the
-  service knows which photographs came after, it can upload them as a second card that starts then.
+  clock is put back or resets itself in the field. Unless an outage rules one out, it gets the
+  earlier, so a photograph from just after the change can be put before one from just before it, and
+  may join the wrong visit. That's why rule 6 stops where a clock is set. If the service knows which
+  photographs came after, it can upload them as a second card that starts then.
 - **When was a camera in the field?** SPEC.md gives outages, but nothing to take them from. Each
   card comes with the times when it went in and came out, and a camera only watches while it holds
   a card that has been uploaded. So a card that's still in the field doesn't dilute a rate.
@@ -30,7 +30,8 @@
    photograph that isn't settled is offered for another opinion.
 6. From one setting of a clock to the next, correcting for drift agrees with each clock check, and
    never swaps two photographs. If it was set with a card in, each photograph gets the setting that
-   puts it in, or nearest to, the time when that setting and that card were both in use.
+   puts it in, or nearest to, the time when that setting and that card were both in use. One
+   that can have been taken in working time is never put outside it.
 7. After a correction, the answers are what they'd have been if the mistake had never been made.
 
 ## Other rules
@@ -50,7 +51,8 @@
   the nearest.
 - A check marked as "set" starts the clock afresh. Without that mark, a check that shows a time no
   later than an earlier check did is refused.
-- A stamp that fits two settings of a clock equally well gets the earlier.
+- A stamp that fits two settings of a clock equally well gets the earlier, unless only the later
+  keeps it out of an outage. So correcting an outage can change a photograph's time.
 - Cards' dates, outages and periods are in true time, so clock checks don't move them.
 - A visit counts once, in the period that has its first photograph in working time.
 - A species with no counted visit in a period has no row, so a camera that never worked has no rates.

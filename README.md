@@ -99,8 +99,11 @@ none covers the Go wrapper.
 - A named camera's checks are accepted exactly when their times are in the calendar and the clock
   runs forward between settings. Its clock is then made of those checks and no others.
 - The time that's reported for a photograph is its stamp, corrected by the checks of one setting of
-  its own camera's clock. That's the first setting that fits its card best. Drift is spread evenly
-  between checks and held outside them, and a camera with no checks is taken to be right.
+  its own camera's clock. That's the first setting that fits its card best, and one that keeps it out
+  of the outages wins a tie. Drift is spread evenly between checks and held outside them, and a
+  camera with no checks is taken to be right.
+- If, by the checks, the camera showed a photograph's stamp while it held that card and had no
+  outage, the photograph is given such a time.
 - The correction agrees with a check, unless the clock was set with the card in or between the card
   and the check. It never swaps two photographs, on one card or on two, unless the clock was set
   between the first card going in and the last coming out. **If a clock is put back with a card in,

@@ -2,7 +2,7 @@
 
 import ./clock { CameraClock }
 import ./problems { Problem }
-import ./spans { Span, counted_seconds, covers, depth }
+import ./spans { Span, any_has, counted_seconds, covers, depth }
 
 pub type Camera {
   pub readonly cards: List<Span> = [],
@@ -73,7 +73,7 @@ pub spec fn Camera.seconds_watching(self, start: Int, end: Int) -> Int {
 pub fn Camera.is_working(self, time: Int) -> Bool {
   claim result == @is_watching(time)
 
-  @cards.any(card => card.has(time)) and not @outages.any(outage => outage.has(time))
+  any_has(@cards, time) and not any_has(@outages, time)
 }
 
 pub fn Camera.working_seconds(self, period: Span) -> Int {

@@ -276,16 +276,17 @@ fn Register.camera_of(self, photo: Photo) -> read Camera {
 fn Register.true_time(self, photo: Photo) -> TrueTime {
   proved require @cameras.has(photo.camera) and photo.card.is_valid()
 
-  @camera_of(photo).clock.true_time(photo.stamp, photo.card)
+  known = @camera_of(photo)
+  known.clock.true_time(photo.stamp, photo.card, known.outages)
 }
 
-// Whether this is the photograph's camera, and the time that its clock gives for the stamp and
-// card.
+// Whether this is the photograph's camera, and the time that its clock gives for the stamp, the
+// card and the outages.
 spec fn Register.was_taken(self, id: Str, camera: Str, time: Int) -> Bool {
   @photos.get(id) is some(photo)
     and photo.camera == camera
     and @cameras.get(camera) is some(known)
-    and time == known.clock.true_time(photo.stamp, photo.card)
+    and time == known.clock.true_time(photo.stamp, photo.card, known.outages)
 }
 
 // A photograph that needs another opinion, with its true time.

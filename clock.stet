@@ -4,7 +4,7 @@ part clock_laws
 
 import ./drift { Drift, Reading }
 import ./problems { Problem }
-import ./spans { Span, Time, TrueTime, earliest_time, is_time, latest_time }
+import ./spans { Span, Time, TrueTime, any_has, covers, earliest_time, is_time, latest_time }
 
 // At the true time `actual`, the camera's clock said `shown`.
 pub data ClockCheck {
@@ -159,19 +159,30 @@ pub spec fn CameraClock.showed(self, stamp: Time, time: Int) -> Bool {
   }
 }
 
-// How far this setting would put a photograph from the time when it and the card were both in use.
-spec fn Setting.misfit(self, stamp: Time, card: Span) -> Int {
+// How far this setting would put a photograph from the time when it and the card were both in use,
+// and then whether it would put it in an outage.
+spec fn Setting.misfit(self, stamp: Time, card: Span, outages: [Span]) -> (Int, Bool) {
   time = @drift.true_time(stamp)
-  max(0, max(max(@span.start, card.start) - time, time + 1 - min(@span.end, card.end)))
+  (
+    max(0, max(max(@span.start, card.start) - time, time + 1 - min(@span.end, card.end))),
+    covers(outages, time),
+  )
 }
 
 // The chosen setting was in use with the card, and is the first of those that fit best.
-spec fn fits_best(settings: [Setting], chosen: Int, stamp: Time, card: Span) -> Bool {
+spec fn fits_best(
+  settings: [Setting],
+  chosen: Int,
+  stamp: Time,
+  card: Span,
+  outages: [Span],
+) -> Bool {
   0 <= chosen < settings.size
     and settings[chosen].span.overlaps(card)
     and every at, other in settings {
       if other.span.overlaps(card) {
-        settings[chosen].misfit(stamp, card) + Int(at < chosen) <= other.misfit(stamp, card)
+        (settings[chosen].misfit(stamp, card, outages), chosen)
+          <= (other.misfit(stamp, card, outages), at)
       }
     }
 }
@@ -179,12 +190,20 @@ spec fn fits_best(settings: [Setting], chosen: Int, stamp: Time, card: Span) -> 
 // Returns when a photograph was really taken, given when its card was in the camera.
 //
 // A clock that's been set can show the same stamp twice, so the card decides which setting made it.
-// If the clock was set with the card in, the setting that fits best is used, or at a tie the first.
-pub fn CameraClock.true_time(self, stamp: Time, card: Span) -> TrueTime {
+// If the clock was set with the card in, the setting that fits best is used. At a tie, that's the
+// first that keeps the photograph out of the outages, or else the first.
+pub fn CameraClock.true_time(self, stamp: Time, card: Span, outages: [Span]) -> TrueTime {
   require card.is_valid()
   claim never panics
   claim any at, setting in @settings {
-    fits_best(@settings, at, stamp, card) and result == setting.drift.true_time(stamp)
+    fits_best(@settings, at, stamp, card, outages) and result == setting.drift.true_time(stamp)
+  }
+
+  // If the camera can have taken the photograph while it was working, it gets such a time.
+  claim every time: Int {
+    if @showed(stamp, time) and card.has(time) and not covers(outages, time) {
+      @showed(stamp, result) and card.has(result) and not covers(outages, result)
+    }
   }
 
   prove any setting in @settings { setting.span.has(card.start) }
@@ -193,16 +212,20 @@ pub fn CameraClock.true_time(self, stamp: Time, card: Span) -> TrueTime {
   for at, setting in @settings {
     invariant (best is none) == every each in @settings[..at] { not each.span.overlaps(card) }
     invariant if best is some((time, least)) {
-      fits_best(@settings[..at], chosen, stamp, card)
+      fits_best(@settings[..at], chosen, stamp, card, outages)
         and time == @settings[chosen].drift.true_time(stamp)
-        and least == @settings[chosen].misfit(stamp, card)
+        and least == @settings[chosen].misfit(stamp, card, outages).0
     }
 
     if not setting.span.overlaps(card) { continue }
     time = setting.drift.true_time(stamp)
-    misfit = max(setting.span.distance_to(time), card.distance_to(time))
-    if best is some((_, least)) and least <= misfit { continue }
-    best = (time, misfit)
+    distance = max(setting.span.distance_to(time), card.distance_to(time))
+    if best is some((rival, least)) {
+      if distance > least { continue }
+      if distance == least and (not any_has(outages, rival) or any_has(outages, time)) { continue }
+    }
+
+    best = (time, distance)
     spec chosen = at
   }
 

@@ -2,46 +2,57 @@ fn seen(actual: Int, shown: Int) -> ClockCheck { ClockCheck { actual, shown } }
 fn set(actual: Int, shown: Int) -> ClockCheck { ClockCheck { actual, shown, was_set: true } }
 fn card(start: Int, end: Int) -> Span { Span { start, end } }
 
-expect CameraClock {}.true_time(77, card(0, 10)) == 77
-expect CameraClock.of([]).true_time(77, card(0, 10)) == 77
+expect CameraClock {}.true_time(77, card(0, 10), []) == 77
+expect CameraClock.of([]).true_time(77, card(0, 10), []) == 77
 
 test "checks may repeat, in any order" {
   clock = CameraClock.of([seen(1000, 1100), seen(0, 0), seen(1000, 1100)])
-  expect clock.true_time(550, card(0, 1000)) == 500
+  expect clock.true_time(550, card(0, 1000), []) == 500
 }
 
 test "a check carries over to later cards until the clock is set" {
   clock = CameraClock.of([seen(0, 3600), set(2000, 2000)])
-  expect clock.true_time(5100, card(1000, 2000)) == 1500
-  expect clock.true_time(2500, card(2000, 3000)) == 2500
+  expect clock.true_time(5100, card(1000, 2000), []) == 1500
+  expect clock.true_time(2500, card(2000, 3000), []) == 2500
 }
 
 test "a stamp that the clock showed twice is placed by its card" {
   clock = CameraClock.of([set(0, 0), set(1000, 1000), seen(1000, 1100)])
-  expect clock.true_time(1045, card(0, 1000)) == 950
-  expect clock.true_time(1045, card(1000, 2000)) == 1045
+  expect clock.true_time(1045, card(0, 1000), []) == 950
+  expect clock.true_time(1045, card(1000, 2000), []) == 1045
 }
 
 test "a clock that resets itself with the card in is read on both sides of the reset" {
   clock = CameraClock.of([set(50_000, 50_000), set(51_000, 0), seen(52_000, 1000)])
-  expect clock.true_time(50_400, card(50_000, 52_000)) == 50_400
-  expect clock.true_time(400, card(50_000, 52_000)) == 51_400
+  expect clock.true_time(50_400, card(50_000, 52_000), []) == 50_400
+  expect clock.true_time(400, card(50_000, 52_000), []) == 51_400
 }
 
 test "a stamp that one card could have got twice is given the earlier time" {
   clock = CameraClock.of([seen(1000, 1100), set(1000, 1000)])
-  expect clock.true_time(1099, card(0, 2000)) == 999
-  expect clock.true_time(1100, card(0, 2000)) == 1100
+  expect clock.true_time(1099, card(0, 2000), []) == 999
+  expect clock.true_time(1100, card(0, 2000), []) == 1100
 }
 
-test "so when a clock is put back with the card in, photographs on either side can be swapped" {
+test "an outage decides between two such times, unless it has both" {
+  clock = CameraClock.of([seen(1000, 1100), set(1000, 1000)])
+  (before, after) = (Span { start: 900, end: 1000 }, Span { start: 1000, end: 1200 })
+  expect clock.true_time(1050, card(0, 2000), [before]) == 1050
+  expect clock.true_time(1050, card(0, 2000), [after]) == 950
+  expect clock.true_time(1050, card(0, 2000), [before, after]) == 950
+
+  // A stamp that was only shown in an outage stays there.
+  expect clock.true_time(1150, card(0, 2000), [Span { start: 1100, end: 1200 }]) == 1150
+}
+
+test "when a clock is put back with the card in, photographs on either side can be swapped" {
   clock = CameraClock.of([seen(1000, 1100), set(1000, 1000)])
   (before, after) = (1090, 1050)  // They were really taken at 990 and at 1050.
-  expect [before, after].map(stamp => Int(clock.true_time(stamp, card(0, 2000)))) == [990, 950]
+  expect [before, after].map(stamp => Int(clock.true_time(stamp, card(0, 2000), []))) == [990, 950]
 
   // Giving the card as two, which meet where the clock was set, puts that right.
-  expect clock.true_time(before, card(0, 1000)) == 990
-  expect clock.true_time(after, card(1000, 2000)) == 1050
+  expect clock.true_time(before, card(0, 1000), []) == 990
+  expect clock.true_time(after, card(1000, 2000), []) == 1050
 }
 
 test "checks that contradict each other are refused" {
@@ -68,5 +79,5 @@ test "any checks that are accepted give any stamp a time" (
   if ends.0 == ends.1 { return }
   log = checks.map(((actual, shown, was_set)) => ClockCheck { actual, shown, was_set })
   clock = CameraClock.of(log) catch :clock_runs_backward(_) { return }
-  _ = clock.true_time(stamp, card(min(ends.0, ends.1), max(ends.0, ends.1)))
+  _ = clock.true_time(stamp, card(min(ends.0, ends.1), max(ends.0, ends.1)), [])
 }

@@ -3,17 +3,23 @@
 
 part of clock
 
-pub proof fn unchecked_clock_is_right(stamp: Time, card: Span) {
+pub proof fn unchecked_clock_is_right(stamp: Time, card: Span, outages: [Span]) {
   require card.is_valid()
-  claim CameraClock().true_time(stamp, card) == stamp
-  claim CameraClock.of([]).true_time(stamp, card) == stamp
+  claim CameraClock().true_time(stamp, card, outages) == stamp
+  claim CameraClock.of([]).true_time(stamp, card, outages) == stamp
 }
 
 // A photograph stays on its own side of a check, and one that was taken at the check gets its time.
-pub proof fn agrees_with_check(checks: [ClockCheck], check: ClockCheck, stamp: Time, card: Span) {
+pub proof fn agrees_with_check(
+  checks: [ClockCheck],
+  check: ClockCheck,
+  stamp: Time,
+  card: Span,
+  outages: [Span],
+) {
   require card.is_valid(), checks.has(check), bears_on(checks, check, card)
   claim if CameraClock.of(checks) returns clock {
-    time = clock.true_time(stamp, card)
+    time = clock.true_time(stamp, card, outages)
     (stamp > check.shown or time <= check.actual) and (stamp < check.shown or time >= check.actual)
   }
 }
@@ -34,6 +40,7 @@ pub proof fn never_swaps(
   its_card: Span,
   later: Time,
   other_card: Span,
+  outages: [Span],
 ) {
   require its_card.is_valid(), other_card.is_valid(), earlier <= later
 
@@ -44,7 +51,7 @@ pub proof fn never_swaps(
   }
 
   claim if CameraClock.of(checks) returns clock {
-    clock.true_time(earlier, its_card) <= clock.true_time(later, other_card)
+    clock.true_time(earlier, its_card, outages) <= clock.true_time(later, other_card, outages)
   }
 
   if CameraClock.of(checks) returns clock {

@@ -52,6 +52,12 @@ pub spec fn covers(spans: [Span], time: Int) -> Bool {
   any span in spans { span.start <= time < span.end }
 }
 
+pub fn any_has(spans: [Span], time: Int) -> Bool {
+  claim result == covers(spans, time)
+
+  spans.any(span => span.has(time))
+}
+
 // How many of the spans include this time.
 pub spec fn depth(spans: [Span], time: Int) -> Int {
   spans.count(span => span.start <= time < span.end)

@@ -88,14 +88,14 @@ fn set_at(checks: [ClockCheck], check: ClockCheck) -> Int {
 // Tries the clock as it was set at each second that the card was in, and keeps the best fit.
 fn Model.time_of(self, photo: Photo) -> Int {
   checks = @checks.get(photo.site) else []
-  var best = (Int.max_value(), 0, 0)
+  var best = (Int.max_value(), false, 0, 0)
   for second in photo.card.start..photo.card.end {
     since = set_at(checks, ClockCheck { actual: second + 1, shown: 0 })
     time = drifted(checks.filter(check => set_at(checks, check) == since), photo.stamp)
-    best = min(best, ((time - second).abs(), since, time))
+    best = min(best, ((time - second).abs(), @is_out(photo.site, time), since, time))
   }
 
-  best.2
+  best.3
 }
 
 fn drifted(checks: [ClockCheck], stamp: Int) -> Int {
@@ -136,8 +136,11 @@ fn Model.unsettled(self, agreement: Agreement) -> List<Unsettled> {
 }
 
 fn Model.is_working(self, site: Site, time: Int) -> Bool {
-  @cards.any(((at, card)) => at == site and includes(card, time))
-    and not (@outages.get(site) else []).any(outage => includes(outage, time))
+  @cards.any(((at, card)) => at == site and includes(card, time)) and not @is_out(site, time)
+}
+
+fn Model.is_out(self, site: Site, time: Int) -> Bool {
+  (@outages.get(site) else []).any(outage => includes(outage, time))
 }
 
 data Stay { site: Site, seen: Seen, shots: List<(Int, Text)> }
