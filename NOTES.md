@@ -59,4 +59,5 @@
 - If memory runs out in a report, the register is unharmed. If it does in a change, the register is
   closed. Either way, what the call held isn't freed. If it does while a refusal is being worded, the
   refusal comes without its details.
+- A second that an outage touches at all isn't working time. Any other time loses its fraction.
 - A day is 86,400 seconds, and part of a day counts as that fraction.

@@ -1,6 +1,7 @@
 // Package camtrap groups camera trap photographs into visits, and counts working camera days.
 //
-// Times are kept to the second, and any fraction is dropped.
+// Times are kept to the second, and any fraction is dropped, except that an outage's end is
+// rounded up.
 package camtrap
 
 // #include "bridge.h"
@@ -77,11 +78,21 @@ func (r *Register) WithdrawCard(camera string, span Span) error {
 // it at AllTime().End.
 func (r *Register) SetOutages(camera string, outages []Span) error {
 	var args arguments
-	name, spans := args.str(camera), convert(outages, Span.toC)
+	name, spans := args.str(camera), convert(outages, outageToC)
 	input := C.camtrap_SpanSlice{data: unsafe.SliceData(spans), size: C.size_t(len(spans))}
 	return r.editOrRefuse(&args, func(result *C.camtrap_NothingOrProblem) C.camtrap_TryStatus {
 		return C.camtrap_try_Register_set_outages(nil, r.handle, name, input, result)
 	})
+}
+
+// outageToC takes in each second of AllTime that the outage touches, so that no part of it counts as
+// watching. One that's empty or backward stays so, and is refused.
+func outageToC(outage Span) C.camtrap_Span {
+	span := outage.toC()
+	if outage.End.Nanosecond() > 0 && outage.End.After(outage.Start) && outage.End.Before(AllTime().End) {
+		span.end++
+	}
+	return span
 }
 
 // A ClockCheck says that at the true time Actual, the camera's clock said Shown.
