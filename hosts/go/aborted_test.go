@@ -44,6 +44,14 @@ func TestAnAbortedReportLeavesTheRegisterAsItWas(t *testing.T) {
 	}, reads)
 }
 
+func TestRetryingAnAbortedReportDoesNotUseUpMemory(t *testing.T) {
+	r := fill(open(t))
+	before := blocksInUse()
+	for allowed := 0; ration(allowed, func() { r.Rates(rules, AllTime()) }); allowed++ {
+		equal(t, blocksInUse(), before)
+	}
+}
+
 func TestAnAbortedChangeClosesOnlyItsOwnRegister(t *testing.T) {
 	other := fill(open(t))
 	want := answers(other)
