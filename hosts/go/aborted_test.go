@@ -14,9 +14,10 @@ func answers(r *Register) []any {
 }
 
 // starve makes a call on one register after another, and has memory run out at each of its
-// allocations in turn. It checks each of those, and returns how many there were.
+// allocations in turn. It checks each of those, and that none leaks, and returns how many there were.
 func starve(t *testing.T, c call, check func(r *Register, err error)) int {
 	for allowed := 0; ; allowed++ {
+		before := blocksInUse()
 		r := fill(open(t))
 		var err error
 		if !ration(allowed, func() { err = c.make(r) }) {
@@ -24,6 +25,8 @@ func starve(t *testing.T, c call, check func(r *Register, err error)) int {
 			return allowed
 		}
 		check(r, err)
+		r.Close()
+		equal(t, blocksInUse(), before)
 	}
 }
 
@@ -60,7 +63,6 @@ func TestAnAbortedChangeClosesOnlyItsOwnRegister(t *testing.T) {
 			isOutOfMemory(t, err)
 			is(t, c.make(r), ErrClosed)
 			is(t, errorOf(r.Visits(rules)), ErrClosed)
-			r.Close()
 		})
 		equal(t, aborts > 0, !strings.HasPrefix(c.name, "withdraw"))
 	}, changes)
