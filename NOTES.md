@@ -57,7 +57,7 @@
 - A visit counts once, in the period that has its first photograph in working time.
 - A species with no counted visit in a period has no row, so a camera that never worked has no rates.
 - If memory runs out in a report, the register is unharmed. If it does in a change, the register is
-  closed. Either way, what the call held isn't freed. If it does while a refusal is being worded, the
+  closed. Either way, what the call held is freed. If it does while a refusal is being worded, the
   refusal comes without its details.
 - A second that an outage touches at all isn't working time. Any other time loses its fraction.
 - A day is 86,400 seconds, and part of a day counts as that fraction.

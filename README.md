@@ -70,8 +70,8 @@ func check(err error) {
   with each card before its votes.
 
 Goroutines may share a register, and a change waits for any report that's under way. With a million
-photographs and two million votes, filling it took 4 seconds, each report took 2 to 3, and the
-process peaked at 1.5 GB.
+photographs and two million votes, filling it took a second or two, each report took about half a
+second, and the process peaked at 1.2 GB.
 
 ## What's proved
 These hold for every call of the Stet library that returns. The proofs stop at its C interface, so
@@ -128,7 +128,7 @@ The first three are compared with a plain model, through generated runs of uploa
 - Who has voted on a photograph that needs another opinion, and whether it's disputed.
 - Which reason a refusal gives, and its message.
 - All of the Go wrapper. That includes many callers at once, that it frees the library's reports,
-  refusals and registers, and what it does when any one of a call's allocations in the library
+  refusals and registers, and what it does when any one of the library's requests for memory
   fails. Those last two run with `go test -tags probe .`
 
 ## What's checked at run time

@@ -10,7 +10,7 @@ import (
 )
 
 func answers(r *Register) []any {
-	return []any{must(r.Visits(rules)), must(r.Rates(rules, AllTime())), must(r.NeedsOpinion(rules.Agreement))}
+	return convert(reports, func(each report) any { return must(each.make(r)) })
 }
 
 // starve makes a call on one register after another, and has memory run out at each of its
@@ -38,13 +38,24 @@ func isOutOfMemory(t *testing.T, err error) {
 
 func TestAnAbortedReportLeavesTheRegisterAsItWas(t *testing.T) {
 	want := answers(fill(open(t)))
-	each(t, func(t *testing.T, c call) {
-		aborts := starve(t, c, func(r *Register, err error) {
-			isOutOfMemory(t, err)
-			equal(t, answers(r), want)
+	for i, report := range reports {
+		t.Run(report.name, func(t *testing.T) {
+			var got any
+			ask := func(r *Register) (err error) { got, err = report.make(r); return err }
+			aborts := 0
+			starve(t, call{report.name, ask, nil}, func(r *Register, err error) {
+				if err == nil {
+					// A heap sometimes asks for a block that it can do without.
+					equal(t, got, want[i])
+				} else {
+					isOutOfMemory(t, err)
+					aborts++
+				}
+				equal(t, answers(r), want)
+			})
+			equal(t, aborts > 0, true)
 		})
-		equal(t, aborts > 0, true)
-	}, reads)
+	}
 }
 
 func TestRetryingAnAbortedReportDoesNotUseUpMemory(t *testing.T) {
@@ -98,7 +109,7 @@ func TestCallersThatWaitedForAnAbortedChangeFindItClosed(t *testing.T) {
 			group.Add(1)
 			go func() {
 				defer group.Done()
-				errs[i] = r.Vote("oak-0s", "cy", "fox")
+				errs[i] = r.Vote(oak+"-0s", "cy", fox)
 			}()
 		}
 		group.Wait()

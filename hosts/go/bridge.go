@@ -31,21 +31,25 @@ var (
 )
 
 // ErrAborted means that the library ran out of memory or hit a bug. If the call was changing the
-// register, that's now closed, and a new one has to be filled. What the call held is never freed,
-// and for a change that's the whole register, so it's best to restart the process.
+// register, that's now closed, and a new one has to be filled.
 var ErrAborted = errors.New("camtrap: the call was aborted")
 
 // A Register holds a survey in memory. Any number of goroutines may use it at once.
 type Register struct {
 	mu     sync.RWMutex
 	handle *C.camtrap_Register
+	// Every change uses this heap, so one that's aborted frees all that the register held.
+	heap *C.camtrap_Heap
 }
 
 // New returns an empty register. Its memory is outside Go's heap, so Close it when you're done.
 func New() *Register {
 	handle := (*C.camtrap_Register)(C.malloc(C.sizeof_camtrap_Register))
-	C.camtrap_Register_new(handle)
-	return &Register{handle: handle}
+	heap := newHeap()
+	if heap == nil || C.camtrap_try_Register_new(heap, handle) != C.camtrap_RETURNED {
+		panic("camtrap: no memory for an empty register")
+	}
+	return &Register{handle: handle, heap: heap}
 }
 
 // Close frees the register. It's safe to call more than once.
@@ -53,14 +57,27 @@ func (r *Register) Close() {
 	r.mu.Lock()
 	defer r.mu.Unlock()
 	if r.handle != nil {
-		C.camtrap_drop_Register(r.handle)
-		C.free(unsafe.Pointer(r.handle))
-		r.handle = nil
+		r.free()
 	}
 }
 
-// edit makes a call that changes the register.
-func (r *Register) edit(args *arguments, call func() C.camtrap_TryStatus) error {
+func (r *Register) free() {
+	freeHeap(r.heap)
+	C.free(unsafe.Pointer(r.handle))
+	r.handle, r.heap = nil, nil
+}
+
+// newHeap returns nil if there's no memory.
+func newHeap() *C.camtrap_Heap { return (*C.camtrap_Heap)(C.calloc(1, C.sizeof_camtrap_Heap)) }
+
+// freeHeap also frees every value that was made with the heap.
+func freeHeap(heap *C.camtrap_Heap) {
+	C.camtrap_free_heap(heap)
+	C.free(unsafe.Pointer(heap))
+}
+
+// edit makes a call that changes the register. It then calls outcome, with the lock still held.
+func (r *Register) edit(args *arguments, call func() C.camtrap_TryStatus, outcome func() error) error {
 	defer args.pinner.Unpin()
 	if args.err != nil {
 		return args.err
@@ -70,22 +87,34 @@ func (r *Register) edit(args *arguments, call func() C.camtrap_TryStatus) error 
 	defer r.mu.Unlock()
 	err := r.attempt(call)
 	if errors.Is(err, ErrAborted) {
-		// It may be half changed, so it's unsafe even to drop what it holds.
-		C.free(unsafe.Pointer(r.handle))
-		r.handle = nil
+		r.free()
 	}
-	return err
+	if err != nil {
+		return err
+	}
+	return outcome()
 }
 
-// read makes a call that leaves the register as it is.
-func (r *Register) read(call func() C.camtrap_TryStatus) error {
+// read makes a call that leaves the register as it is, and has outcome copy its result into Go.
+// Each has a heap of its own, so that reads run side by side and an aborted one loses only that.
+func read[T any](r *Register, call func(*C.camtrap_Heap) C.camtrap_TryStatus, outcome func() (T, error)) (T, error) {
+	var nothing T
+	heap := newHeap()
+	if heap == nil {
+		return nothing, ErrAborted
+	}
+	defer freeHeap(heap)
+
 	r.mu.RLock()
-	defer r.mu.RUnlock()
-	return r.attempt(call)
+	err := r.attempt(func() C.camtrap_TryStatus { return call(heap) })
+	r.mu.RUnlock()
+	if err != nil {
+		return nothing, err
+	}
+	return outcome()
 }
 
-// attempt needs the lock to be held. Calls pass nil for the library's heap, since with a shared one
-// they couldn't read side by side, and a read that was aborted would lose the register.
+// attempt needs the lock to be held.
 func (r *Register) attempt(call func() C.camtrap_TryStatus) error {
 	if r.handle == nil {
 		return ErrClosed
@@ -128,11 +157,9 @@ func goString(text C.camtrap_Text) string {
 // member returns a C union, which cgo shows as bytes, as one of its members.
 func member[T any](union []byte) *T { return (*T)(unsafe.Pointer(&union[0])) }
 
-// refusal turns the Problem in a result's union into an error, and frees it.
+// refusal turns the Problem in a result's union into an error.
 func refusal(union []byte) error {
 	problem := member[C.camtrap_Problem](union)
-	defer C.camtrap_drop_Problem(problem)
-
 	kind := ErrInvalid
 	switch problem.kind {
 	case C.camtrap_Problem_card_overlaps:
@@ -148,24 +175,34 @@ func refusal(union []byte) error {
 	}
 
 	// Even with no memory left for the message, the call was refused and the register is whole.
-	var message C.camtrap_Text
-	if C.camtrap_try_Problem_message(nil, problem, &message) != C.camtrap_RETURNED {
+	heap := newHeap()
+	if heap == nil {
 		return kind
 	}
-	defer C.camtrap_drop_Text(&message)
+	defer freeHeap(heap)
+
+	var message C.camtrap_Text
+	if C.camtrap_try_Problem_message(heap, problem, &message) != C.camtrap_RETURNED {
+		return kind
+	}
 	return fmt.Errorf("%w: %s", kind, goString(message))
 }
 
 // editOrRefuse makes a call that changes the register, and has no result unless it's refused.
 func (r *Register) editOrRefuse(args *arguments, call func(*C.camtrap_NothingOrProblem) C.camtrap_TryStatus) error {
 	var result C.camtrap_NothingOrProblem
-	if err := r.edit(args, func() C.camtrap_TryStatus { return call(&result) }); err != nil {
-		return err
-	}
-	if result.kind != C.camtrap_NothingOrProblem_ok {
-		return refusal(result.anon0[:])
-	}
-	return nil
+	return r.edit(args, func() C.camtrap_TryStatus { return call(&result) }, func() error {
+		if result.kind != C.camtrap_NothingOrProblem_ok {
+			return r.refusedEdit(result.anon0[:])
+		}
+		return nil
+	})
+}
+
+// refusedEdit is refusal for a Problem in the register's heap, and frees it. It needs the lock.
+func (r *Register) refusedEdit(union []byte) error {
+	defer C.camtrap_try_drop_Problem(r.heap, member[C.camtrap_Problem](union))
+	return refusal(union)
 }
 
 func convert[A, B any](items []A, f func(A) B) []B {

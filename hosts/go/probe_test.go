@@ -4,18 +4,32 @@ package camtrap
 
 import (
 	"runtime"
+	"strings"
 	"testing"
 	"time"
 	"unsafe"
 )
 
+// A heap pools its small blocks, so only a long name or list is sure to be one that the probe sees.
+func long(name string) string { return name + strings.Repeat(".", 1<<16) }
+
+var oak, ford, elm = long("oak"), long("ford"), long("elm")
+var deer, otter, fox = long("deer"), long("otter"), long("fox")
+
+func dailyChecks(count time.Duration) (checks []ClockCheck) {
+	for i := range count {
+		checks = append(checks, ClockCheck{at(i * day), at(i * day), true})
+	}
+	return checks
+}
+
 // fill gives a register something for every list in every report.
 func fill(r *Register) *Register {
-	uploadSeen(r, card("oak", days(0, 7), 0, time.Minute, day), "deer")
-	must(r.Upload(card("ford", days(0, 7), 0)))
-	must(0, r.Vote("ford-0s", "ann", "otter"))
-	must(0, r.SetOutages("oak", []Span{days(2, 3)}))
-	must(0, r.SetClockChecks("oak", []ClockCheck{{at(day), at(day), true}}))
+	uploadSeen(r, card(oak, days(0, 7), 0, time.Minute, day), deer)
+	must(r.Upload(card(ford, days(0, 7), 0)))
+	must(0, r.Vote(ford+"-0s", long("ann"), otter))
+	must(0, r.SetOutages(oak, []Span{days(2, 3)}))
+	must(0, r.SetClockChecks(oak, []ClockCheck{{at(day), at(day), true}}))
 	return r
 }
 
@@ -26,11 +40,20 @@ type call struct {
 	wants error
 }
 
-var reads = []call{
-	{"visits", func(r *Register) error { return errorOf(r.Visits(rules)) }, nil},
-	{"rates", func(r *Register) error { return errorOf(r.Rates(rules, AllTime())) }, nil},
-	{"needs opinion", func(r *Register) error { return errorOf(r.NeedsOpinion(rules.Agreement)) }, nil},
+type report struct {
+	name string
+	make func(*Register) (any, error)
 }
+
+var reports = []report{
+	{"visits", func(r *Register) (any, error) { return r.Visits(rules) }},
+	{"rates", func(r *Register) (any, error) { return r.Rates(rules, AllTime()) }},
+	{"needs opinion", func(r *Register) (any, error) { return r.NeedsOpinion(rules.Agreement) }},
+}
+
+var reads = convert(reports, func(each report) call {
+	return call{each.name, func(r *Register) error { return errorOf(each.make(r)) }, nil}
+})
 
 var refusedReads = []call{
 	{"bad visits", func(r *Register) error { return errorOf(r.Visits(Rules{})) }, ErrInvalid},
@@ -39,24 +62,24 @@ var refusedReads = []call{
 }
 
 var changes = []call{
-	{"upload", func(r *Register) error { return errorOf(r.Upload(card("elm", days(0, 7), 0, day))) }, nil},
-	{"withdraw card", func(r *Register) error { return r.WithdrawCard("oak", days(0, 7)) }, nil},
-	{"outages", func(r *Register) error { return r.SetOutages("elm", []Span{days(0, 1)}) }, nil},
-	{"checks", func(r *Register) error { return r.SetClockChecks("oak", []ClockCheck{{at(0), at(1), true}}) }, nil},
-	{"vote", func(r *Register) error { return r.Vote("oak-0s", "ann", "fox") }, nil},
-	{"blank", func(r *Register) error { return r.VoteBlank("ford-0s", "bob") }, nil},
-	{"withdraw vote", func(r *Register) error { return r.WithdrawVote("oak-0s", "ann") }, nil},
+	{"upload", func(r *Register) error { return errorOf(r.Upload(card(elm, days(0, 7), 0, day))) }, nil},
+	{"withdraw card", func(r *Register) error { return r.WithdrawCard(oak, days(0, 7)) }, nil},
+	{"outages", func(r *Register) error { return r.SetOutages(elm, []Span{days(0, 1)}) }, nil},
+	{"checks", func(r *Register) error { return r.SetClockChecks(oak, dailyChecks(4096)) }, nil},
+	{"vote", func(r *Register) error { return r.Vote(oak+"-0s", "ann", fox) }, nil},
+	{"blank", func(r *Register) error { return r.VoteBlank(ford+"-0s", long("bob")) }, nil},
+	{"withdraw vote", func(r *Register) error { return r.WithdrawVote(oak+"-0s", "ann") }, nil},
 }
 
 var refusedChanges = []call{
-	{"overlap", func(r *Register) error { return errorOf(r.Upload(card("oak", days(6, 9), 8*day))) }, ErrCardOverlaps},
-	{"conflict", func(r *Register) error { return errorOf(r.Upload(card("oak", days(7, 9), 0))) }, ErrPhotoConflict},
-	{"unknown card", func(r *Register) error { return r.WithdrawCard("oak", days(0, 6)) }, ErrUnknownCard},
-	{"unknown photograph", func(r *Register) error { return r.Vote("elm-0s", "ann", "fox") }, ErrUnknownPhoto},
+	{"overlap", func(r *Register) error { return errorOf(r.Upload(card(oak, days(6, 9), 8*day))) }, ErrCardOverlaps},
+	{"conflict", func(r *Register) error { return errorOf(r.Upload(card(oak, days(7, 9), 0))) }, ErrPhotoConflict},
+	{"unknown card", func(r *Register) error { return r.WithdrawCard(oak, days(0, 6)) }, ErrUnknownCard},
+	{"unknown photograph", func(r *Register) error { return r.Vote(elm+"-0s", "ann", fox) }, ErrUnknownPhoto},
 	{"clock conflict", func(r *Register) error {
-		return r.SetClockChecks("oak", []ClockCheck{{at(0), at(day), false}, {at(day), at(0), false}})
+		return r.SetClockChecks(oak, []ClockCheck{{at(0), at(day), false}, {at(day), at(0), false}})
 	}, ErrClockConflict},
-	{"not UTF-8", func(r *Register) error { return r.Vote("oak-0s", "ann", "\xff") }, ErrInvalid},
+	{"not UTF-8", func(r *Register) error { return r.Vote(oak+"-0s", "ann", "\xff") }, ErrInvalid},
 }
 
 func each(t *testing.T, test func(*testing.T, call), lists ...[]call) {

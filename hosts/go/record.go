@@ -53,13 +53,15 @@ func (r *Register) Upload(card Card) (int, error) {
 
 	var result C.camtrap_IntOrProblem
 	err := r.edit(&args, func() C.camtrap_TryStatus {
-		return C.camtrap_try_Register_upload(nil, r.handle, &input, &result)
+		return C.camtrap_try_Register_upload(r.heap, r.handle, &input, &result)
+	}, func() error {
+		if result.kind != C.camtrap_IntOrProblem_ok {
+			return r.refusedEdit(result.anon0[:])
+		}
+		return nil
 	})
 	if err != nil {
 		return 0, err
-	}
-	if result.kind != C.camtrap_IntOrProblem_ok {
-		return 0, refusal(result.anon0[:])
 	}
 	return int(*member[C.int64_t](result.anon0[:])), nil
 }
@@ -70,7 +72,7 @@ func (r *Register) WithdrawCard(camera string, span Span) error {
 	var args arguments
 	name, dates := args.str(camera), span.toC()
 	return r.editOrRefuse(&args, func(result *C.camtrap_NothingOrProblem) C.camtrap_TryStatus {
-		return C.camtrap_try_Register_withdraw_card(nil, r.handle, name, &dates, result)
+		return C.camtrap_try_Register_withdraw_card(r.heap, r.handle, name, &dates, result)
 	})
 }
 
@@ -81,7 +83,7 @@ func (r *Register) SetOutages(camera string, outages []Span) error {
 	name, spans := args.str(camera), convert(outages, outageToC)
 	input := C.camtrap_SpanSlice{data: unsafe.SliceData(spans), size: C.size_t(len(spans))}
 	return r.editOrRefuse(&args, func(result *C.camtrap_NothingOrProblem) C.camtrap_TryStatus {
-		return C.camtrap_try_Register_set_outages(nil, r.handle, name, input, result)
+		return C.camtrap_try_Register_set_outages(r.heap, r.handle, name, input, result)
 	})
 }
 
@@ -116,7 +118,7 @@ func (r *Register) SetClockChecks(camera string, checks []ClockCheck) error {
 	})
 	input := C.camtrap_ClockCheckSlice{data: unsafe.SliceData(items), size: C.size_t(len(items))}
 	return r.editOrRefuse(&args, func(result *C.camtrap_NothingOrProblem) C.camtrap_TryStatus {
-		return C.camtrap_try_Register_set_clock_checks(nil, r.handle, name, input, result)
+		return C.camtrap_try_Register_set_clock_checks(r.heap, r.handle, name, input, result)
 	})
 }
 
@@ -137,7 +139,7 @@ func (r *Register) VoteBlank(photo, volunteer string) error {
 func (r *Register) vote(args *arguments, photo, volunteer string, tag *C.camtrap_Tag) error {
 	id, name := args.str(photo), args.str(volunteer)
 	return r.editOrRefuse(args, func(result *C.camtrap_NothingOrProblem) C.camtrap_TryStatus {
-		return C.camtrap_try_Register_vote(nil, r.handle, id, name, tag, result)
+		return C.camtrap_try_Register_vote(r.heap, r.handle, id, name, tag, result)
 	})
 }
 
@@ -146,6 +148,6 @@ func (r *Register) WithdrawVote(photo, volunteer string) error {
 	var args arguments
 	id, name := args.str(photo), args.str(volunteer)
 	return r.edit(&args, func() C.camtrap_TryStatus {
-		return C.camtrap_try_Register_withdraw_vote(nil, r.handle, id, name)
-	})
+		return C.camtrap_try_Register_withdraw_vote(r.heap, r.handle, id, name)
+	}, func() error { return nil })
 }

@@ -55,27 +55,24 @@ type Unsettled struct {
 func (r *Register) NeedsOpinion(agreement Agreement) ([]Unsettled, error) {
 	input := agreement.toC()
 	var result C.camtrap_UnsettledListOrProblem
-	err := r.read(func() C.camtrap_TryStatus {
-		return C.camtrap_try_Register_needs_opinion(nil, r.handle, &input, &result)
-	})
-	if err != nil {
-		return nil, err
-	}
-	if result.kind != C.camtrap_UnsettledListOrProblem_ok {
-		return nil, refusal(result.anon0[:])
-	}
-
-	list := member[C.camtrap_UnsettledList](result.anon0[:])
-	defer C.camtrap_drop_UnsettledList(list)
-	return convert(unsafe.Slice(list.data, list.size), func(each C.camtrap_Unsettled) Unsettled {
-		return Unsettled{
-			Photo:    goString(each.photo),
-			Camera:   goString(each.camera),
-			Time:     goTime(each.time),
-			Voters:   convert(unsafe.Slice(each.voters.data, each.voters.size), goString),
-			Disputed: bool(each.is_disputed),
+	return read(r, func(heap *C.camtrap_Heap) C.camtrap_TryStatus {
+		return C.camtrap_try_Register_needs_opinion(heap, r.handle, &input, &result)
+	}, func() ([]Unsettled, error) {
+		if result.kind != C.camtrap_UnsettledListOrProblem_ok {
+			return nil, refusal(result.anon0[:])
 		}
-	}), nil
+
+		list := member[C.camtrap_UnsettledList](result.anon0[:])
+		return convert(unsafe.Slice(list.data, list.size), func(each C.camtrap_Unsettled) Unsettled {
+			return Unsettled{
+				Photo:    goString(each.photo),
+				Camera:   goString(each.camera),
+				Time:     goTime(each.time),
+				Voters:   convert(unsafe.Slice(each.voters.data, each.voters.size), goString),
+				Disputed: bool(each.is_disputed),
+			}
+		}), nil
+	})
 }
 
 // A Shot is a photograph in a visit.
@@ -97,22 +94,19 @@ type Visit struct {
 func (r *Register) Visits(rules Rules) ([]Visit, error) {
 	input := rules.toC()
 	var result C.camtrap_VisitListOrProblem
-	err := r.read(func() C.camtrap_TryStatus {
-		return C.camtrap_try_Register_visits(nil, r.handle, &input, &result)
-	})
-	if err != nil {
-		return nil, err
-	}
-	if result.kind != C.camtrap_VisitListOrProblem_ok {
-		return nil, refusal(result.anon0[:])
-	}
+	return read(r, func(heap *C.camtrap_Heap) C.camtrap_TryStatus {
+		return C.camtrap_try_Register_visits(heap, r.handle, &input, &result)
+	}, func() ([]Visit, error) {
+		if result.kind != C.camtrap_VisitListOrProblem_ok {
+			return nil, refusal(result.anon0[:])
+		}
 
-	list := member[C.camtrap_VisitList](result.anon0[:])
-	defer C.camtrap_drop_VisitList(list)
-	return convert(unsafe.Slice(list.data, list.size), func(visit C.camtrap_Visit) Visit {
-		shots := convert(unsafe.Slice(visit.shots.data, visit.shots.size), goShot)
-		return Visit{goString(visit.camera), goString(visit.species), shots}
-	}), nil
+		list := member[C.camtrap_VisitList](result.anon0[:])
+		return convert(unsafe.Slice(list.data, list.size), func(visit C.camtrap_Visit) Visit {
+			shots := convert(unsafe.Slice(visit.shots.data, visit.shots.size), goShot)
+			return Visit{goString(visit.camera), goString(visit.species), shots}
+		}), nil
+	})
 }
 
 func goShot(shot C.camtrap_Shot) Shot {
@@ -156,23 +150,20 @@ type Rates struct {
 func (r *Register) Rates(rules Rules, period Span) (Rates, error) {
 	input, dates := rules.toC(), period.toC()
 	var result C.camtrap_RatesOrProblem
-	err := r.read(func() C.camtrap_TryStatus {
-		return C.camtrap_try_Register_rates(nil, r.handle, &input, &dates, &result)
-	})
-	if err != nil {
-		return Rates{}, err
-	}
-	if result.kind != C.camtrap_RatesOrProblem_ok {
-		return Rates{}, refusal(result.anon0[:])
-	}
+	return read(r, func(heap *C.camtrap_Heap) C.camtrap_TryStatus {
+		return C.camtrap_try_Register_rates(heap, r.handle, &input, &dates, &result)
+	}, func() (Rates, error) {
+		if result.kind != C.camtrap_RatesOrProblem_ok {
+			return Rates{}, refusal(result.anon0[:])
+		}
 
-	rates := member[C.camtrap_Rates](result.anon0[:])
-	defer C.camtrap_drop_Rates(rates)
-	rows := unsafe.Slice(rates.cameras.data, rates.cameras.size)
-	cameras := convert(rows, func(row C.camtrap_CameraTally) CameraTally {
-		return CameraTally{goString(row.camera), goTally(row.tally)}
+		rates := member[C.camtrap_Rates](result.anon0[:])
+		rows := unsafe.Slice(rates.cameras.data, rates.cameras.size)
+		cameras := convert(rows, func(row C.camtrap_CameraTally) CameraTally {
+			return CameraTally{goString(row.camera), goTally(row.tally)}
+		})
+		return Rates{cameras, goTally(rates.overall)}, nil
 	})
-	return Rates{cameras, goTally(rates.overall)}, nil
 }
 
 func goTally(tally C.camtrap_Tally) Tally {
