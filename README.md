@@ -84,7 +84,8 @@ none covers the Go wrapper.
   species to one camera are at least the gap apart.
 - A tag is only settled with the votes and the share that you ask for, and more votes than all
   others together. Nobody has two votes on a photograph. The photographs that need another opinion
-  are exactly those with no such tag, each listed once.
+  are exactly those with no such tag, each listed once, with just those who have voted on it. One is
+  marked as disputed exactly when two of its votes differ.
 
 **Rates**
 - Each camera that has a card gets one row. Its working seconds are exactly those of the period in
@@ -121,11 +122,10 @@ none covers the Go wrapper.
 opinion. They can still run out of memory.
 
 ## What's only tested
-The first three are compared with a plain model, through generated runs of uploads and corrections.
+The first two are compared with a plain model, through generated runs of uploads and corrections.
 - That the answers after any run of corrections are those of a survey with no mistakes. Each
   correction's effect is proved, but not that the order of the changes never shows in an answer.
 - The order of each list, and of photographs that were taken in the same second.
-- Who has voted on a photograph that needs another opinion, and whether it's disputed.
 - Which reason a refusal gives, and its message.
 - All of the Go wrapper. That includes many callers at once, that it frees the library's reports,
   refusals and registers, and what it does when any one of the library's requests for memory

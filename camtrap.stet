@@ -9,7 +9,7 @@ import ./clock { CameraClock, ClockCheck, are_consistent }
 import ./problems { Problem }
 import ./rates { Rates, are_rows_for }
 import ./spans { Span, Time, TrueTime }
-import ./tags { Agreement, Ballot, Tag, Vote, is_agreed }
+import ./tags { Agreement, Ballot, Tag, Vote, are_voters, differ, is_agreed }
 import ./visits { Shot, Sighting, Visit, appearances, are_grouped }
 
 // A photograph as it's found on a card. Its id has to be the same each time the card is read, and
@@ -320,6 +320,13 @@ export fn Register.needs_opinion(self, agreement: Agreement) -> List<Unsettled> 
     every each in result { @was_taken(each.photo, each.camera, each.time) }
   }
 
+  claim if succeeds {
+    every each in result {
+      votes = @votes_on(each.photo)
+      are_voters(each.voters, votes) and each.is_disputed == differ(votes)
+    }
+  }
+
   if not agreement.is_valid() { fail :invalid_agreement }
 
   var unsettled = List<Unsettled>()
@@ -335,8 +342,8 @@ export fn Register.needs_opinion(self, agreement: Agreement) -> List<Unsettled> 
       photo: id,
       camera: photo.camera,
       time: @true_time(photo),
-      voters: votes.map(vote => copy vote.volunteer).sorted(),
-      is_disputed: votes.any(vote => vote.tag != votes[0].tag),
+      voters: tags.voters(votes),
+      is_disputed: tags.is_disputed(votes),
     })
   }
 

@@ -9,7 +9,11 @@ pub data Vote { volunteer: Text, tag: Tag }
 pub data Agreement { min_votes: Int, min_percent: Int }
 
 // With half the votes or fewer, two tags could both be settled.
-pub fn Agreement.is_valid(self) -> Bool { @min_votes >= 1 and 50 < @min_percent <= 100 }
+pub fn Agreement.is_valid(self) -> Bool {
+  claim result == (@min_votes > 0 and @min_percent is 51..=100)
+
+  @min_votes >= 1 and 50 < @min_percent <= 100
+}
 
 // The votes on one photograph.
 pub type Ballot { pub readonly votes: List<Vote> = [] }
@@ -61,4 +65,31 @@ pub fn settled_tag(votes: [Vote], agreement: Agreement) -> read Tag? {
   }
 
   none
+}
+
+// These are the names of all who have voted, and of nobody else.
+pub spec fn are_voters(names: [Text], votes: [Vote]) -> Bool {
+  opaque
+  (every vote in votes { names.has(vote.volunteer) }) and every name in names {
+    any vote in votes { vote.volunteer == name }
+  }
+}
+
+pub fn voters(votes: [Vote]) -> List<Text> {
+  claim are_voters(result, votes)
+
+  votes.map(vote => copy vote.volunteer).sorted()
+}
+
+pub spec fn differ(votes: [Vote]) -> Bool {
+  opaque
+  any a in votes {
+    any b in votes { a.tag != b.tag }
+  }
+}
+
+pub fn is_disputed(votes: [Vote]) -> Bool {
+  claim result == differ(votes)
+
+  votes.any(vote => vote.tag != votes[0].tag)
 }
