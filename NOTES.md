@@ -3,9 +3,19 @@
 ## Open questions
 - **Which time does a stamp get if the clock showed it twice with one card in?** That happens when a
   clock is put back or resets itself in the field. Unless an outage rules one out, it gets the
-  earlier, so a photograph from just after the change can be put before one from just before it, and
-  may join the wrong visit. That's why rule 6 stops where a clock is set. If the service knows which
-  photographs came after, it can upload them as a second card that starts then.
+  earlier, and no answer shows that this was a guess. So photographs can be swapped, and one
+  lingering animal can count as two visits. That's why rule 6 stops where a clock is set. If the
+  service knows which photographs came after, it can upload the card as two that meet then. The
+  alternatives are to mark such photographs, or to have the service give their order on the card.
+- **And a stamp that it seems never to have shown?** That happens when a clock has drifted, and is
+  put forward with a card in and without being read first. Each such stamp gets the nearer setting,
+  which can also swap photographs and split a visit. Reading the clock before setting it avoids that.
+  The alternative is always the earlier setting, which is far out if the setting was logged late.
+- **Should a reset reach back from when it was found?** It doesn't. The service has to date the check
+  to when the clock reset, or the photographs since then get the old setting, and usually go uncounted.
+- **Should a photograph count if its time is outside its own card's dates?** It does if another of
+  that camera's cards has that time, though its clock or its card's dates must be wrong. The
+  alternative is to report it as uncounted, even if it's only a few seconds out.
 - **When was a camera in the field?** SPEC.md gives outages, but nothing to take them from. Each
   card comes with the times when it went in and came out, and a camera only watches while it holds
   a card that has been uploaded. So a card that's still in the field doesn't dilute a rate.
@@ -50,7 +60,8 @@
   and the corrected time is rounded down to the second. Outside them its error stays as it was at
   the nearest.
 - A check marked as "set" starts the clock afresh. Without that mark, a check that shows a time no
-  later than an earlier check did is refused.
+  later than an earlier check did is refused. An unmarked check in the same second as a marked one
+  is taken to have been made before the clock was set.
 - A stamp that fits two settings of a clock equally well gets the earlier, unless only the later
   keeps it out of an outage. So correcting an outage can change a photograph's time.
 - Cards' dates, outages and periods are in true time, so clock checks don't move them.

@@ -71,7 +71,9 @@ func check(err error) {
 
 Goroutines may share a register, and a change waits for any report that's under way. With a million
 photographs and two million votes, filling it took a second or two, each report took about half a
-second, and the process peaked at 1.2 GB.
+second, and the process peaked at 1.2 GB. A report goes through a camera's cards, outages and
+clock settings for each of its photographs, so long logs slow it. With an outage and a setting on
+every day of ten years, it takes about 5 seconds.
 
 ## What's proved
 These hold for every call of the Stet library that returns. The proofs stop at its C interface, so
@@ -107,13 +109,15 @@ none covers the Go wrapper.
   outage, the photograph is given such a time.
 - The correction agrees with a check, unless the clock was set with the card in or between the card
   and the check. It never swaps two photographs, on one card or on two, unless the clock was set
-  between the first card going in and the last coming out. **If a clock is put back with a card in,
-  photographs can be swapped.** NOTES.md has that as an open question.
+  between the first card going in and the last coming out. **If a clock is set with a card in,
+  photographs can be swapped, and one visit can count as two.** That can happen if it's put back, or
+  put forward without being read first. NOTES.md has both as open questions.
 
 **Changes**
 - A change is accepted exactly when its input is well formed and contradicts nothing that's held,
-  and the card to be withdrawn, or the photograph to be voted on, is there. One that's refused
-  leaves the register exactly as it was, and so does uploading a card that it holds.
+  and the card to be withdrawn, or the photograph to be voted on, is there. Withdrawing a vote is
+  always accepted. A change that's refused leaves the register exactly as it was, and so does
+  uploading a card that it holds.
 - An upload adds that card and its photographs. Withdrawing a card takes out just those, and keeps
   their votes. A vote, or its withdrawal, replaces only that volunteer's vote on that photograph.
   New outages or checks replace all of that camera's earlier ones. Nothing else changes.
@@ -127,9 +131,9 @@ The first two are compared with a plain model, through generated runs of uploads
   correction's effect is proved, but not that the order of the changes never shows in an answer.
 - The order of each list, and of photographs that were taken in the same second.
 - Which reason a refusal gives, and its message.
-- All of the Go wrapper. That includes many callers at once, that it frees the library's reports,
-  refusals and registers, and what it does when any one of the library's requests for memory
-  fails. Those last two run with `go test -tags probe .`
+- All of the Go wrapper. That includes how it rounds fractions of a second, many callers at once,
+  that it frees the library's reports, refusals and registers, and what it does when any one of the
+  library's requests for memory fails. Those last two run with `go test -tags probe .`
 
 ## What's checked at run time
 - That the sums in `Rates` don't overflow. If one did, the call would return `ErrAborted`, as any

@@ -202,6 +202,16 @@ test "a camera that never worked has no rate, and its visits are reported as unc
   expect tally.working_seconds == 0 and tally.species.is_empty() and tally.uncounted_visits == 2
 }
 
+test "a photograph that's dated outside its own card counts once another card has that time" {
+  var register = Register()
+  register.upload_deer(card("oak", 0, 100, [150]))
+  expect register.rates(rules, span(0, 200)).overall.uncounted_visits == 1
+
+  _ = register.upload(card("oak", 100, 200, []))
+  tally = register.rates(rules, span(100, 200)).overall
+  expect tally.species.map(rate => rate.visits) == [1] and tally.uncounted_visits == 0
+}
+
 expect Register().rates(rules, span(5, 5)) fails :invalid_span
 
 test "a card may last the whole calendar, and no longer" {

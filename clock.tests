@@ -55,6 +55,25 @@ test "when a clock is put back with the card in, photographs on either side can 
   expect clock.true_time(after, card(1000, 2000), []) == 1050
 }
 
+test "a clock that's put forward without being read can swap stamps that it seems to have skipped" {
+  unread = CameraClock.of([set(1000, 1100)])
+  expect unread.true_time(1045, card(0, 2000), []) == 1045
+  expect unread.true_time(1055, card(0, 2000), []) == 955
+
+  // The clock had gained a minute, which reading it first would have shown.
+  clock = CameraClock.of([seen(1000, 1060), set(1000, 1100)])
+  expect clock.true_time(1045, card(0, 2000), []) == 985
+  expect clock.true_time(1055, card(0, 2000), []) == 995
+}
+
+test "a reset that's found when the card comes out has to be dated to when it happened" {
+  as_found = CameraClock.of([set(52_000, 1000)])
+  expect as_found.true_time(400, card(50_000, 52_000), []) == 400
+
+  backdated = CameraClock.of([set(51_000, 0), seen(52_000, 1000)])
+  expect backdated.true_time(400, card(50_000, 52_000), []) == 51_400
+}
+
 test "checks that contradict each other are refused" {
   expect CameraClock.of([seen(0, 500), seen(100, 400)]) fails :clock_runs_backward(100)
   expect CameraClock.of([seen(5, 1), seen(5, 2)]) fails :clock_runs_backward(5)

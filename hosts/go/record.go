@@ -102,6 +102,9 @@ type ClockCheck struct {
 	Actual, Shown time.Time
 	// WasSet means that the clock had just been set, or had reset itself, so earlier checks no
 	// longer describe it. If you read a clock and then set it, give a check for each.
+	//
+	// Such a check only corrects photographs from Actual on. So date a reset to when it happened, and
+	// not to when it was found: take the time that the clock has run since then off both times.
 	WasSet bool
 }
 
