@@ -73,7 +73,7 @@ Goroutines may share a register, and a change waits for any report that's under 
 photographs and two million votes, filling it took a second or two, each report took about half a
 second, and the process peaked at 1.2 GB. A report goes through a camera's cards, outages and
 clock settings for each of its photographs, so long logs slow it. With an outage and a setting on
-every day of ten years, it takes about 5 seconds.
+every day of ten years, it takes about 6 seconds.
 
 ## What's proved
 These hold for every call of the Stet library that returns. The proofs stop at its C interface, so
