@@ -40,6 +40,16 @@ static void install_probe(void) {
 
 static long count_blocks(void) { return blocks_in_use; }
 static long allow(long allocations) { return atomic_exchange(&allocations_left, allocations); }
+
+#if __GLIBC__ * 1000 + __GLIBC_MINOR__ >= 2033
+#include <malloc.h>
+static long count_bytes(void) {
+  struct mallinfo2 info = mallinfo2();
+  return info.uordblks + info.hblkhd;
+}
+#else
+static long count_bytes(void) { return -1; }
+#endif
 */
 import "C"
 
@@ -47,6 +57,13 @@ func init() { C.install_probe() }
 
 // blocksInUse returns how many blocks the library has allocated, less those that have been freed.
 func blocksInUse() int { return int(C.count_blocks()) }
+
+// bytesInUse asks malloc how much the whole process holds, so it also sees the wrapper's own blocks.
+// Only glibc 2.33 and later can say.
+func bytesInUse() (bytes int, known bool) {
+	bytes = int(C.count_bytes())
+	return bytes, bytes >= 0
+}
 
 // ration lets the library allocate only so many times in a call, and reports whether it wanted more.
 func ration(allocations int, call func()) (ranOut bool) {
