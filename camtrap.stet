@@ -277,7 +277,7 @@ fn Register.true_time(self, photo: Photo) -> TrueTime {
   proved require @cameras.has(photo.camera) and photo.card.is_valid()
 
   known = @camera_of(photo)
-  known.clock.true_time(photo.stamp, photo.card, known.outages)
+  known.clock.timing(photo.stamp, photo.card, known.outages).time
 }
 
 // Whether this is the photograph's camera, and the time that its clock gives for the stamp, the
@@ -286,7 +286,7 @@ spec fn Register.was_taken(self, id: Str, camera: Str, time: Int) -> Bool {
   @photos.get(id) is some(photo)
     and photo.camera == camera
     and @cameras.get(camera) is some(known)
-    and time == known.clock.true_time(photo.stamp, photo.card, known.outages)
+    and time == known.clock.timing(photo.stamp, photo.card, known.outages).time
 }
 
 // A photograph that needs another opinion, with its true time.

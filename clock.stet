@@ -187,27 +187,56 @@ spec fn fits_best(
     }
 }
 
+// Whether this setting puts a photograph at a time when it and the card were both in use.
+spec fn Setting.fits(self, stamp: Time, card: Span) -> Bool {
+  time = @drift.true_time(stamp)
+  @span.has(time) and card.has(time)
+}
+
+spec fn fits_count(settings: [Setting], stamp: Time, card: Span) -> Int {
+  settings.count(setting => setting.fits(stamp, card))
+}
+
+// How many settings fit, and also keep the photograph out of the outages.
+spec fn working_fits_count(settings: [Setting], stamp: Time, card: Span, outages: [Span]) -> Int {
+  settings.count(
+    setting => setting.fits(stamp, card) and not covers(outages, setting.drift.true_time(stamp))
+  )
+}
+
+spec fn is_sure(settings: [Setting], stamp: Time, card: Span, outages: [Span]) -> Bool {
+  fits = fits_count(settings, stamp, card)
+  fits == 1 or (fits > 1 and working_fits_count(settings, stamp, card, outages) == 1)
+}
+
+// A photograph's true time, and whether that's only a guess.
+pub data Timing { time: TrueTime, is_in_doubt: Bool }
+
 // Returns when a photograph was really taken, given when its card was in the camera.
 //
 // A clock that's been set can show the same stamp twice, so the card decides which setting made it.
 // If the clock was set with the card in, the setting that fits best is used. At a tie, that's the
-// first that keeps the photograph out of the outages, or else the first.
-pub fn CameraClock.true_time(self, stamp: Time, card: Span, outages: [Span]) -> TrueTime {
+// first that keeps the photograph out of the outages, or else the first. The time is in doubt if
+// even the best setting misses, or if another is just as good.
+pub fn CameraClock.timing(self, stamp: Time, card: Span, outages: [Span]) -> Timing {
   require card.is_valid()
   claim never panics
   claim any at, setting in @settings {
-    fits_best(@settings, at, stamp, card, outages) and result == setting.drift.true_time(stamp)
+    fits_best(@settings, at, stamp, card, outages) and result.time == setting.drift.true_time(stamp)
   }
+
+  claim result.is_in_doubt == not is_sure(@settings, stamp, card, outages)
 
   // If the camera can have taken the photograph while it was working, it gets such a time.
   claim every time: Int {
     if @showed(stamp, time) and card.has(time) and not covers(outages, time) {
-      @showed(stamp, result) and card.has(result) and not covers(outages, result)
+      @showed(stamp, result.time) and card.has(result.time) and not covers(outages, result.time)
     }
   }
 
   prove any setting in @settings { setting.span.has(card.start) }
   var best: (TrueTime, Int)? = none
+  var is_tied = false
   spec var chosen = 0
   for at, setting in @settings {
     invariant (best is none) == every each in @settings[..at] { not each.span.overlaps(card) }
@@ -222,13 +251,22 @@ pub fn CameraClock.true_time(self, stamp: Time, card: Span, outages: [Span]) -> 
     distance = max(setting.span.distance_to(time), card.distance_to(time))
     if best is some((rival, least)) {
       if distance > least { continue }
-      if distance == least and (not any_has(outages, rival) or any_has(outages, time)) { continue }
+      if distance == least and not any_has(outages, rival) {
+        is_tied = is_tied or not any_has(outages, time)
+        continue
+      }
+
+      if distance == least and any_has(outages, time) {
+        is_tied = true
+        continue
+      }
     }
 
     best = (time, distance)
+    is_tied = false
     spec chosen = at
   }
 
-  (time, _) = best else never
-  time
+  (time, distance) = best else never
+  Timing { time, is_in_doubt: distance > 0 or is_tied }
 }

@@ -2,6 +2,13 @@ fn seen(actual: Int, shown: Int) -> ClockCheck { ClockCheck { actual, shown } }
 fn set(actual: Int, shown: Int) -> ClockCheck { ClockCheck { actual, shown, was_set: true } }
 fn card(start: Int, end: Int) -> Span { Span { start, end } }
 
+fn CameraClock.true_time(self, stamp: Time, card: Span, outages: [Span]) -> TrueTime {
+  @timing(stamp, card, outages).time
+}
+
+fn sure(time: TrueTime) -> Timing { Timing { time, is_in_doubt: false } }
+fn in_doubt(time: TrueTime) -> Timing { Timing { time, is_in_doubt: true } }
+
 expect CameraClock {}.true_time(77, card(0, 10), []) == 77
 expect CameraClock.of([]).true_time(77, card(0, 10), []) == 77
 
@@ -72,6 +79,49 @@ test "a reset that's found when the card comes out has to be dated to when it ha
 
   backdated = CameraClock.of([set(51_000, 0), seen(52_000, 1000)])
   expect backdated.true_time(400, card(50_000, 52_000), []) == 51_400
+}
+
+test "a time that misses its card by a second is in doubt, and an outage casts none" {
+  outages: List<Span> = each([], [Span { start: 0, end: 100 }])
+  expect CameraClock().timing(9, card(10, 20), outages) == in_doubt(9)
+  expect CameraClock().timing(10, card(10, 20), outages) == sure(10)
+  expect CameraClock().timing(19, card(10, 20), outages) == sure(19)
+  expect CameraClock().timing(20, card(10, 20), outages) == in_doubt(20)
+}
+
+test "only the stamps that a clock showed twice are in doubt" {
+  clock = CameraClock.of([seen(1000, 1000), set(1000, 900)])
+  expect clock.timing(899, card(0, 2000), []) == sure(899)
+  expect clock.timing(900, card(0, 2000), []) == in_doubt(900)
+  expect clock.timing(999, card(0, 2000), []) == in_doubt(999)
+  expect clock.timing(1000, card(0, 2000), []) == sure(1100)
+}
+
+test "a stamp that was seemingly never shown is in doubt, whatever the outages" {
+  clock = CameraClock.of([set(1000, 1100)])
+  expect clock.timing(999, card(0, 2000), []) == sure(999)
+  expect clock.timing(1000, card(0, 2000), []) == in_doubt(1000)
+  expect clock.timing(1099, card(0, 2000), [Span { start: 1050, end: 1100 }]) == in_doubt(999)
+  expect clock.timing(1100, card(0, 2000), []) == sure(1000)
+}
+
+test "of three settings that fit, the outages have to leave exactly one" {
+  clock = CameraClock.of([set(100, 0), set(200, 0)])
+  times: List<TrueTime> = [50, 150, 250]
+  is_out = [each(false, true), each(false, true), each(false, true)]
+  outages =
+    times.filter(time => is_out[time / 100]).map(time => Span { start: time, end: time + 1 })
+  expect clock.timing(50, card(0, 300), outages)
+    == match times.filter(time => not is_out[time / 100]) {
+      [] => in_doubt(50)
+      [only] => sure(only)
+      [first, ..] => in_doubt(first)
+    }
+}
+
+test "two settings that miss equally cast no doubt on a third that fits" {
+  clock = CameraClock.of([set(100, 201), set(200, 140)])
+  expect clock.timing(150, card(0, 300), []) == sure(210)
 }
 
 test "checks that contradict each other are refused" {

@@ -5,8 +5,8 @@ part of clock
 
 pub proof fn unchecked_clock_is_right(stamp: Time, card: Span, outages: [Span]) {
   require card.is_valid()
-  claim CameraClock().true_time(stamp, card, outages) == stamp
-  claim CameraClock.of([]).true_time(stamp, card, outages) == stamp
+  claim CameraClock().timing(stamp, card, outages).time == stamp
+  claim CameraClock.of([]).timing(stamp, card, outages).time == stamp
 }
 
 // A photograph stays on its own side of a check, and one that was taken at the check gets its time.
@@ -19,7 +19,7 @@ pub proof fn agrees_with_check(
 ) {
   require card.is_valid(), checks.has(check), bears_on(checks, check, card)
   claim if CameraClock.of(checks) returns clock {
-    time = clock.true_time(stamp, card, outages)
+    time = clock.timing(stamp, card, outages).time
     (stamp > check.shown or time <= check.actual) and (stamp < check.shown or time >= check.actual)
   }
 }
@@ -51,7 +51,7 @@ pub proof fn never_swaps(
   }
 
   claim if CameraClock.of(checks) returns clock {
-    clock.true_time(earlier, its_card, outages) <= clock.true_time(later, other_card, outages)
+    clock.timing(earlier, its_card, outages).time <= clock.timing(later, other_card, outages).time
   }
 
   if CameraClock.of(checks) returns clock {
