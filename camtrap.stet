@@ -5,10 +5,10 @@
 // input is a Problem and never stops a call.
 
 import ./camera { Camera }
-import ./clock { CameraClock, ClockCheck, are_consistent }
+import ./clock { CameraClock, ClockCheck, Timing, are_consistent }
 import ./problems { Problem }
 import ./rates { Rates, are_rows_for }
-import ./spans { Span, Time, TrueTime }
+import ./spans { Span, Time }
 import ./tags { Agreement, Ballot, Tag, Vote, are_voters, differ, is_agreed }
 import ./visits { Shot, Sighting, Visit, appearances, are_grouped }
 
@@ -273,20 +273,21 @@ fn Register.camera_of(self, photo: Photo) -> read Camera {
   @cameras[photo.camera]
 }
 
-fn Register.true_time(self, photo: Photo) -> TrueTime {
+fn Register.timing(self, photo: Photo) -> Timing {
   proved require @cameras.has(photo.camera) and photo.card.is_valid()
 
   known = @camera_of(photo)
-  known.clock.timing(photo.stamp, photo.card, known.outages).time
+  known.clock.timing(photo.stamp, photo.card, known.outages)
 }
 
-// Whether this is the photograph's camera, and the time that its clock gives for the stamp, the
-// card and the outages.
-spec fn Register.was_taken(self, id: Str, camera: Str, time: Int) -> Bool {
+// Whether this is the photograph's camera, and the time and the mark that its clock gives for the
+// stamp, the card and the outages.
+spec fn Register.was_taken(self, id: Str, camera: Str, time: Int, is_in_doubt: Bool) -> Bool {
   @photos.get(id) is some(photo)
     and photo.camera == camera
     and @cameras.get(camera) is some(known)
     and time == known.clock.timing(photo.stamp, photo.card, known.outages).time
+    and is_in_doubt == known.clock.timing(photo.stamp, photo.card, known.outages).is_in_doubt
 }
 
 // A photograph that needs another opinion, with its true time.
@@ -294,6 +295,8 @@ pub data Unsettled {
   photo: Text,
   camera: Text,
   time: Int,
+  // The time is a guess.
+  is_in_doubt: Bool,
   // Those who have voted, in order of name, so that someone else can be asked.
   voters: List<Text>,
   // The votes differ. Otherwise there are just too few.
@@ -317,7 +320,9 @@ export fn Register.needs_opinion(self, agreement: Agreement) -> List<Unsettled> 
   }
 
   claim if succeeds {
-    every each in result { @was_taken(each.photo, each.camera, each.time) }
+    every each in result {
+      @was_taken(each.photo, each.camera, each.time, each.is_in_doubt)
+    }
   }
 
   claim if succeeds {
@@ -338,10 +343,12 @@ export fn Register.needs_opinion(self, agreement: Agreement) -> List<Unsettled> 
 
     votes = @votes_on(id)
     if tags.settled_tag(votes, agreement) is not none { continue }
+    Timing { time, is_in_doubt } = @timing(photo)
     unsettled.push(Unsettled {
       photo: id,
       camera: photo.camera,
-      time: @true_time(photo),
+      time,
+      is_in_doubt,
       voters: tags.voters(votes),
       is_disputed: tags.is_disputed(votes),
     })
@@ -370,7 +377,7 @@ spec fn Register.bears_out(
   shot: Shot,
   agreement: Agreement,
 ) -> Bool {
-  @was_taken(shot.photo, camera, shot.time)
+  @was_taken(shot.photo, camera, shot.time, shot.is_in_doubt)
     and is_agreed(@votes_on(shot.photo), :species(species), agreement)
     and @cameras.get(camera) is some(known)
     and shot.in_working_time == known.is_watching(shot.time)
@@ -433,8 +440,9 @@ fn Register.sightings(self, agreement: Agreement) -> List<Sighting> {
     }
 
     some(:species(species)) = tags.settled_tag(@votes_on(id), agreement) else continue
-    time = @true_time(photo)
-    shot = Shot { photo: id, time, in_working_time: @camera_of(photo).is_working(time) }
+    Timing { time, is_in_doubt } = @timing(photo)
+    in_working_time = @camera_of(photo).is_working(time)
+    shot = Shot { photo: id, time, in_working_time, is_in_doubt }
     sightings.push(Sighting { camera: photo.camera, species, shot })
   }
 

@@ -81,12 +81,27 @@ test "photographs with too few votes, or with split votes, need another opinion"
   for volunteer in ["ann", "bob"] { register.vote("oak-50", volunteer, :blank) }
 
   expect register.needs_opinion(two_agree) == [
-    Unsettled { photo: "oak-10", camera: "oak", time: 5, voters: [], is_disputed: false },
-    Unsettled { photo: "oak-20", camera: "oak", time: 15, voters: ["ann"], is_disputed: false },
+    Unsettled {
+      photo: "oak-10",
+      camera: "oak",
+      time: 5,
+      is_in_doubt: false,
+      voters: [],
+      is_disputed: false,
+    },
+    Unsettled {
+      photo: "oak-20",
+      camera: "oak",
+      time: 15,
+      is_in_doubt: false,
+      voters: ["ann"],
+      is_disputed: false,
+    },
     Unsettled {
       photo: "oak-30",
       camera: "oak",
       time: 25,
+      is_in_doubt: false,
       voters: ["ann", "bob"],
       is_disputed: true,
     },

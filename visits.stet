@@ -8,6 +8,8 @@ pub data Shot {
   time: TrueTime,
   // The camera held a card at that time, and wasn't out of action.
   in_working_time: Bool,
+  // The time is a guess. That's only a warning, and the shot is grouped and counted like any other.
+  is_in_doubt: Bool,
 }
 
 // A photograph whose species is settled.

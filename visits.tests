@@ -1,5 +1,11 @@
 fn seen(time: Int, species: Str = "deer", camera: Str = "oak") -> Sighting {
-  shot = Shot { photo: "{camera}-{species}-{time}", time, in_working_time: true }
+  shot = Shot {
+    photo: "{camera}-{species}-{time}",
+    time,
+    in_working_time: true,
+    is_in_doubt: false,
+  }
+
   Sighting { camera, species, shot }
 }
 

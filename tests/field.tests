@@ -69,4 +69,11 @@ test "a photograph gets a time at which the working camera really showed its sta
   found = register.needs_opinion(Agreement { min_votes: 1, min_percent: 100 })
   times = Map.of(found, each => (copy each.photo, each.time))
   for frame in frames { expect field.photos.has((times[frame.id], frame.stamp)) }
+
+  // A wrong time is always marked, and a stamp that only one photograph has never is.
+  stamps = Map.of(frames, frame => (copy frame.id, frame.stamp))
+  for each in found {
+    expect each.is_in_doubt or each.photo == "{each.time}"
+    expect each.is_in_doubt == (frames.count(frame => frame.stamp == stamps[each.photo]) > 1)
+  }
 }

@@ -98,6 +98,20 @@ fn Model.time_of(self, photo: Photo) -> Int {
   best.3
 }
 
+// Tries each second that the card was in, to see whether the clock as it was then set would put the
+// photograph there. A setting gives a stamp one time, so each that fits is found once.
+fn Model.is_in_doubt(self, photo: Photo) -> Bool {
+  checks = @checks.get(photo.site) else []
+  var fits = List<Int>()
+  for second in photo.card.start..photo.card.end {
+    since = set_at(checks, ClockCheck { actual: second + 1, shown: 0 })
+    time = drifted(checks.filter(check => set_at(checks, check) == since), photo.stamp)
+    if time == second { fits.push(time) }
+  }
+
+  fits.size != 1 and fits.count(time => not @is_out(photo.site, time)) != 1
+}
+
 fn drifted(checks: [ClockCheck], stamp: Int) -> Int {
   before = checks.filter(check => check.shown <= stamp).map(c => (c.shown, c.actual)).max()
   after = checks.filter(check => check.shown > stamp).map(c => (c.shown, c.actual)).min()
@@ -127,6 +141,7 @@ fn Model.unsettled(self, agreement: Agreement) -> List<Unsettled> {
       photo: photo.id,
       camera: photo.site.name,
       time: @time_of(photo),
+      is_in_doubt: @is_in_doubt(photo),
       voters: voters.map(person => copy person.name),
       is_disputed: Set.of(voters.map(person => @votes[(photo.id, person)])).size > 1,
     })
@@ -143,7 +158,8 @@ fn Model.is_out(self, site: Site, time: Int) -> Bool {
   (@outages.get(site) else []).any(outage => includes(outage, time))
 }
 
-data Stay { site: Site, seen: Seen, shots: List<(Int, Text)> }
+// A shot is its time, its id and whether that time is in doubt.
+data Stay { site: Site, seen: Seen, shots: List<(Int, Text, Bool)> }
 
 // A visit begins at each photograph that has no other in the gap before it.
 fn Model.stays(self, rules: Rules) -> List<Stay> {
@@ -151,7 +167,7 @@ fn Model.stays(self, rules: Rules) -> List<Stay> {
   for site in Site.all {
     for seen in [Seen.deer, Seen.fox] {
       photos = @photos.filter(p => p.site == site and @settled(p, rules.agreement) == seen)
-      shots = photos.map(photo => (@time_of(photo), copy photo.id)).sorted()
+      shots = photos.map(photo => (@time_of(photo), copy photo.id, @is_in_doubt(photo))).sorted()
       for at, shot in shots {
         if shots[..at].all(earlier => earlier.0 + rules.quiet_gap <= shot.0) {
           stays.push(Stay { site, seen, shots: [] })
@@ -303,7 +319,11 @@ fn compare(model: Model, register: Register, rules: Rules, period: Span) {
   stays = model.stays(rules)
   visits = register.visits(rules)
   expect visits.map(
-    v => (v.camera, v.species, v.shots.map(shot => (Int(shot.time), copy shot.photo)))
+    v => (
+      v.camera,
+      v.species,
+      v.shots.map(shot => (Int(shot.time), copy shot.photo, shot.is_in_doubt)),
+    )
   ) == stays.map(stay => (copy stay.site.name, copy stay.seen.name, stay.shots))
   expect visits.map(visit => visit.shots.map(shot => shot.in_working_time))
     == stays.map(stay => stay.shots.map(shot => model.is_working(stay.site, shot.0)))

@@ -45,6 +45,8 @@ type Unsettled struct {
 	Photo, Camera string
 	// Time is corrected for the camera's clock.
 	Time time.Time
+	// InDoubt means that Time is a guess, as it does in a Shot.
+	InDoubt bool
 	// Voters have voted already, so ask someone else.
 	Voters []string
 	// Disputed means that the votes differ. Otherwise there are just too few.
@@ -68,6 +70,7 @@ func (r *Register) NeedsOpinion(agreement Agreement) ([]Unsettled, error) {
 				Photo:    goString(each.photo),
 				Camera:   goString(each.camera),
 				Time:     goTime(each.time),
+				InDoubt:  bool(each.is_in_doubt),
 				Voters:   convert(unsafe.Slice(each.voters.data, each.voters.size), goString),
 				Disputed: bool(each.is_disputed),
 			}
@@ -82,6 +85,9 @@ type Shot struct {
 	Time time.Time
 	// InWorkingTime means that the camera held a card at that time, and wasn't out of action.
 	InWorkingTime bool
+	// InDoubt means that Time is a guess: no setting of the clock fits the photograph and its card, or
+	// several do and the outages don't leave just one. It's only a warning, and changes no count.
+	InDoubt bool
 }
 
 // A Visit has at least one shot, and they're in order of time.
@@ -110,7 +116,7 @@ func (r *Register) Visits(rules Rules) ([]Visit, error) {
 }
 
 func goShot(shot C.camtrap_Shot) Shot {
-	return Shot{goString(shot.photo), goTime(shot.time), bool(shot.in_working_time)}
+	return Shot{goString(shot.photo), goTime(shot.time), bool(shot.in_working_time), bool(shot.is_in_doubt)}
 }
 
 // A SpeciesRate gives a species' visits, and those for each working camera day.

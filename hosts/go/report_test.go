@@ -19,18 +19,18 @@ func uploadSeen(r *Register, card Card, species string) {
 func TestVotesSettleAndUnsettleAPhotograph(t *testing.T) {
 	r := open(t)
 	must(r.Upload(card("oak", days(0, 7), 0)))
-	equal(t, must(r.NeedsOpinion(rules.Agreement)), []Unsettled{{"oak-0s", "oak", at(0), []string{}, false}})
+	equal(t, must(r.NeedsOpinion(rules.Agreement)), []Unsettled{{"oak-0s", "oak", at(0), false, []string{}, false}})
 
 	is(t, r.Vote("oak-0s", "zoë", "fox"), nil)
 	is(t, r.VoteBlank("oak-0s", "bob"), nil)
-	equal(t, must(r.NeedsOpinion(rules.Agreement)), []Unsettled{{"oak-0s", "oak", at(0), []string{"bob", "zoë"}, true}})
+	equal(t, must(r.NeedsOpinion(rules.Agreement)), []Unsettled{{"oak-0s", "oak", at(0), false, []string{"bob", "zoë"}, true}})
 
 	is(t, r.VoteBlank("oak-0s", "zoë"), nil)
 	equal(t, must(r.NeedsOpinion(rules.Agreement)), []Unsettled{})
 	equal(t, must(r.Visits(rules)), []Visit{})
 
 	is(t, r.WithdrawVote("oak-0s", "bob"), nil)
-	equal(t, must(r.NeedsOpinion(rules.Agreement)), []Unsettled{{"oak-0s", "oak", at(0), []string{"zoë"}, false}})
+	equal(t, must(r.NeedsOpinion(rules.Agreement)), []Unsettled{{"oak-0s", "oak", at(0), false, []string{"zoë"}, false}})
 }
 
 func TestClockChecksRegroupVisits(t *testing.T) {
@@ -46,8 +46,8 @@ func TestClockChecksRegroupVisits(t *testing.T) {
 	}), nil)
 	is(t, r.SetOutages("oak", []Span{{at(22*time.Hour + 45*time.Minute), AllTime().End}}), nil)
 	equal(t, must(r.Visits(rules)), []Visit{{"oak", "deer", []Shot{
-		{"oak-24h0m0s", at(22*time.Hour + 30*time.Minute), true},
-		{"oak-24h31m0s", at(22*time.Hour + 59*time.Minute + 3*time.Second), false},
+		{"oak-24h0m0s", at(22*time.Hour + 30*time.Minute), true, false},
+		{"oak-24h31m0s", at(22*time.Hour + 59*time.Minute + 3*time.Second), false, false},
 	}}})
 
 	is(t, r.SetClockChecks("oak", nil), nil)
