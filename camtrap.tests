@@ -227,6 +227,18 @@ test "a photograph that's dated outside its own card counts once another card ha
   expect tally.species.map(rate => rate.visits) == [1] and tally.uncounted_visits == 0
 }
 
+test "a visit in doubt counts once, at its own camera and overall, unless it's uncounted" {
+  var register = Register()
+  register.upload_deer(card("elm", 0, 100, [50, 500]))
+  register.upload_deer(card("ford", 0, 100, [98, 100, 101]))
+  register.upload_deer(card("oak", 0, 100, [-1, 1, 50, 99, 100]))
+
+  found = register.rates(rules, span(0, 100))
+  expect found.cameras.map(row => row.tally.visits_in_doubt) == [0, 1, 2]
+  expect found.overall.visits_in_doubt == 3 and found.overall.uncounted_visits == 1
+  expect register.rates(rules, span(10, 99)).overall.visits_in_doubt == 1
+}
+
 expect Register().rates(rules, span(5, 5)) fails :invalid_span
 
 test "a card may last the whole calendar, and no longer" {

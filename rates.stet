@@ -19,6 +19,9 @@ pub data Tally {
   // Visits at any date that no period counts, since they have no photograph in working time. They
   // often mean that a clock check is missing.
   uncounted_visits: Int,
+  // Of the visits that count in the period, those with any photograph whose time is in doubt, even
+  // one outside the period.
+  visits_in_doubt: Int,
 }
 
 pub data CameraTally { camera: Text, tally: Tally }
@@ -42,7 +45,7 @@ spec fn counts_in(visit: Visit, period: Span) -> Bool {
   }
 }
 
-// With no camera, these two cover all of them.
+// With no camera, these three cover all of them.
 spec fn visit_count(visits: [Visit], camera: Text?, species: Text, period: Span) -> Int {
   visits.count(
     visit => is_at(visit, camera) and visit.species == species and counts_in(visit, period)
@@ -53,20 +56,31 @@ spec fn uncounted_count(visits: [Visit], camera: Text?) -> Int {
   visits.count(visit => is_at(visit, camera) and not visit.shots.any(shot => shot.in_working_time))
 }
 
+spec fn in_doubt_count(visits: [Visit], camera: Text?, period: Span) -> Int {
+  visits.count(visit => is_at(visit, camera) and counts_in_doubt(visit, period))
+}
+
+spec fn counts_in_doubt(visit: Visit, period: Span) -> Bool {
+  counts_in(visit, period) and any shot in visit.shots { shot.is_in_doubt }
+}
+
 spec fn is_at(visit: Visit, camera: Text?) -> Bool { camera is none or camera == visit.camera }
 
-data Counts { visits: Map<Text, Int> = Map(), uncounted: Int = 0 }
+data Counts { visits: Map<Text, Int> = Map(), uncounted: Int = 0, in_doubt: Int = 0 }
 
 spec fn Counts.are_of(self, visits: [Visit], camera: Text?, period: Span) -> Bool {
-  @uncounted == uncounted_count(visits, camera) and every species: Text {
-    count = visit_count(visits, camera, species, period)
-    (@visits.get(species) else 0) == count and @visits.has(species) == (count > 0)
-  }
+  @uncounted == uncounted_count(visits, camera)
+    and @in_doubt == in_doubt_count(visits, camera, period)
+    and every species: Text {
+      count = visit_count(visits, camera, species, period)
+      (@visits.get(species) else 0) == count and @visits.has(species) == (count > 0)
+    }
 }
 
 // Each species that visited has one row, with just its own visits, and no other species has any.
 spec fn Tally.has_true_counts(self, visits: [Visit], camera: Text?, period: Span) -> Bool {
   @uncounted_visits == uncounted_count(visits, camera)
+    and @visits_in_doubt == in_doubt_count(visits, camera, period)
     and (every rate in @species {
       rate.visits == visit_count(visits, camera, rate.species, period)
     })
@@ -91,6 +105,7 @@ pub spec fn are_rows_for(rows: [CameraTally], cameras: Map<Text, Camera>) -> Boo
 
 fn Counts.add(edit self, visit: Visit, period: Span) {
   claim @uncounted == old @uncounted + Int(not visit.shots.any(shot => shot.in_working_time))
+  claim @in_doubt == old @in_doubt + Int(counts_in_doubt(visit, period))
   claim every species: Text {
     @visits.get(species)
       == if species == visit.species and counts_in(visit, period) {
@@ -101,7 +116,10 @@ fn Counts.add(edit self, visit: Visit, period: Span) {
   }
 
   match counted_at(visit) {
-    some(time) => if period.has(time) { @visits.increment(visit.species) }
+    some(time) => if period.has(time) {
+      @visits.increment(visit.species)
+      if visit.shots.any(shot => shot.is_in_doubt) { @in_doubt += 1 }
+    }
     none => @uncounted += 1
   }
 }
@@ -130,6 +148,7 @@ fn Counts.tally(self, working_seconds: Int) -> Tally {
   proved require every _, count in @visits { 0 <= count <= 1 << 56 and working_seconds > 0 }
   claim result.has_true_rates()
   claim result.working_seconds == working_seconds and result.uncounted_visits == @uncounted
+  claim result.visits_in_doubt == @in_doubt
   claim every rate in result.species { @visits.get(rate.species) == rate.visits }
   claim every name: Text {
     result.species.count(rate => rate.species == name) == Int(@visits.has(name))
@@ -147,6 +166,7 @@ fn Counts.tally(self, working_seconds: Int) -> Tally {
     working_days: days(working_seconds),
     species: rates,
     uncounted_visits: @uncounted,
+    visits_in_doubt: @in_doubt,
   }
 }
 

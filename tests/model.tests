@@ -294,9 +294,15 @@ fn Run.take_step(edit self, step: Step) {
   }
 }
 
-// Returns a tally's working seconds, its visits for each species, and its uncounted visits.
-fn Model.tally(self, sites: [Site], stays: [Stay], period: Span) -> (Int, List<(Text, Int)>, Int) {
-  var seconds = 0, counted = List<Text>(), uncounted = 0
+// Returns a tally's working seconds, its visits for each species, its uncounted visits and its
+// visits in doubt.
+fn Model.tally(
+  self,
+  sites: [Site],
+  stays: [Stay],
+  period: Span,
+) -> (Int, List<(Text, Int)>, Int, Int) {
+  var seconds = 0, counted = List<Text>(), uncounted = 0, in_doubt = 0
   for site in sites {
     for time in period.start..period.end {
       if @is_working(site, time) { seconds += 1 }
@@ -304,7 +310,10 @@ fn Model.tally(self, sites: [Site], stays: [Stay], period: Span) -> (Int, List<(
 
     for stay in stays.filter(stay => stay.site == site) {
       match stay.shots.map(shot => shot.0).filter(time => @is_working(site, time)).min() {
-        some(time) => if includes(period, time) { counted.push(stay.seen.name) }
+        some(time) => if includes(period, time) {
+          counted.push(stay.seen.name)
+          if stay.shots.any(shot => shot.2) { in_doubt += 1 }
+        }
         none => uncounted += 1
       }
     }
@@ -312,7 +321,7 @@ fn Model.tally(self, sites: [Site], stays: [Stay], period: Span) -> (Int, List<(
 
   names: List<Text> = ["deer", "fox"]
   counts = names.map(name => (copy name, counted.count(each => each == name)))
-  (seconds, counts.filter(((_, n)) => n > 0), uncounted)
+  (seconds, counts.filter(((_, n)) => n > 0), uncounted, in_doubt)
 }
 
 fn compare(model: Model, register: Register, rules: Rules, period: Span) {
@@ -335,7 +344,7 @@ fn compare(model: Model, register: Register, rules: Rules, period: Span) {
   expect rates.cameras.map(row => row.camera) == sites.map(site => copy site.name)
   for at, tally in rates.cameras.map(row => copy row.tally) + [rates.overall] {
     counts = tally.species.map(rate => (copy rate.species, rate.visits))
-    expect (tally.working_seconds, counts, tally.uncounted_visits)
+    expect (tally.working_seconds, counts, tally.uncounted_visits, tally.visits_in_doubt)
       == model.tally(if at < sites.size { sites[at..at + 1] } else { sites[..] }, stays, period)
 
     expect tally.working_days == F64(tally.working_seconds) / 86_400.0

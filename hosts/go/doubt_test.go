@@ -40,6 +40,21 @@ func hasVisits(t *testing.T, r *Register, want ...visit) {
 	}), want)
 }
 
+type counts struct{ visits, inDoubt, uncounted int }
+
+// There's one camera, so its own figures and the overall ones are the same.
+func hasCounts(t *testing.T, r *Register, period Span, want counts) {
+	t.Helper()
+	rates := must(r.Rates(rules, period))
+	equal(t, rates.Cameras, []CameraTally{{"oak", rates.Overall}})
+
+	got := counts{inDoubt: rates.Overall.VisitsInDoubt, uncounted: rates.Overall.UncountedVisits}
+	for _, rate := range rates.Overall.Species {
+		got.visits += rate.Visits
+	}
+	equal(t, got, want)
+}
+
 // putBack has a clock that was put back by an hour at noon on 11 May.
 func putBack(t *testing.T) *Register {
 	r := open(t)
@@ -56,6 +71,7 @@ func TestStampsThatWereShownTwiceAreInDoubt(t *testing.T) {
 		"May 11 11:15": inDoubt(may(11, 11, 15)),
 		"May 11 11:20": inDoubt(may(11, 11, 20)),
 	}, visit{"May 11 12:00": sure(may(11, 13, 0))})
+	hasCounts(t, r, AllTime(), counts{visits: 2, inDoubt: 1})
 
 	is(t, r.WithdrawVote("May 11 11:15", "bob"), nil)
 	equal(t, must(r.NeedsOpinion(rules.Agreement)), []Unsettled{
@@ -72,6 +88,7 @@ func TestUploadingACardAsTwoClearsItsMarks(t *testing.T) {
 		visit{"May 11 10:59": sure(may(11, 10, 59)), "May 11 11:15": sure(may(11, 11, 15))},
 		visit{"May 11 11:20": sure(may(11, 12, 20))},
 		visit{"May 11 12:00": sure(may(11, 13, 0))})
+	hasCounts(t, r, AllTime(), counts{visits: 3})
 }
 
 func TestAClockThatIsPutForwardIsInDoubtUntilItsReadingIsGiven(t *testing.T) {
@@ -82,9 +99,11 @@ func TestAClockThatIsPutForwardIsInDoubtUntilItsReadingIsGiven(t *testing.T) {
 	hasVisits(t, r,
 		visit{"May 11 12:40": inDoubt(may(11, 11, 40))},
 		visit{"May 11 12:20": inDoubt(may(11, 12, 20))})
+	hasCounts(t, r, AllTime(), counts{visits: 2, inDoubt: 2})
 
 	is(t, r.SetClockChecks("oak", []ClockCheck{set, {may(11, 12, 0), may(11, 12, 45), false}}), nil)
 	hasVisits(t, r, visit{"May 11 12:20": sure(may(11, 11, 35)), "May 11 12:40": sure(may(11, 11, 55))})
+	hasCounts(t, r, AllTime(), counts{visits: 1})
 }
 
 func TestAnOutageClearsAMarkIfItLeavesOneSetting(t *testing.T) {
@@ -98,6 +117,7 @@ func TestAnOutageClearsAMarkIfItLeavesOneSetting(t *testing.T) {
 
 	is(t, r.SetOutages("oak", []Span{{may(3, 0, 0), may(20, 0, 0)}}), nil)
 	hasVisits(t, r, visit{"May 5 06:00": inDoubt(may(5, 6, 0))})
+	hasCounts(t, r, AllTime(), counts{uncounted: 1})
 }
 
 func TestAResetIsInDoubtUntilItIsBackdated(t *testing.T) {
@@ -106,12 +126,14 @@ func TestAResetIsInDoubtUntilItIsBackdated(t *testing.T) {
 	uploadDeer(r, allOfMay, january(6))
 	is(t, r.SetClockChecks("oak", []ClockCheck{{may(31, 0, 0), january(11), true}}), nil)
 	hasVisits(t, r, visit{"Jan 6 00:00": inDoubt(january(6))})
+	hasCounts(t, r, AllTime(), counts{uncounted: 1})
 
 	is(t, r.SetClockChecks("oak", []ClockCheck{
 		{may(21, 0, 0), january(1), true},
 		{may(31, 0, 0), january(11), false},
 	}), nil)
 	hasVisits(t, r, visit{"Jan 6 00:00": sure(may(26, 0, 0))})
+	hasCounts(t, r, AllTime(), counts{visits: 1})
 }
 
 func TestATimePastItsOwnCardIsInDoubtUntilTheDatesAreCorrected(t *testing.T) {
@@ -120,6 +142,8 @@ func TestATimePastItsOwnCardIsInDoubtUntilTheDatesAreCorrected(t *testing.T) {
 	uploadDeer(r, allOfMay, may(30, 23, 50), may(31, 0, 0))
 	uploadDeer(r, next)
 	hasVisits(t, r, visit{"May 30 23:50": sure(may(30, 23, 50)), "May 31 00:00": inDoubt(may(31, 0, 0))})
+	hasCounts(t, r, allOfMay, counts{visits: 1, inDoubt: 1})
+	hasCounts(t, r, next, counts{})
 
 	is(t, r.WithdrawCard("oak", allOfMay), nil)
 	is(t, r.WithdrawCard("oak", next), nil)

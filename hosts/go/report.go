@@ -135,6 +135,9 @@ type Tally struct {
 	// UncountedVisits are those at any date that no period counts, since they have no photograph in
 	// working time. They often mean that a clock check is missing.
 	UncountedVisits int
+	// VisitsInDoubt is how many of the visits that count in the period have any photograph whose time
+	// is in doubt, even one outside the period.
+	VisitsInDoubt int
 }
 
 // A CameraTally is one camera's part of the rates.
@@ -181,5 +184,6 @@ func goTally(tally C.camtrap_Tally) Tally {
 			return SpeciesRate{goString(rate.species), int(rate.visits), float64(rate.per_day)}
 		}),
 		UncountedVisits: int(tally.uncounted_visits),
+		VisitsInDoubt:   int(tally.visits_in_doubt),
 	}
 }
