@@ -234,6 +234,13 @@ pub fn CameraClock.timing(self, stamp: Time, card: Span, outages: [Span]) -> Tim
     }
   }
 
+  // And whichever such time it was taken at, it gets that one or is marked.
+  claim every time: Int {
+    if @showed(stamp, time) and card.has(time) and not covers(outages, time) {
+      result.time == time or result.is_in_doubt
+    }
+  }
+
   prove any setting in @settings { setting.span.has(card.start) }
   var best: (TrueTime, Int)? = none
   var is_tied = false
@@ -244,6 +251,21 @@ pub fn CameraClock.timing(self, stamp: Time, card: Span, outages: [Span]) -> Tim
       fits_best(@settings[..at], chosen, stamp, card, outages)
         and time == @settings[chosen].drift.true_time(stamp)
         and least == @settings[chosen].misfit(stamp, card, outages).0
+    }
+
+    // Once a setting fits, the best one's equals are those that fit on the same side of the
+    // outages.
+    invariant {
+      fits = fits_count(@settings[..at], stamp, card)
+      working = working_fits_count(@settings[..at], stamp, card, outages)
+      0 <= working <= fits
+        and if best is some((time, 0)) {
+          fits > 0
+            and (working == 0) == covers(outages, time)
+            and is_tied == (if working == 0 { fits > 1 } else { working > 1 })
+        } else {
+          fits == 0
+        }
     }
 
     if not setting.span.overlaps(card) { continue }

@@ -66,6 +66,35 @@ pub proof fn never_swaps(
   }
 }
 
+// Two photographs that were taken in working time keep their order unless one is marked, however
+// the clock was set.
+pub proof fn never_swaps_unmarked(
+  clock: CameraClock,
+  stamps: (Time, Time),
+  cards: (Span, Span),
+  taken: (Int, Int),
+  outages: [Span],
+) {
+  require cards.0.is_valid(), cards.1.is_valid(), taken.0 < taken.1
+  require clock.showed(stamps.0, taken.0), cards.0.has(taken.0), not covers(outages, taken.0)
+  require clock.showed(stamps.1, taken.1), cards.1.has(taken.1), not covers(outages, taken.1)
+  claim {
+    first = clock.timing(stamps.0, cards.0, outages)
+    second = clock.timing(stamps.1, cards.1, outages)
+    first.time < second.time or first.is_in_doubt or second.is_in_doubt
+  }
+}
+
+// If nobody set the clock with the card in, only a time outside the card's dates is marked.
+pub proof fn no_needless_mark(checks: [ClockCheck], stamp: Time, card: Span, outages: [Span]) {
+  require card.is_valid()
+  require not any set in checks { set.was_set and card.start < set.actual < card.end }
+  claim if CameraClock.of(checks) returns clock {
+    timing = clock.timing(stamp, card, outages)
+    timing.is_in_doubt == not card.has(timing.time)
+  }
+}
+
 proof fn order_is_ignored(a: [ClockCheck], b: [ClockCheck]) {
   require (every check in a { b.has(check) }) and every check in b { a.has(check) }
   claim are_consistent(a) == are_consistent(b)
