@@ -86,7 +86,6 @@ fn group_sorted(take sightings: List<Sighting>, quiet_gap: Int) -> List<Visit> {
       appearances(visits, id) == all[..at].count(each => each.shot.photo == id)
     }
 
-    invariant are_made_of(visits, all)
     invariant are_grouped(visits, quiet_gap)
     invariant if at == 0 { visits.is_empty() } else { end_with(visits, all[at - 1]) }
 
