@@ -1,7 +1,12 @@
 # Notes
 
 ## Open questions
-There are none.
+- **Should the mark allow for rounding?** It doesn't, since "fits" is defined exactly. Correcting for
+  drift rounds down, so a photograph from the first second or so after a card goes in, or an outage
+  ends, can be put just before that. If the clock was also set with that card in, and showed the same
+  stamp again in working time, the photograph gets that other time and is called sure. So rule 8 takes
+  "ran as its checks say" to mean to the second, after rounding. The alternative is to mark a time
+  when a second setting misses by only a tick of the clock.
 
 ## Rules that must always hold
 1. Each photograph with a settled species is in exactly one visit, which is for that species and

@@ -124,6 +124,17 @@ test "two settings that miss equally cast no doubt on a third that fits" {
   expect clock.timing(150, card(0, 300), []) == sure(210)
 }
 
+test "rounding can leave a wrong time unmarked, in a drifting clock's first tick of working time" {
+  // The clock gains a second in ten, so it showed 111 at 101, and that stamp is corrected to 100.
+  clock = CameraClock.of([seen(0, 0), seen(1000, 1100), set(1000, 100)])
+  expect clock.timing(111, card(100, 2000), []) == in_doubt(100)
+
+  // If the camera only began to work at 101, the later setting seems to be the only one.
+  expect clock.timing(111, card(101, 2000), []) == sure(1011)
+  expect clock.timing(111, card(0, 2000), [Span { start: 50, end: 101 }]) == sure(1011)
+  expect clock.timing(112, card(101, 2000), []) == in_doubt(101)
+}
+
 test "checks that contradict each other are refused" {
   expect CameraClock.of([seen(0, 500), seen(100, 400)]) fails :clock_runs_backward(100)
   expect CameraClock.of([seen(5, 1), seen(5, 2)]) fails :clock_runs_backward(5)
