@@ -73,7 +73,36 @@ Goroutines may share a register, and a change waits for any report that's under 
 photographs and two million votes, filling it took a second or two, each report took about half a
 second, and the process peaked at 1.2 GB. A report goes through a camera's cards, outages and
 clock settings for each of its photographs, so long logs slow it. With an outage and a setting on
-every day of ten years, it takes about 6 seconds.
+every day of ten years, it takes from 6 to 15 seconds.
+
+## When a time is in doubt
+If a clock is set with a card in, its stamps may not say which side of that they came from. Photographs
+can then be swapped, and two visits can count as one, or one as two. So each photograph in `Visits`
+and `NeedsOpinion` has `InDoubt`, and `Rates` has `VisitsInDoubt` for each camera and overall. It's
+only a warning, and changes no time, visit, count or rate.
+
+A setting of the clock *fits* a photograph if it puts it at a time when that setting and the
+photograph's own card were both in use. A time is sure if exactly one setting fits, or if several do
+and exactly one of those keeps it out of the outages. Any other time is in doubt.
+
+**The mark trusts the checks, so a wrong or missing check can leave a wrong time unmarked.**
+
+| If | Clear the mark by |
+|-|-|
+| The clock was put back, and showed some stamps twice | Withdrawing the card, and uploading it as two that meet when the clock was set, each with its own photographs |
+| The clock was put forward, and seems to have skipped some stamps | Giving the reading that was made before it was set |
+| The clock reset itself, and that was only found later | Backdating the reset |
+| The time is outside the card's dates, and they're wrong | Withdrawing the card, and uploading it with the right dates |
+
+Say that a card comes out on 31 May 2026, and the clock shows 11 January 2020. If that's given as the
+reset, a photograph stamped 6 January 2020 keeps its stamp, in doubt and uncounted. But this camera
+restarts at 1 January 2020, so it has run for ten days, and it reset on 21 May. Give these two checks
+instead, and the photograph gets 26 May, is sure, and counts.
+
+| `Actual` | `Shown` | `WasSet` |
+|-|-|-|
+| 21 May 2026 | 1 January 2020 | true |
+| 31 May 2026 | 11 January 2020 | false |
 
 ## What's proved
 These hold for every call of the Stet library that returns. The proofs stop at its C interface, so
@@ -109,9 +138,20 @@ none covers the Go wrapper.
   outage, the photograph is given such a time.
 - The correction agrees with a check, unless the clock was set with the card in or between the card
   and the check. It never swaps two photographs, on one card or on two, unless the clock was set
-  between the first card going in and the last coming out. **If a clock is set with a card in,
-  photographs can be swapped, and one visit can count as two.** That can happen if it's put back, or
-  put forward without being read first. NOTES.md has both as open questions.
+  between the first card going in and the last coming out.
+
+**Times in doubt**
+- A photograph is marked exactly when its time is in doubt, as defined above. The rules for its time,
+  its visit and the rates make no mention of the mark, so they hold with it or without.
+- If a photograph was taken in working time on its own card, by a clock that ran as its checks say,
+  it gets its true time or is marked. So two such photographs are never swapped unless one is marked,
+  however the clock was set. "As its checks say" means that correcting its stamp, by the setting that
+  was in use, gives the very second that it was taken. Rounding can put a drifting clock a second or
+  so off that, and NOTES.md has a rare case in which that hides a wrong time.
+- If the clock wasn't set with a card in, a photograph on it is marked exactly when its time is outside
+  that card's dates.
+- The visits in doubt, for each camera and overall, are exactly those that count in the period and
+  have a marked photograph at any date.
 
 **Changes**
 - A change is accepted exactly when its input is well formed and contradicts nothing that's held,
@@ -132,8 +172,9 @@ The first two are compared with a plain model, through generated runs of uploads
 - The order of each list, and of photographs that were taken in the same second.
 - Which reason a refusal gives, and its message.
 - All of the Go wrapper. That includes how it rounds fractions of a second, many callers at once,
-  that it frees the library's reports, refusals and registers, and what it does when any one of the
-  library's requests for memory fails. Those last two run with `go test -tags probe .`
+  that it frees the library's reports, refusals and registers and its own blocks, and what it does when
+  any one of the library's requests for memory fails. Those last two run with `go test -tags probe .`
+  The tests of its own blocks need glibc 2.33 or later, and are skipped elsewhere.
 
 ## What's checked at run time
 - That the sums in `Rates` don't overflow. If one did, the call would return `ErrAborted`, as any
