@@ -141,8 +141,8 @@ none covers the Go wrapper.
   between the first card going in and the last coming out.
 
 **Times in doubt**
-- A photograph is marked exactly when its time is in doubt, as defined above. The rules for its time,
-  its visit and the rates make no mention of the mark, so they hold with it or without.
+- A photograph is marked exactly when its time is in doubt, as defined above. Marked or not, its
+  time, its visit and the rates follow the same rules.
 - If a photograph was taken in working time on its own card, by a clock that ran as its checks say,
   it gets its true time or is marked. So two such photographs are never swapped unless one is marked,
   however the clock was set. "As its checks say" means that correcting its stamp, by the setting that
