@@ -1,22 +1,21 @@
 # Notes
 
 ## Open questions
-- **Should the mark allow for rounding?** It doesn't, since "fits" is defined exactly. Correcting for
-  drift rounds down, so a photograph from the first second or so after a card goes in, or an outage
-  ends, can be put just before that. If the clock was also set with that card in, and showed the same
-  stamp again in working time, the photograph gets that other time and is called sure. So rule 8 takes
-  "ran as its checks say" to mean to the second, after rounding. The alternative is to mark a time
-  when a second setting misses by only a tick of the clock.
+- **Should a photograph be overruled while one of its species is open?** It isn't, since the votes alone
+  wouldn't settle it. So if an expert rules it blank, and one volunteer votes "deer" and another "deer,
+  fox", the deer is present but the slip shows nowhere. Nobody is asked about the fox either, since the
+  ruling keeps the photograph out of the queue. The alternative is also to list a ruling that leaves out
+  a present species.
 
 ## Rules that must always hold
-1. Each photograph with a settled species is in exactly one visit, which is for that species and
-   that camera. No other photograph is in any.
+1. Each photograph is in exactly one visit for each of its species, ruled or else present, and in no
+   other. Those visits are at its own camera.
 2. An animal that lingers is one visit, and one that comes back after the quiet gap is another.
 3. Uploading the same card again changes no count, and neither does an upload that's refused.
 4. Time when a camera was out of action never counts as time spent watching, and no time counts
    twice.
-5. A species is only settled when enough different volunteers agree, and they're a majority. Every
-   photograph that isn't settled is offered for another opinion.
+5. A species is only present when enough different volunteers name it, and they're a majority. Every
+   photograph that has no ruling, and that its votes don't settle, is offered for another opinion.
 6. From one setting of a clock to the next, correcting for drift agrees with each clock check, and
    never swaps two photographs. If it was set with a card in, each photograph gets the setting that
    puts it in, or nearest to, the time when that setting and that card were both in use. One
@@ -24,11 +23,15 @@
 7. After a correction, the answers are what they'd have been if the mistake had never been made.
 8. If a photograph was taken in working time, by a clock that ran as its checks say, it gets its true
    time or is marked as in doubt. So two such photographs are never swapped unless one is marked,
-   even across a setting of the clock.
+   even across a setting of the clock. "As its checks say" means to the second, after rounding.
 9. A photograph is never marked if its time is within its card's dates and the clock wasn't set with
    that card in.
 10. The mark is only a warning. It changes no time, visit, count or rate.
 11. A report, and a closed register, give back all their memory.
+12. While a photograph has a ruling, no vote on it changes a visit or a rate. Once it has none, every
+    answer is as if it had never had one.
+13. With no rulings, and no vote for several species, a photograph settles on the one species, or on
+    blank, whose votes meet the agreement. If there's none, it's in no visit and needs another opinion.
 
 ## Other rules
 - The service keeps the data. The register lives in memory, and is filled again after a restart.
@@ -42,12 +45,27 @@
 - A photograph belongs to one card. A card that repeats an id with another camera, other dates or
   another stamp is refused whole. So if a card went back out without being wiped, the service has to
   leave out the photographs that it already has.
-- A vote on a photograph that isn't on any card is refused. Votes outlast their card's withdrawal.
+- A vote or a ruling is refused whole if a name or a list is empty, or if a photograph isn't on any
+  card. Order and repeats in its lists mean nothing. Both outlast their card's withdrawal.
 - Ids and names are compared exactly, and can't be empty. "Roe deer" and "roe deer" are two species.
-- A photograph settles on one species at most.
-- "Blank" is a tag like any other. A photograph that settles as blank is in no visit, and needs no
-  more opinions. A later vote can unsettle any photograph.
-- A quiet of exactly the gap starts a new visit. Only a settled photograph of the same species at the
+- A vote names one species, several or blank, and replaces that volunteer's whole earlier vote.
+- Each species that somebody named is judged alone, among all who voted on the photograph. It's
+  *present* if those who name it meet the agreement, *absent* if those who don't name it do, counting
+  blank votes, and otherwise *open*. A present species has its visit even while another is open.
+- The votes *settle* a photograph if they agree on blank, or if some species is present and none is
+  open. A blank one is in no visit. A later vote can unsettle any photograph that has no ruling.
+- A photograph in the queue for another opinion gives its present species and its open ones, and may
+  have neither. It's disputed if two votes name different sets. Species are in order of name.
+- A ruling alone decides a photograph's species, and takes it out of the queue. Each of its visits names
+  the expert. A later ruling replaces it, whoever gave it. The service decides who's an expert.
+- A ruled photograph's votes are kept, and can still be given, changed and withdrawn.
+- Withdrawing rulings brings no earlier one back. It's accepted even with no ruling, no card or an
+  empty list. As in every call, Go refuses text that isn't UTF-8.
+- A photograph is *overruled* if it's on a card, has a ruling, and the votes alone would settle it on a
+  different set of species. Blank is the empty set.
+- A photograph is *waiting* if it's in the queue, and timed in its camera's working time within the
+  period. That's so even if it's already in a visit, or its time is in doubt.
+- A quiet of exactly the gap starts a new visit. Only a photograph that has the same species at the
   same camera keeps a visit going. A change of card, an outage or another species doesn't end one.
 - A camera with no clock checks is taken to be right. Between two checks its clock drifts steadily,
   and the corrected time is rounded down to the second. Outside them its error stays as it was at
@@ -63,6 +81,9 @@
   card were both in use. A clock with no checks has one setting. A time is sure if exactly one setting
   fits, or if several fit and exactly one of those keeps it out of the outages. Any other is *in
   doubt*, even one that misses by a second. The mark follows corrections, as times do.
+- The mark doesn't allow for rounding. Correcting for drift can put a photograph from the first second
+  or so after a card goes in, or an outage ends, just before that. If the clock was also set with that
+  card in, and showed the same stamp again in working time, it gets that other time and is called sure.
 - A clock that's set just as a card goes in, or just as it comes out, isn't set with that card in.
 - Cards' dates, outages and periods are in true time, so clock checks don't move them.
 - A visit counts once, in the period that has its first photograph in working time. It's in doubt
