@@ -9,8 +9,8 @@ import ./clock { CameraClock, ClockCheck, Timing, are_consistent }
 import ./problems { Problem }
 import ./rates { Rates, are_rows_for }
 import ./spans { Span, Time }
-import ./tags { Agreement, Ballot, Tag, Vote, are_voters, differ, is_agreed }
-import ./visits { Shot, Sighting, Visit, appearances, are_grouped }
+import ./tags { Agreement, Ballot, SpeciesSet, Tag, Vote, are_voters, differ, is_present }
+import ./visits { Shot, Sighting, Visit, appearances, are_grouped, times_sighted }
 
 // A photograph as it's found on a card. Its id has to be the same each time the card is read, and
 // its stamp is the time by the camera's own clock.
@@ -225,20 +225,23 @@ export fn Register.set_clock_checks(edit self, camera: Str, checks: [ClockCheck]
   @cameras.get_or_insert(camera, Camera()).clock = clock
 }
 
-// Records a volunteer's tag for a photograph, in place of any that they gave it before.
+// Records a volunteer's tag for a photograph, in place of all that they gave it before.
 export fn Register.vote(edit self, photo: Str, volunteer: Str, tag: Tag) fails Problem {
   claim never panics
-  claim succeeds == ((old @photos).has(photo) and not volunteer.is_empty() and tag != :species(""))
+  claim succeeds == ((old @photos).has(photo) and not volunteer.is_empty() and tag.is_valid())
   claim if fails { identical(self, old self) }
   claim if succeeds {
-    @votes_on(photo) == (old self).votes_of_others(photo, volunteer) + [Vote { volunteer, tag }]
+    @votes_on(photo)
+      == (old self).votes_of_others(photo, volunteer)
+        + [Vote { volunteer, species: SpeciesSet.of(tag) }]
   }
 
   claim @keeps_all_but_votes_on(old self, photo)
 
-  if volunteer.is_empty() or tag == :species("") { fail :empty_name }
+  if volunteer.is_empty() { fail :empty_name }
+  species = SpeciesSet.of(tag)
   if not @photos.has(photo) { fail :unknown_photo(photo) }
-  @ballots.get_or_insert(photo, Ballot()).cast(volunteer, tag)
+  @ballots.get_or_insert(photo, Ballot()).cast(volunteer, species)
 }
 
 // Takes back a volunteer's vote on a photograph, if they gave one.
@@ -303,9 +306,9 @@ pub data Unsettled {
   is_disputed: Bool,
 }
 
-// Whether the volunteers agree on some tag for this photograph, which may be that it's blank.
+// Whether the volunteers agree on what's in this photograph, which may be nothing.
 spec fn Register.is_settled(self, photo: Str, agreement: Agreement) -> Bool {
-  any vote in @votes_on(photo) { is_agreed(@votes_on(photo), vote.tag, agreement) }
+  tags.settle(@votes_on(photo), agreement)
 }
 
 // Returns the photographs whose votes don't settle them, in order of camera and time.
@@ -342,7 +345,7 @@ export fn Register.needs_opinion(self, agreement: Agreement) -> List<Unsettled> 
     }
 
     votes = @votes_on(id)
-    if tags.settled_tag(votes, agreement) is not none { continue }
+    if tags.judge(votes, agreement).is_settled { continue }
     Timing { time, is_in_doubt } = @timing(photo)
     unsettled.push(Unsettled {
       photo: id,
@@ -361,15 +364,13 @@ export fn Register.needs_opinion(self, agreement: Agreement) -> List<Unsettled> 
 // How tags are settled, and how many seconds without a photograph of a species end its visit.
 pub data Rules { agreement: Agreement, quiet_gap: Int }
 
-// Whether the photograph is on a card, and the volunteers agree that it shows some species.
-spec fn Register.has_species(self, photo: Str, agreement: Agreement) -> Bool {
-  @photos.has(photo) and any vote in @votes_on(photo) {
-    vote.tag is :species(_) and is_agreed(@votes_on(photo), vote.tag, agreement)
-  }
+// Whether the photograph is on a card, and the volunteers agree that it shows this species.
+spec fn Register.has_species(self, photo: Str, species: Text, agreement: Agreement) -> Bool {
+  @photos.has(photo) and is_present(@votes_on(photo), species, agreement)
 }
 
-// Whether these are the photograph's camera and settled species, and the shot is rightly timed and
-// marked.
+// Whether these are the photograph's camera and one of its species, and the shot is rightly timed
+// and marked.
 spec fn Register.bears_out(
   self,
   camera: Str,
@@ -378,7 +379,7 @@ spec fn Register.bears_out(
   agreement: Agreement,
 ) -> Bool {
   @was_taken(shot.photo, camera, shot.time, shot.is_in_doubt)
-    and is_agreed(@votes_on(shot.photo), :species(species), agreement)
+    and @has_species(shot.photo, species, agreement)
     and @cameras.get(camera) is some(known)
     and shot.in_working_time == known.is_watching(shot.time)
 }
@@ -395,10 +396,10 @@ export fn Register.visits(self, rules: Rules) -> List<Visit> fails Problem {
   claim never panics
   claim succeeds == (rules.agreement.is_valid() and rules.quiet_gap > 0)
 
-  // A photograph with a settled species is in exactly one visit, and no other is in any.
+  // A photograph is in exactly one visit for each of its species, and in no other.
   claim if succeeds {
-    every id: Text {
-      appearances(result, id) == Int(@has_species(id, rules.agreement))
+    every id: Text, species: Text {
+      appearances(result, id, species) == Int(@has_species(id, species, rules.agreement))
     }
   }
 
@@ -424,26 +425,35 @@ export fn Register.visits(self, rules: Rules) -> List<Visit> fails Problem {
   visits.group(@sightings(rules.agreement), rules.quiet_gap)
 }
 
+fn Register.species_of(self, photo: Str, agreement: Agreement) -> List<Text> {
+  require agreement.is_valid()
+
+  tags.judge(@votes_on(photo), agreement).present
+}
+
 fn Register.sightings(self, agreement: Agreement) -> List<Sighting> {
   require agreement.is_valid()
-  claim every id: Text {
-    result.count(each => each.shot.photo == id) == Int(@has_species(id, agreement))
+  claim every id: Text, species: Text {
+    times_sighted(result, id, species) == Int(@has_species(id, species, agreement))
   }
 
   claim every each in result { @bears_out(each.camera, each.species, each.shot, agreement) }
 
   var sightings = List<Sighting>()
   for id, photo in @photos {
-    invariant every other: Text {
-      sightings.count(each => each.shot.photo == other)
-        == Int(not _rest.has(other) and @has_species(other, agreement))
+    invariant every other: Text, species: Text {
+      times_sighted(sightings, other, species)
+        == Int(not _rest.has(other) and @has_species(other, species, agreement))
     }
 
-    some(:species(species)) = tags.settled_tag(@votes_on(id), agreement) else continue
+    names = @species_of(id, agreement)
+    if names.is_empty() { continue }
     Timing { time, is_in_doubt } = @timing(photo)
     in_working_time = @camera_of(photo).is_working(time)
-    shot = Shot { photo: id, time, in_working_time, is_in_doubt }
-    sightings.push(Sighting { camera: photo.camera, species, shot })
+    for species in take names {
+      shot = Shot { photo: id, time, in_working_time, is_in_doubt }
+      sightings.push(Sighting { camera: photo.camera, species, shot })
+    }
   }
 
   sightings

@@ -67,15 +67,15 @@ test "bad names and times are refused" {
 const two_agree = Agreement { min_votes: 2, min_percent: 66 }
 
 fn Register.agree(edit self, photo: Str, species: Str) {
-  for volunteer in ["ann", "bob"] { @vote(photo, volunteer, :species(species)) }
+  for volunteer in ["ann", "bob"] { @vote(photo, volunteer, :species([species])) }
 }
 
 test "photographs with too few votes, or with split votes, need another opinion" {
   var register = Register()
   _ = register.upload(card("oak", 0, 100, [50, 40, 30, 20, 10]))
   register.set_clock_checks("oak", [ClockCheck { actual: 0, shown: 5 }])
-  register.vote("oak-20", "ann", :species("fox"))
-  register.vote("oak-30", "bob", :species("fox"))
+  register.vote("oak-20", "ann", :species(["fox"]))
+  register.vote("oak-30", "bob", :species(["fox"]))
   register.vote("oak-30", "ann", :blank)
   register.agree("oak-40", "fox")
   for volunteer in ["ann", "bob"] { register.vote("oak-50", volunteer, :blank) }
@@ -125,7 +125,9 @@ test "bad votes and bad rules for agreement are refused" {
   _ = register.upload(card("oak", 0, 100, [1]))
   expect register.vote("oak-2", "ann", :blank) fails :unknown_photo("oak-2")
   expect register.vote("oak-1", "", :blank) fails :empty_name
-  expect register.vote("oak-1", "ann", :species("")) fails :empty_name
+  expect register.vote("oak-1", "ann", :species([""])) fails :empty_name
+  expect register.vote("oak-1", "ann", :species(["deer", ""])) fails :empty_name
+  expect register.vote("oak-1", "ann", :species([])) fails :empty_list
 
   (min_votes, min_percent) = each((0, 66), (2, 50), (2, 101))
   expect register.needs_opinion(Agreement { min_votes, min_percent }) fails :invalid_agreement
@@ -148,12 +150,23 @@ test "a corrected tag splits a visit, and correcting it back joins it again" {
   register.upload_deer(card("oak", 0, 100, [0, 8, 16]))
   expect register.visit_times() == [[0, 8, 16]]
 
-  register.vote("oak-8", "ann", :species("fox"))
+  register.vote("oak-8", "ann", :species(["fox"]))
   expect register.visit_times() == [[0], [16]]
-  register.vote("oak-8", "bob", :species("fox"))
+  register.vote("oak-8", "bob", :species(["fox"]))
   expect register.visit_times() == [[0], [16], [8]]
   register.agree("oak-8", "deer")
   expect register.visit_times() == [[0, 8, 16]]
+}
+
+test "a photograph joins a visit for each present species, even while another is open" {
+  var register = Register()
+  register.upload_deer(card("oak", 0, 100, [0, 8, 16]))
+  for volunteer in ["ann", "bob"] { register.vote("oak-8", volunteer, :species(["fox", "deer"])) }
+  expect register.visit_times() == [[0, 8, 16], [8]]
+
+  register.vote("oak-8", "bob", :species(["fox"]))
+  expect register.visit_times() == [[0], [16], [8]]
+  expect register.needs_opinion(two_agree).map(each => each.photo) == ["oak-8"]
 }
 
 test "a clock check joins a visit across two cards, and taking it back splits it" {

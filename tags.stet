@@ -1,18 +1,56 @@
 // Volunteers' votes on a photograph, and when they agree well enough to settle it.
 
-// What a volunteer saw. `blank` is a frame with no animal in it.
-pub type Tag = blank | species(Text)
+import ./problems { Problem }
 
-pub data Vote { volunteer: Text, tag: Tag }
+// What somebody saw, as they gave it. `blank` is a frame with no animal in it.
+pub type Tag = blank | species(List<Text>)
 
-// A tag is settled when it has this many votes, and this share of all the photograph's votes.
+pub spec fn Tag.is_valid(self) -> Bool {
+  if self is :species(names) { not names.is_empty() and not names.has("") }
+}
+
+// A tag without its order and its repeats, so that two compare as sets. Blank is the empty set.
+pub type SpeciesSet { pub readonly names: List<Text> }
+  claim are_in_order(@names)
+
+// So none is there twice.
+pub spec fn are_in_order(names: [Text]) -> Bool {
+  every j in 0..names.size {
+    every i in 0..j { names[i] < names[j] }
+  }
+}
+
+pub fn SpeciesSet.of(tag: Tag) -> SpeciesSet fails Problem {
+  claim succeeds == tag.is_valid()
+  claim if succeeds {
+    every name: Text {
+      result.names.has(name) == (tag is :species(given) and given.has(name))
+    }
+  }
+
+  :species(given) = tag else return SpeciesSet { names: [] }
+  if given.is_empty() { fail :empty_list }
+  if given.has("") { fail :empty_name }
+
+  var names = given.sorted()
+  names.dedup()
+  SpeciesSet { names }
+}
+
+pub data Vote { volunteer: Text, species: SpeciesSet }
+
+// Volunteers agree when there are this many of them, with this share of all the photograph's votes.
 pub data Agreement { min_votes: Int, min_percent: Int }
 
-// With half the votes or fewer, two tags could both be settled.
+// With half the votes or fewer, a species could be both present and absent.
 pub fn Agreement.is_valid(self) -> Bool {
   claim result == (@min_votes > 0 and @min_percent is 51..=100)
 
   @min_votes >= 1 and 50 < @min_percent <= 100
+}
+
+fn Agreement.is_met(self, support: Int, votes: Int) -> Bool {
+  support >= @min_votes and support * 100 >= votes * @min_percent
 }
 
 // The votes on one photograph.
@@ -25,12 +63,13 @@ pub type Ballot { pub readonly votes: List<Vote> = [] }
 pub fn Ballot.new() -> Ballot { Ballot {} }
 
 // Records a vote, in place of any that the volunteer gave before.
-pub fn Ballot.cast(edit self, volunteer: Str, tag: Tag) {
+pub fn Ballot.cast(edit self, volunteer: Str, take species: SpeciesSet) {
   claim @votes
-    == (old @votes).filter(vote => vote.volunteer != volunteer) + [Vote { volunteer, tag }]
+    == (old @votes).filter(vote => vote.volunteer != volunteer)
+      + [Vote { volunteer, species: old species }]
 
   @withdraw(volunteer)
-  @votes.push(Vote { volunteer, tag })
+  @votes.push(Vote { volunteer, species })
 }
 
 pub fn Ballot.withdraw(edit self, volunteer: Str) {
@@ -39,32 +78,82 @@ pub fn Ballot.withdraw(edit self, volunteer: Str) {
   @votes.retain(vote => vote.volunteer != volunteer)
 }
 
-pub spec fn is_agreed(votes: [Vote], tag: Tag, agreement: Agreement) -> Bool {
-  support = votes.count(vote => vote.tag == tag)
+spec fn are_enough(support: Int, votes: [Vote], agreement: Agreement) -> Bool {
   support >= agreement.min_votes and support * 100 >= votes.size * agreement.min_percent
 }
 
-// Returns the tag that the votes agree on, or none if they need another opinion.
-pub fn settled_tag(votes: [Vote], agreement: Agreement) -> read Tag? {
+spec fn times_named(votes: [Vote], name: Text) -> Int {
+  votes.count(vote => vote.species.names.has(name))
+}
+
+pub spec fn is_present(votes: [Vote], name: Text, agreement: Agreement) -> Bool {
+  are_enough(times_named(votes, name), votes, agreement)
+}
+
+spec fn is_absent(votes: [Vote], name: Text, agreement: Agreement) -> Bool {
+  are_enough(votes.count(vote => not vote.species.names.has(name)), votes, agreement)
+}
+
+spec fn is_open(votes: [Vote], name: Text, agreement: Agreement) -> Bool {
+  times_named(votes, name) > 0
+    and not is_present(votes, name, agreement)
+    and not is_absent(votes, name, agreement)
+}
+
+// The votes agree on blank, or some species is present and none is open.
+pub spec fn settle(votes: [Vote], agreement: Agreement) -> Bool {
+  are_enough(votes.count(vote => vote.species.names.is_empty()), votes, agreement)
+    or ((any name: Text { is_present(votes, name, agreement) })
+      and every name: Text { not is_open(votes, name, agreement) })
+}
+
+// These are all the present species and no others, in order of name.
+pub spec fn are_present(names: [Text], votes: [Vote], agreement: Agreement) -> Bool {
+  are_in_order(names) and every name: Text { names.has(name) == is_present(votes, name, agreement) }
+}
+
+pub spec fn are_open(names: [Text], votes: [Vote], agreement: Agreement) -> Bool {
+  are_in_order(names) and every name: Text { names.has(name) == is_open(votes, name, agreement) }
+}
+
+// What a photograph's votes come to.
+pub data Verdict { present: List<Text>, open: List<Text>, is_settled: Bool }
+
+// Judges each species that somebody named alone, among all who voted.
+pub fn judge(votes: [Vote], agreement: Agreement) -> Verdict {
   require agreement.is_valid()
-  claim if result is some(tag) { is_agreed(votes, tag, agreement) }
-  claim if result is none {
-    every vote in votes { not is_agreed(votes, vote.tag, agreement) }
+  claim are_present(result.present, votes, agreement) and are_open(result.open, votes, agreement)
+  claim result.is_settled == settle(votes, agreement)
+
+  // A tie or a minority never wins, for a species or for blank.
+  claim every name in result.present { 2 * times_named(votes, name) > votes.size }
+  claim if result.is_settled and result.present.is_empty() {
+    2 * votes.count(vote => vote.species.names.is_empty()) > votes.size
   }
 
-  // A tie or a minority never wins.
-  claim if result is some(tag) {
-    votes.count(vote => vote.tag == tag) > votes.count(vote => vote.tag != tag)
-  }
-
-  for candidate in votes {
-    support = votes.count(vote => vote.tag == candidate.tag)
-    if support >= agreement.min_votes and support * 100 >= votes.size * agreement.min_percent {
-      return candidate.tag
+  var present = List<Text>(), open = List<Text>()
+  for name, support in support_by_species(votes) {
+    if agreement.is_met(support, votes.size) {
+      present.push(name)
+    } else if not agreement.is_met(votes.size - support, votes.size) {
+      open.push(name)
     }
   }
 
-  none
+  present.sort()
+  open.sort()
+  is_blank = agreement.is_met(votes.count(vote => vote.species.names.is_empty()), votes.size)
+  is_settled = is_blank or (not present.is_empty() and open.is_empty())
+  Verdict { present, open, is_settled }
+}
+
+fn support_by_species(votes: [Vote]) -> Map<Text, Int> {
+  var support = Map<Text, Int>()
+  for vote in votes {
+    for name in vote.species.names { support.increment(name) }
+  }
+
+  support
 }
 
 // These are the names of all who have voted, and of nobody else.
@@ -84,12 +173,14 @@ pub fn voters(votes: [Vote]) -> List<Text> {
 pub spec fn differ(votes: [Vote]) -> Bool {
   opaque
   any a in votes {
-    any b in votes { a.tag != b.tag }
+    any b in votes {
+      any name: Text { a.species.names.has(name) != b.species.names.has(name) }
+    }
   }
 }
 
 pub fn is_disputed(votes: [Vote]) -> Bool {
   claim result == differ(votes)
 
-  votes.any(vote => vote.tag != votes[0].tag)
+  votes.any(vote => vote.species != votes[0].species)
 }

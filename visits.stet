@@ -12,7 +12,7 @@ pub data Shot {
   is_in_doubt: Bool,
 }
 
-// A photograph whose species is settled.
+// One of the species in a photograph.
 pub data Sighting { camera: Text, species: Text, shot: Shot }
 
 // Its shots are in order of time, and there's at least one.
@@ -38,9 +38,17 @@ pub spec fn are_grouped(visits: [Visit], quiet_gap: Int) -> Bool {
   }
 }
 
-// How many times a photograph appears in these visits.
-pub spec fn appearances(visits: [Visit], photo: Str) -> Int {
-  visits.sum(visit => visit.shots.count(shot => shot.photo == photo))
+// How many times a photograph appears in the visits of one species.
+pub spec fn appearances(visits: [Visit], photo: Str, species: Str) -> Int {
+  visits.sum(visit => if visit.species == species {
+    visit.shots.count(shot => shot.photo == photo)
+  } else {
+    0
+  })
+}
+
+pub spec fn times_sighted(sightings: [Sighting], photo: Str, species: Str) -> Int {
+  sightings.count(each => each.shot.photo == photo and each.species == species)
 }
 
 // Each shot is one of these sightings, and is in a visit for its own camera and species.
@@ -55,8 +63,8 @@ pub spec fn are_made_of(visits: [Visit], sightings: [Sighting]) -> Bool {
 // Returns the visits in order of camera, species and time.
 pub fn group(take sightings: List<Sighting>, quiet_gap: Int) -> List<Visit> {
   require quiet_gap > 0
-  claim every id: Text {
-    appearances(result, id) == (old sightings).count(sighting => sighting.shot.photo == id)
+  claim every id: Text, species: Text {
+    appearances(result, id, species) == times_sighted(old sightings, id, species)
   }
 
   claim are_made_of(result, old sightings)
@@ -73,8 +81,8 @@ fn group_sorted(take sightings: List<Sighting>, quiet_gap: Int) -> List<Visit> {
   require quiet_gap > 0
   proved require every i in 1..sightings.size { is_in_order(sightings[i - 1], sightings[i]) }
   spec all = old sightings
-  claim every id: Text {
-    appearances(result, id) == all.count(each => each.shot.photo == id)
+  claim every id: Text, species: Text {
+    appearances(result, id, species) == times_sighted(all, id, species)
   }
 
   claim are_made_of(result, all)
@@ -82,8 +90,8 @@ fn group_sorted(take sightings: List<Sighting>, quiet_gap: Int) -> List<Visit> {
 
   var visits = List<Visit>()
   for at, sighting in take sightings {
-    invariant every id: Text {
-      appearances(visits, id) == all[..at].count(each => each.shot.photo == id)
+    invariant every id: Text, species: Text {
+      appearances(visits, id, species) == times_sighted(all[..at], id, species)
     }
 
     invariant are_grouped(visits, quiet_gap)

@@ -8,8 +8,9 @@ import ../tags { Agreement, Tag }
 
 // The world is small, so that steps often meet.
 type Site = ford | oak
-type Person = ann | bob | cy
-type Seen = deer | fox | nothing
+type Person = ann | bob | cy | di
+type Animal = badger | deer | fox
+type Seen = one(Animal) | several(List<Animal>) | nothing
 type Slot = Int where 0 <= it <= 4
 type Length = Int where 1 <= it <= 4
 type Second = Int where 0 <= it <= 60
@@ -44,7 +45,7 @@ data Photo { id: Text, site: Site, card: Span, stamp: Int }
 data Model {
   cards: List<(Site, Span)> = [],
   photos: List<Photo> = [],
-  votes: Map<(Text, Person), Seen> = Map(),
+  votes: Map<(Text, Person), Set<Animal>> = Map(),
   outages: Map<Site, List<Span>> = Map(),
   checks: Map<Site, List<ClockCheck>> = Map(),
 }
@@ -54,8 +55,18 @@ fn span_of(dates: Dates) -> Span { Span { start: dates.0 * 10, end: (dates.0 + d
 fn includes(span: Span, time: Int) -> Bool { span.start <= time < span.end }
 
 fn tag_of(seen: Seen) -> Tag {
-  if seen is :nothing { :blank } else { :species(seen.name) }
+  if seen is :nothing { :blank } else { :species(names_of(animals_in(seen))) }
 }
+
+fn animals_in(seen: Seen) -> List<Animal> {
+  match seen {
+    :one(animal) => [animal]
+    :several(animals) => animals
+    :nothing => []
+  }
+}
+
+fn names_of(animals: [Animal]) -> List<Text> { animals.map(animal => copy animal.name) }
 
 fn Model.upload(edit self, site: Site, card: Span, photos: [Photo]) -> Int? {
   for (other_site, other) in @cards {
@@ -123,14 +134,29 @@ fn drifted(checks: [ClockCheck], stamp: Int) -> Int {
   stamp - shown + actual
 }
 
-fn Model.settled(self, photo: Photo, agreement: Agreement) -> Seen? {
+// Whether enough of those who voted on the photograph say so.
+fn Model.agree(self, photo: Photo, agreement: Agreement, says: fn(Set<Animal>) -> Bool) -> Bool {
   cast = Person.all.filter_map(person => copy @votes.get((photo.id, person)))
-  for seen in Seen.all {
-    n = cast.count(each => each == seen)
-    if n >= agreement.min_votes and n * 100 / cast.size >= agreement.min_percent { return seen }
-  }
+  n = cast.count(vote => says(vote))
+  n >= agreement.min_votes and n * 100 / cast.size >= agreement.min_percent
+}
 
-  none
+fn Model.present(self, photo: Photo, agreement: Agreement) -> List<Animal> {
+  Animal.all.filter(animal => @agree(photo, agreement, vote => vote.has(animal)))
+}
+
+fn Model.open(self, photo: Photo, agreement: Agreement) -> List<Animal> {
+  Animal.all.filter(animal => {
+    Person.all.any(person => @votes.get((photo.id, person)) is some(vote) and vote.has(animal))
+      and not @agree(photo, agreement, vote => vote.has(animal))
+      and not @agree(photo, agreement, vote => not vote.has(animal))
+  })
+}
+
+fn Model.settled(self, photo: Photo, agreement: Agreement) -> List<Animal>? {
+  if @agree(photo, agreement, vote => vote.is_empty()) { return [] }
+  present = @present(photo, agreement)
+  if present.size > 0 and @open(photo, agreement).is_empty() { present } else { none }
 }
 
 fn Model.unsettled(self, agreement: Agreement) -> List<Unsettled> {
@@ -143,7 +169,7 @@ fn Model.unsettled(self, agreement: Agreement) -> List<Unsettled> {
       time: @time_of(photo),
       is_in_doubt: @is_in_doubt(photo),
       voters: voters.map(person => copy person.name),
-      is_disputed: Set.of(voters.map(person => @votes[(photo.id, person)])).size > 1,
+      is_disputed: voters.any(a => voters.any(b => @votes[(photo.id, a)] != @votes[(photo.id, b)])),
     })
   }
 
@@ -159,14 +185,14 @@ fn Model.is_out(self, site: Site, time: Int) -> Bool {
 }
 
 // A shot is its time, its id and whether that time is in doubt.
-data Stay { site: Site, seen: Seen, shots: List<(Int, Text, Bool)> }
+data Stay { site: Site, seen: Animal, shots: List<(Int, Text, Bool)> }
 
 // A visit begins at each photograph that has no other in the gap before it.
 fn Model.stays(self, rules: Rules) -> List<Stay> {
   var stays = List<Stay>()
   for site in Site.all {
-    for seen in [Seen.deer, Seen.fox] {
-      photos = @photos.filter(p => p.site == site and @settled(p, rules.agreement) == seen)
+    for seen in Animal.all {
+      photos = @photos.filter(p => p.site == site and @present(p, rules.agreement).has(seen))
       shots = photos.map(photo => (@time_of(photo), copy photo.id, @is_in_doubt(photo))).sorted()
       for at, shot in shots {
         if shots[..at].all(earlier => earlier.0 + rules.quiet_gap <= shot.0) {
@@ -226,13 +252,18 @@ fn Run.withdraw_card(edit self, site: Site, card: Span) {
 }
 
 fn Run.vote(edit self, id: Text, person: Person, seen: Seen) {
+  if seen == :several([]) {
+    expect @register.vote(id, person.name, tag_of(seen)) fails :empty_list
+    return
+  }
+
   if not @model.photos.any(photo => photo.id == id) {
     expect @register.vote(id, person.name, tag_of(seen)) fails :unknown_photo(_)
     return
   }
 
   @register.vote(id, person.name, tag_of(seen))
-  @model.votes[(id, person)] = seen
+  @model.votes[(id, person)] = Set.of(animals_in(seen))
 }
 
 fn Run.take_step(edit self, step: Step) {
@@ -319,8 +350,7 @@ fn Model.tally(
     }
   }
 
-  names: List<Text> = ["deer", "fox"]
-  counts = names.map(name => (copy name, counted.count(each => each == name)))
+  counts = names_of(Animal.all).map(name => (copy name, counted.count(each => each == name)))
   (seconds, counts.filter(((_, n)) => n > 0), uncounted, in_doubt)
 }
 
@@ -378,7 +408,7 @@ test "the register agrees with a plain model" (
   }
 
   // There are visits from the start, so that even a short run has something to correct.
-  start: List<Step> = [:upload(:oak, (1, 2), first), :all_vote(:deer)]
+  start: List<Step> = [:upload(:oak, (1, 2), first), :all_vote(:one(:deer))]
   _ = play(start + steps, rules, Span { start: period.0, end: period.0 + period.1 + 1 })
 }
 
@@ -388,7 +418,7 @@ const whole_survey = Span { start: 0, end: 80 }
 
 // Returns each visit's camera and photographs, after two volunteers see deer on a first card.
 fn visits_after(first: List<Offset>, steps: List<Step>) -> List<(Text, List<Text>)> {
-  start: List<Step> = [:upload(:oak, (1, 2), first), :all_vote(:deer)]
+  start: List<Step> = [:upload(:oak, (1, 2), first), :all_vote(:one(:deer))]
   visits = play(start + steps, usual_rules, whole_survey).visits(usual_rules)
   visits.map(visit => (copy visit.camera, visit.shots.map(shot => copy shot.photo)))
 }
@@ -406,7 +436,7 @@ test "while a card is out, a vote on it can be withdrawn but not given" {
   steps: List<Step> = [
     :withdraw_card(0),
     :withdraw_vote(0, :ann),
-    :vote(1, :ann, :fox),
+    :vote(1, :ann, :one(:fox)),
     :upload_again(0, []),
   ]
 
@@ -415,6 +445,10 @@ test "while a card is out, a vote on it can be withdrawn but not given" {
 
 test "a card that shares an end with another, or lies inside or around it, isn't that card" {
   dates: Dates = each((1, 1), (2, 1), (1, 3), (0, 3), (0, 4))
-  steps: List<Step> = [:upload(:oak, dates, [9]), :all_vote(:deer), :withdraw_dates(:oak, dates)]
+  steps: List<Step> = [
+    :upload(:oak, dates, [9]),
+    :all_vote(:one(:deer)),
+    :withdraw_dates(:oak, dates),
+  ]
   expect visits_after([3], steps) == [("oak", ["0-0"])]
 }

@@ -150,6 +150,13 @@ func (a *arguments) text(s string) C.camtrap_Text {
 	return C.camtrap_Text{data: str.data, size: str.size}
 }
 
+// texts returns the start of a pinned array of the strings.
+func (a *arguments) texts(strings []string) *C.camtrap_Text {
+	first := unsafe.SliceData(convert(strings, a.text))
+	a.pinner.Pin(first)
+	return first
+}
+
 func goString(text C.camtrap_Text) string {
 	return string(unsafe.Slice((*byte)(unsafe.Pointer(text.data)), text.size))
 }

@@ -4,6 +4,7 @@
 // The header defines these types' names as macros too, which cgo can't match up between Go files.
 #undef camtrap_Str
 #undef camtrap_Text
+#undef camtrap_TextList
 
 // cgo can't link to the header's constants, which are static.
 static inline camtrap_Span all_time(void) {

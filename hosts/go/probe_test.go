@@ -67,6 +67,7 @@ var changes = []call{
 	{"outages", func(r *Register) error { return r.SetOutages(elm, []Span{days(0, 1)}) }, nil},
 	{"checks", func(r *Register) error { return r.SetClockChecks(oak, dailyChecks(4096)) }, nil},
 	{"vote", func(r *Register) error { return r.Vote(oak+"-0s", "ann", fox) }, nil},
+	{"several", func(r *Register) error { return r.VoteSeveral(oak+"-0s", "ann", []string{fox, deer, fox}) }, nil},
 	{"blank", func(r *Register) error { return r.VoteBlank(ford+"-0s", long("bob")) }, nil},
 	{"withdraw vote", func(r *Register) error { return r.WithdrawVote(oak+"-0s", "ann") }, nil},
 }

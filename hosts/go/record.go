@@ -128,10 +128,20 @@ func (r *Register) SetClockChecks(camera string, checks []ClockCheck) error {
 // Vote records the species that a volunteer saw in a photograph, in place of any earlier vote of
 // theirs on it. Names are compared exactly, so take them from a fixed list.
 func (r *Register) Vote(photo, volunteer, species string) error {
+	return r.VoteSeveral(photo, volunteer, []string{species})
+}
+
+// VoteSeveral is a vote for one species or more, and replaces the volunteer's whole earlier vote.
+// Order and repeats mean nothing. An empty list is refused, and isn't taken for blank.
+func (r *Register) VoteSeveral(photo, volunteer string, species []string) error {
 	var args arguments
-	tag := C.camtrap_Tag{kind: C.camtrap_Tag_species}
-	*member[C.camtrap_Text](tag.anon0[:]) = args.text(species)
-	return r.vote(&args, photo, volunteer, &tag)
+	return r.vote(&args, photo, volunteer, args.speciesTag(species))
+}
+
+func (a *arguments) speciesTag(species []string) *C.camtrap_Tag {
+	tag, names := C.camtrap_Tag{kind: C.camtrap_Tag_species}, a.texts(species)
+	*member[C.camtrap_TextList](tag.anon0[:]) = C.camtrap_TextList{data: names, size: C.size_t(len(species))}
+	return &tag
 }
 
 // VoteBlank is a vote that a photograph has no animal in it.

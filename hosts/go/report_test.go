@@ -89,6 +89,8 @@ func TestBadCallsAreRefused(t *testing.T) {
 	for _, err := range []error{
 		r.Vote("oak-0s", "ann", ""),
 		r.Vote("oak-0s", "ann", "\xff"),
+		r.VoteSeveral("oak-0s", "ann", nil),
+		r.VoteSeveral("oak-0s", "ann", []string{"deer", "\xff"}),
 		r.VoteBlank("oak-0s", ""),
 		r.WithdrawVote("\xff", "ann"),
 		r.SetOutages("oak", []Span{{Start: at(0)}}),
