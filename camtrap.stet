@@ -302,8 +302,11 @@ pub data Unsettled {
   is_in_doubt: Bool,
   // Those who have voted, in order of name, so that someone else can be asked.
   voters: List<Text>,
-  // The votes differ. Otherwise there are just too few.
+  // Two votes name different sets of species. Otherwise there are just too few.
   is_disputed: Bool,
+  // The species that it already has visits for, and those still to be decided, in order of name.
+  present: List<Text>,
+  open: List<Text>,
 }
 
 // Whether the volunteers agree on what's in this photograph, which may be nothing.
@@ -331,7 +334,10 @@ export fn Register.needs_opinion(self, agreement: Agreement) -> List<Unsettled> 
   claim if succeeds {
     every each in result {
       votes = @votes_on(each.photo)
-      are_voters(each.voters, votes) and each.is_disputed == differ(votes)
+      are_voters(each.voters, votes)
+        and each.is_disputed == differ(votes)
+        and tags.are_present(each.present, votes, agreement)
+        and tags.are_open(each.open, votes, agreement)
     }
   }
 
@@ -345,7 +351,8 @@ export fn Register.needs_opinion(self, agreement: Agreement) -> List<Unsettled> 
     }
 
     votes = @votes_on(id)
-    if tags.judge(votes, agreement).is_settled { continue }
+    verdict = tags.judge(votes, agreement)
+    if verdict.is_settled { continue }
     Timing { time, is_in_doubt } = @timing(photo)
     unsettled.push(Unsettled {
       photo: id,
@@ -354,6 +361,8 @@ export fn Register.needs_opinion(self, agreement: Agreement) -> List<Unsettled> 
       is_in_doubt,
       voters: tags.voters(votes),
       is_disputed: tags.is_disputed(votes),
+      present: verdict.present,
+      open: verdict.open,
     })
   }
 

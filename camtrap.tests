@@ -88,6 +88,8 @@ test "photographs with too few votes, or with split votes, need another opinion"
       is_in_doubt: false,
       voters: [],
       is_disputed: false,
+      present: [],
+      open: [],
     },
     Unsettled {
       photo: "oak-20",
@@ -96,6 +98,8 @@ test "photographs with too few votes, or with split votes, need another opinion"
       is_in_doubt: false,
       voters: ["ann"],
       is_disputed: false,
+      present: [],
+      open: ["fox"],
     },
     Unsettled {
       photo: "oak-30",
@@ -104,6 +108,8 @@ test "photographs with too few votes, or with split votes, need another opinion"
       is_in_doubt: false,
       voters: ["ann", "bob"],
       is_disputed: true,
+      present: [],
+      open: ["fox"],
     },
   ]
 }
@@ -166,7 +172,8 @@ test "a photograph joins a visit for each present species, even while another is
 
   register.vote("oak-8", "bob", :species(["fox"]))
   expect register.visit_times() == [[0], [16], [8]]
-  expect register.needs_opinion(two_agree).map(each => each.photo) == ["oak-8"]
+  expect register.needs_opinion(two_agree).map(each => (each.photo, each.present, each.open))
+    == [("oak-8", ["fox"], ["deer"])]
 }
 
 test "a clock check joins a visit across two cards, and taking it back splits it" {

@@ -170,6 +170,8 @@ fn Model.unsettled(self, agreement: Agreement) -> List<Unsettled> {
       is_in_doubt: @is_in_doubt(photo),
       voters: voters.map(person => copy person.name),
       is_disputed: voters.any(a => voters.any(b => @votes[(photo.id, a)] != @votes[(photo.id, b)])),
+      present: names_of(@present(photo, agreement)),
+      open: names_of(@open(photo, agreement)),
     })
   }
 

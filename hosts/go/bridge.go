@@ -161,6 +161,10 @@ func goString(text C.camtrap_Text) string {
 	return string(unsafe.Slice((*byte)(unsafe.Pointer(text.data)), text.size))
 }
 
+func goStrings(list C.camtrap_TextList) []string {
+	return convert(unsafe.Slice(list.data, list.size), goString)
+}
+
 // member returns a C union, which cgo shows as bytes, as one of its members.
 func member[T any](union []byte) *T { return (*T)(unsafe.Pointer(&union[0])) }
 

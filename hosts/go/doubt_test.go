@@ -74,9 +74,10 @@ func TestStampsThatWereShownTwiceAreInDoubt(t *testing.T) {
 	hasCounts(t, r, AllTime(), counts{visits: 2, inDoubt: 1})
 
 	is(t, r.WithdrawVote("May 11 11:15", "bob"), nil)
-	equal(t, must(r.NeedsOpinion(rules.Agreement)), []Unsettled{
-		{Photo: "May 11 11:15", Camera: "oak", Time: may(11, 11, 15), InDoubt: true, Voters: []string{"ann"}},
-	})
+	equal(t, must(r.NeedsOpinion(rules.Agreement)), []Unsettled{{
+		Photo: "May 11 11:15", Camera: "oak", Time: may(11, 11, 15), InDoubt: true,
+		Voters: names("ann"), Present: names(), Open: names("deer"),
+	}})
 }
 
 func TestUploadingACardAsTwoClearsItsMarks(t *testing.T) {

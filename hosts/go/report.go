@@ -16,8 +16,12 @@ func AllTime() Span {
 
 func goTime(seconds C.int64_t) time.Time { return time.Unix(int64(seconds), 0).UTC() }
 
-// Agreement settles a tag when it has MinVotes votes, and MinPercent of all the photograph's votes.
+// An Agreement is met by MinVotes votes that are also MinPercent of all the photograph's votes.
 // MinVotes is at least 1, and MinPercent is from 51 to 100.
+//
+// A species is present if those who name it meet the agreement, absent if those who don't name it
+// do, and otherwise open. Votes settle a photograph if they agree on blank, or if some species is
+// present and none is open.
 type Agreement struct{ MinVotes, MinPercent int }
 
 func (a Agreement) toC() C.camtrap_Agreement {
@@ -49,8 +53,11 @@ type Unsettled struct {
 	InDoubt bool
 	// Voters have voted already, so ask someone else.
 	Voters []string
-	// Disputed means that the votes differ. Otherwise there are just too few.
+	// Disputed means that two votes name different sets of species. Otherwise there are just too few.
 	Disputed bool
+	// Present has the species that it's already in visits for, and Open has those that somebody named
+	// and that are still to be decided. Each is in order of name, and both may be empty.
+	Present, Open []string
 }
 
 // NeedsOpinion returns the photographs whose votes don't settle them, in order of camera and time.
@@ -71,8 +78,10 @@ func (r *Register) NeedsOpinion(agreement Agreement) ([]Unsettled, error) {
 				Camera:   goString(each.camera),
 				Time:     goTime(each.time),
 				InDoubt:  bool(each.is_in_doubt),
-				Voters:   convert(unsafe.Slice(each.voters.data, each.voters.size), goString),
+				Voters:   goStrings(each.voters),
 				Disputed: bool(each.is_disputed),
+				Present:  goStrings(each.present),
+				Open:     goStrings(each.open),
 			}
 		}), nil
 	})

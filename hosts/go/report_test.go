@@ -7,6 +7,9 @@ import (
 
 var rules = Rules{Agreement{MinVotes: 2, MinPercent: 66}, 30 * time.Minute}
 
+// names is never nil, and nor is a list in an answer.
+func names(each ...string) []string { return append([]string{}, each...) }
+
 // uploadSeen uploads a card on which two volunteers see the same species throughout.
 func uploadSeen(r *Register, card Card, species string) {
 	must(r.Upload(card))
@@ -19,18 +22,18 @@ func uploadSeen(r *Register, card Card, species string) {
 func TestVotesSettleAndUnsettleAPhotograph(t *testing.T) {
 	r := open(t)
 	must(r.Upload(card("oak", days(0, 7), 0)))
-	equal(t, must(r.NeedsOpinion(rules.Agreement)), []Unsettled{{"oak-0s", "oak", at(0), false, []string{}, false}})
+	equal(t, must(r.NeedsOpinion(rules.Agreement)), []Unsettled{{"oak-0s", "oak", at(0), false, names(), false, names(), names()}})
 
 	is(t, r.Vote("oak-0s", "zoë", "fox"), nil)
 	is(t, r.VoteBlank("oak-0s", "bob"), nil)
-	equal(t, must(r.NeedsOpinion(rules.Agreement)), []Unsettled{{"oak-0s", "oak", at(0), false, []string{"bob", "zoë"}, true}})
+	equal(t, must(r.NeedsOpinion(rules.Agreement)), []Unsettled{{"oak-0s", "oak", at(0), false, names("bob", "zoë"), true, names(), names("fox")}})
 
 	is(t, r.VoteBlank("oak-0s", "zoë"), nil)
 	equal(t, must(r.NeedsOpinion(rules.Agreement)), []Unsettled{})
 	equal(t, must(r.Visits(rules)), []Visit{})
 
 	is(t, r.WithdrawVote("oak-0s", "bob"), nil)
-	equal(t, must(r.NeedsOpinion(rules.Agreement)), []Unsettled{{"oak-0s", "oak", at(0), false, []string{"zoë"}, false}})
+	equal(t, must(r.NeedsOpinion(rules.Agreement)), []Unsettled{{"oak-0s", "oak", at(0), false, names("zoë"), false, names(), names()}})
 }
 
 func TestClockChecksRegroupVisits(t *testing.T) {
