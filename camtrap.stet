@@ -480,6 +480,48 @@ export fn Register.rates(self, rules: Rules, period: Span) -> Rates fails Proble
     result.overall.has_true_rates() and every row in result.cameras { row.tally.has_true_rates() }
   }
 
+  claim if succeeds {
+    result.overall.waiting == result.cameras.sum(row => row.tally.waiting)
+      and every row in result.cameras {
+        row.tally.waiting
+          == @photos.count((id, _) => @is_waiting(id, row.camera, rules.agreement, period))
+      }
+  }
+
   if not period.is_valid() { fail :invalid_span }
-  Rates.of(@cameras, @visits(rules), period)
+  Rates.of(@cameras, @visits(rules), @waiting_by_camera(rules.agreement, period), period)
+}
+
+// Whether the photograph is in the queue, and timed in this camera's working time within the
+// period.
+spec fn Register.is_waiting(
+  self,
+  id: Str,
+  camera: Str,
+  agreement: Agreement,
+  period: Span,
+) -> Bool {
+  photo = @photos.get(id) else return false
+  time = @timing(photo).time
+  photo.camera == camera
+    and not @is_settled(id, agreement)
+    and @cameras[camera].is_watching(time)
+    and period.has(time)
+}
+
+fn Register.waiting_by_camera(self, agreement: Agreement, period: Span) -> Map<Text, Int> {
+  require agreement.is_valid()
+  claim every camera: Text {
+    (result.get(camera) else 0)
+      == @photos.count((id, _) => @is_waiting(id, camera, agreement, period))
+  }
+
+  var waiting = Map<Text, Int>()
+  for id, photo in @photos {
+    if tags.judge(@votes_on(id), agreement).is_settled { continue }
+    time = @timing(photo).time
+    if period.has(time) and @camera_of(photo).is_working(time) { waiting.increment(photo.camera) }
+  }
+
+  waiting
 }

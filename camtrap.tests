@@ -259,6 +259,18 @@ test "a visit in doubt counts once, at its own camera and overall, unless it's u
   expect register.rates(rules, span(10, 99)).overall.visits_in_doubt == 1
 }
 
+test "a photograph in the queue is only waiting in its camera's working time within the period" {
+  var register = Register()
+  register.upload_deer(card("elm", 0, 100, [50]))
+  _ = register.upload(card("ford", 0, 100, [25, 100]))
+  _ = register.upload(card("oak", 0, 100, [9, 10, 19, 20, 29, 30, 149, 150]))
+  _ = register.upload(card("oak", 100, 200, []))
+  register.set_outages("oak", [span(20, 30)])
+
+  found = register.rates(rules, span(10, 150))
+  expect found.cameras.map(row => row.tally.waiting) == [0, 1, 4] and found.overall.waiting == 5
+}
+
 expect Register().rates(rules, span(5, 5)) fails :invalid_span
 
 test "a card may last the whole calendar, and no longer" {

@@ -22,6 +22,8 @@ pub data Tally {
   // Of the visits that count in the period, those with any photograph whose time is in doubt, even
   // one outside the period.
   visits_in_doubt: Int,
+  // Photographs from the period's working time that need another opinion, so the rates may change.
+  waiting: Int,
 }
 
 pub data CameraTally { camera: Text, tally: Tally }
@@ -144,11 +146,11 @@ fn daily_rate(visits: Int, seconds: Int) -> F64 {
   F64(visits) / days(seconds)
 }
 
-fn Counts.tally(self, working_seconds: Int) -> Tally {
+fn Counts.tally(self, working_seconds: Int, waiting: Int) -> Tally {
   proved require every _, count in @visits { 0 <= count <= 1 << 56 and working_seconds > 0 }
   claim result.has_true_rates()
   claim result.working_seconds == working_seconds and result.uncounted_visits == @uncounted
-  claim result.visits_in_doubt == @in_doubt
+  claim result.visits_in_doubt == @in_doubt and result.waiting == waiting
   claim every rate in result.species { @visits.get(rate.species) == rate.visits }
   claim every name: Text {
     result.species.count(rate => rate.species == name) == Int(@visits.has(name))
@@ -167,6 +169,7 @@ fn Counts.tally(self, working_seconds: Int) -> Tally {
     species: rates,
     uncounted_visits: @uncounted,
     visits_in_doubt: @in_doubt,
+    waiting,
   }
 }
 
@@ -188,7 +191,13 @@ pub spec fn was_watched(visit: Visit, cameras: Map<Text, Camera>) -> Bool {
     and every shot in visit.shots { shot.in_working_time == camera.is_watching(shot.time) }
 }
 
-pub fn Rates.of(cameras: Map<Text, Camera>, visits: [Visit], period: Span) -> Rates {
+// `waiting` has the number of photographs that are waiting at each camera that has any.
+pub fn Rates.of(
+  cameras: Map<Text, Camera>,
+  visits: [Visit],
+  waiting: Map<Text, Int>,
+  period: Span,
+) -> Rates {
   // So a visit only counts in a working second, and no rate divides by zero.
   proved require every visit in visits { was_watched(visit, cameras) }
   claim result.has_true_effort(cameras, period)
@@ -196,8 +205,10 @@ pub fn Rates.of(cameras: Map<Text, Camera>, visits: [Visit], period: Span) -> Ra
   claim result.overall.has_true_rates()
     and every row in result.cameras { row.tally.has_true_rates() }
   claim result.has_true_counts(visits, period)
+  claim result.overall.waiting == result.cameras.sum(row => row.tally.waiting)
+    and every row in result.cameras { row.tally.waiting == (waiting.get(row.camera) else 0) }
 
-  rows = camera_rows(cameras, visits, period)
+  rows = camera_rows(cameras, visits, waiting, period)
   total_seconds = rows.sum(row => row.tally.working_seconds)
   prove every visit in visits {
     if counts_in(visit, period) { total_seconds > 0 }
@@ -213,13 +224,20 @@ pub fn Rates.of(cameras: Map<Text, Camera>, visits: [Visit], period: Span) -> Ra
     overall.add(visit, period)
   }
 
-  Rates { cameras: rows, overall: overall.tally(total_seconds) }
+  total_waiting = rows.sum(row => row.tally.waiting)
+  Rates { cameras: rows, overall: overall.tally(total_seconds, total_waiting) }
 }
 
-fn camera_rows(cameras: Map<Text, Camera>, visits: [Visit], period: Span) -> List<CameraTally> {
+fn camera_rows(
+  cameras: Map<Text, Camera>,
+  visits: [Visit],
+  waiting: Map<Text, Int>,
+  period: Span,
+) -> List<CameraTally> {
   proved require every visit in visits { was_watched(visit, cameras) }
   claim are_rows_for(result, cameras)
   claim every row in result { row.is_true(cameras, visits, period) }
+  claim every row in result { row.tally.waiting == (waiting.get(row.camera) else 0) }
 
   var by_camera = counts_by_camera(visits, period), rows = List<CameraTally>()
   for name, camera in cameras {
@@ -232,7 +250,8 @@ fn camera_rows(cameras: Map<Text, Camera>, visits: [Visit], period: Span) -> Lis
 
     if camera.cards.is_empty() { continue }
     counts = by_camera.swap_remove(name) else Counts {}
-    rows.push(CameraTally { camera: name, tally: counts.tally(camera.working_seconds(period)) })
+    tally = counts.tally(camera.working_seconds(period), waiting.get(name) else 0)
+    rows.push(CameraTally { camera: name, tally })
   }
 
   rows.sort_by(row => row.camera[..])

@@ -356,6 +356,14 @@ fn Model.tally(
   (seconds, counts.filter(((_, n)) => n > 0), uncounted, in_doubt)
 }
 
+fn Model.waiting(self, site: Site, queue: [Unsettled], period: Span) -> Int {
+  queue.count(
+    each => each.camera == site.name
+      and @is_working(site, each.time)
+      and includes(period, each.time)
+  )
+}
+
 fn compare(model: Model, register: Register, rules: Rules, period: Span) {
   stays = model.stays(rules)
   visits = register.visits(rules)
@@ -369,15 +377,18 @@ fn compare(model: Model, register: Register, rules: Rules, period: Span) {
   expect visits.map(visit => visit.shots.map(shot => shot.in_working_time))
     == stays.map(stay => stay.shots.map(shot => model.is_working(stay.site, shot.0)))
 
-  expect register.needs_opinion(rules.agreement) == model.unsettled(rules.agreement)
+  queue = model.unsettled(rules.agreement)
+  expect register.needs_opinion(rules.agreement) == queue
 
   rates = register.rates(rules, period)
   sites = Site.all.filter(site => model.cards.any(((at, _)) => at == site))
   expect rates.cameras.map(row => row.camera) == sites.map(site => copy site.name)
   for at, tally in rates.cameras.map(row => copy row.tally) + [rates.overall] {
+    its_sites = if at < sites.size { sites[at..at + 1] } else { sites[..] }
     counts = tally.species.map(rate => (copy rate.species, rate.visits))
     expect (tally.working_seconds, counts, tally.uncounted_visits, tally.visits_in_doubt)
-      == model.tally(if at < sites.size { sites[at..at + 1] } else { sites[..] }, stays, period)
+      == model.tally(its_sites, stays, period)
+    expect tally.waiting == its_sites.sum(site => model.waiting(site, queue, period))
 
     expect tally.working_days == F64(tally.working_seconds) / 86_400.0
     for rate in tally.species {

@@ -147,6 +147,9 @@ type Tally struct {
 	// VisitsInDoubt is how many of the visits that count in the period have any photograph whose time
 	// is in doubt, even one outside the period.
 	VisitsInDoubt int
+	// Waiting is how many photographs from the period's working time need another opinion. Until
+	// they're settled, the rates may be wrong.
+	Waiting int
 }
 
 // A CameraTally is one camera's part of the rates.
@@ -194,5 +197,6 @@ func goTally(tally C.camtrap_Tally) Tally {
 		}),
 		UncountedVisits: int(tally.uncounted_visits),
 		VisitsInDoubt:   int(tally.visits_in_doubt),
+		Waiting:         int(tally.waiting),
 	}
 }

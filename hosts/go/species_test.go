@@ -1,0 +1,104 @@
+package camtrap
+
+import (
+	"fmt"
+	"testing"
+	"time"
+)
+
+var tenDays = Span{may(1, 0, 0), may(11, 0, 0)}
+
+// survey has one card, with these stamps on one day of May. Each photograph is named for its stamp.
+func survey(t *testing.T, day int, stamps ...string) *Register {
+	r := open(t)
+	must(r.Upload(Card{"oak", tenDays, convert(stamps, func(stamp string) Frame {
+		clock := must(time.Parse("15:04", stamp))
+		return Frame{stamp, may(day, clock.Hour(), clock.Minute())}
+	})}))
+	return r
+}
+
+func bothVote(r *Register, species string, photos ...string) {
+	for _, photo := range photos {
+		must(0, r.Vote(photo, "A", species))
+		must(0, r.Vote(photo, "B", species))
+	}
+}
+
+// hasSeen takes each visit as its species and its photographs, as in "fox [10:00 10:20]".
+func hasSeen(t *testing.T, r *Register, rules Rules, want ...string) {
+	t.Helper()
+	equal(t, convert(must(r.Visits(rules)), func(visit Visit) string {
+		return fmt.Sprint(visit.Species, " ", convert(visit.Shots, func(shot Shot) string { return shot.Photo }))
+	}), names(want...))
+}
+
+// There's one camera, so its own figures and the overall ones are the same.
+func tallyOf(t *testing.T, r *Register, period Span) Tally {
+	t.Helper()
+	rates := must(r.Rates(rules, period))
+	equal(t, rates.Cameras, []CameraTally{{"oak", rates.Overall}})
+	return rates.Overall
+}
+
+func queue(r *Register, agreement Agreement) []string {
+	return convert(must(r.NeedsOpinion(agreement)), func(each Unsettled) string { return each.Photo })
+}
+
+func TestAFoxBehindADeer(t *testing.T) {
+	r := survey(t, 2, "10:00", "10:20", "10:40")
+	bothVote(r, "deer", "10:00", "10:40")
+	is(t, r.VoteSeveral("10:20", "A", names("deer", "fox")), nil)
+	is(t, r.VoteSeveral("10:20", "B", names("fox", "deer", "fox")), nil)
+	hasSeen(t, r, rules, "deer [10:00 10:20 10:40]", "fox [10:20]")
+	equal(t, tallyOf(t, r, AllTime()).Species, []SpeciesRate{{"deer", 1, 0.1}, {"fox", 1, 0.1}})
+	equal(t, queue(r, rules.Agreement), names())
+
+	is(t, r.Vote("10:20", "B", "fox"), nil)
+	hasSeen(t, r, rules, "deer [10:00]", "deer [10:40]", "fox [10:20]")
+	equal(t, tallyOf(t, r, AllTime()).Waiting, 1)
+	equal(t, must(r.NeedsOpinion(rules.Agreement)), []Unsettled{
+		{"10:20", "oak", may(2, 10, 20), false, names("A", "B"), true, names("fox"), names("deer")},
+	})
+
+	is(t, r.Vote("10:20", "C", "fox"), nil)
+	hasSeen(t, r, rules, "deer [10:00]", "deer [10:40]", "fox [10:20]")
+	equal(t, queue(r, rules.Agreement), names())
+}
+
+func TestNoAgreement(t *testing.T) {
+	r := survey(t, 2, "10:00", "11:00", "12:00")
+	is(t, r.Vote("10:00", "A", "deer"), nil)
+	is(t, r.Vote("10:00", "B", "fox"), nil)
+	is(t, r.Vote("10:00", "C", "badger"), nil)
+	is(t, r.VoteSeveral("11:00", "A", names("deer", "fox")), nil)
+	is(t, r.VoteBlank("12:00", "A"), nil)
+	is(t, r.VoteBlank("12:00", "B"), nil)
+	is(t, r.VoteSeveral("12:00", "C", names("deer", "fox")), nil)
+	hasSeen(t, r, rules)
+	equal(t, tallyOf(t, r, AllTime()).Waiting, 2)
+	want := []Unsettled{
+		{"10:00", "oak", may(2, 10, 0), false, names("A", "B", "C"), true, names(), names()},
+		{"11:00", "oak", may(2, 11, 0), false, names("A"), false, names(), names("deer", "fox")},
+	}
+	equal(t, must(r.NeedsOpinion(rules.Agreement)), want)
+
+	is(t, r.VoteSeveral("11:00", "A", names()), ErrInvalid)
+	is(t, r.VoteSeveral("11:00", "A", names("deer", "")), ErrInvalid)
+	equal(t, must(r.NeedsOpinion(rules.Agreement)), want)
+}
+
+func TestEachSpeciesIsJudgedAlone(t *testing.T) {
+	r := survey(t, 2, "10:00")
+	is(t, r.VoteSeveral("10:00", "A", names("deer", "fox")), nil)
+	is(t, r.VoteSeveral("10:00", "B", names("fox", "badger")), nil)
+	is(t, r.VoteSeveral("10:00", "C", names("badger", "deer")), nil)
+	hasSeen(t, r, rules, "badger [10:00]", "deer [10:00]", "fox [10:00]")
+	equal(t, queue(r, rules.Agreement), names())
+
+	stricter := Rules{Agreement{2, 67}, rules.QuietGap}
+	hasSeen(t, r, stricter)
+	equal(t, must(r.NeedsOpinion(stricter.Agreement)), []Unsettled{
+		{"10:00", "oak", may(2, 10, 0), false, names("A", "B", "C"), true, names(), names("badger", "deer", "fox")},
+	})
+}
