@@ -21,11 +21,14 @@ pub data Card { camera: Text, span: Span, frames: List<Frame> }
 
 data Photo { camera: Text, card: Span, stamp: Time }
 
+data Ruling { expert: Text, species: SpeciesSet }
+
 pub type Register {
   cameras: Map<Text, Camera> = Map(),
   photos: Map<Text, Photo> = Map(),
   // These are kept apart from the photographs, so that withdrawing a card loses nobody's work.
   ballots: Map<Text, Ballot> = Map(),
+  rulings: Map<Text, Ruling> = Map(),
 }
   // Each photograph is on a card that its camera has.
   claim every _, photo in @photos {
@@ -37,7 +40,8 @@ spec fn has_card(cameras: Map<Text, Camera>, name: Str, span: Span) -> Bool {
 }
 
 export fn Register.new() -> Register {
-  claim result.cameras.is_empty() and result.photos.is_empty() and result.ballots.is_empty()
+  claim result.cameras.is_empty() and result.photos.is_empty()
+  claim result.ballots.is_empty() and result.rulings.is_empty()
 
   Register {}
 }
@@ -75,11 +79,13 @@ spec fn Register.accepts_frames(self, card: Card, frames: [Frame]) -> Bool {
 // A camera that the register hasn't heard of is like one with no cards, outages or clock checks.
 spec fn Register.camera_named(self, name: Str) -> Camera { @cameras.get(name) else Camera() }
 
-// No vote has changed, and nor has any camera but this one.
+// No vote or ruling has changed, and nor has any camera but this one.
 spec fn Register.keeps_the_rest(self, before: Register, camera: Str) -> Bool {
-  identical(@ballots, before.ballots) and every other: Text {
-    other == camera or identical(@cameras.get(other), before.cameras.get(other))
-  }
+  identical(@ballots, before.ballots)
+    and identical(@rulings, before.rulings)
+    and every other: Text {
+      other == camera or identical(@cameras.get(other), before.cameras.get(other))
+    }
 }
 
 // Records a card, and returns how many of its photographs are new. A card may come in several
@@ -160,7 +166,7 @@ spec fn Register.are_new_photos(
 }
 
 // Takes out a card and its photographs, so that it can be uploaded with the right camera or dates.
-// Their votes count again when they come back.
+// Their votes and rulings count again when they come back.
 export fn Register.withdraw_card(edit self, camera: Str, span: Span) fails Problem {
   claim never panics
   claim succeeds == has_card(old @cameras, camera, span)
@@ -261,6 +267,7 @@ spec fn Register.votes_of_others(self, photo: Str, volunteer: Str) -> [Vote] {
 spec fn Register.keeps_all_but_votes_on(self, before: Register, photo: Str) -> Bool {
   identical(@cameras, before.cameras)
     and identical(@photos, before.photos)
+    and identical(@rulings, before.rulings)
     and every other: Text { other == photo or @votes_on(other) == before.votes_on(other) }
 }
 
@@ -268,6 +275,48 @@ fn Register.votes_on(self, photo: Str) -> [Vote] {
   claim if @ballots.has(photo) { result == @ballots[photo].votes } else { result.is_empty() }
 
   if @ballots.get(photo) is some(ballot) { ballot.votes[..] } else { [] }
+}
+
+// Records an expert's tag for each of the photographs, in place of any ruling that it had.
+export fn Register.rule(edit self, photos: [Text], expert: Str, tag: Tag) fails Problem {
+  claim never panics
+  claim succeeds
+    == (not expert.is_empty()
+      and tag.is_valid()
+      and not photos.is_empty()
+      and every id in photos { (old @photos).has(id) })
+  claim if fails { identical(self, old self) }
+  claim if succeeds {
+    every id in photos {
+      @rulings.get(id) == Ruling { expert, species: SpeciesSet.of(tag) }
+    }
+  }
+
+  claim @keeps_all_but_rulings_on(old self, photos)
+
+  if expert.is_empty() { fail :empty_name }
+  ruling = Ruling { expert, species: SpeciesSet.of(tag) }
+  if photos.is_empty() { fail :empty_list }
+  if photos.first_where(id => not @photos.has(id)) is some(id) { fail :unknown_photo(id) }
+  for id in photos { @rulings[id] = ruling }
+}
+
+// Leaves each of the photographs with no ruling, whether or not it had one or is on a card.
+export fn Register.withdraw_rulings(edit self, photos: [Text]) {
+  claim never panics
+  claim every id in photos { not @rulings.has(id) }
+  claim @keeps_all_but_rulings_on(old self, photos)
+
+  for id in photos { @rulings.swap_remove(id) }
+}
+
+spec fn Register.keeps_all_but_rulings_on(self, before: Register, photos: [Text]) -> Bool {
+  identical(@cameras, before.cameras)
+    and identical(@photos, before.photos)
+    and identical(@ballots, before.ballots)
+    and every other: Text {
+      photos.has(other) or @rulings.get(other) == before.rulings.get(other)
+    }
 }
 
 fn Register.camera_of(self, photo: Photo) -> read Camera {
@@ -309,12 +358,13 @@ pub data Unsettled {
   open: List<Text>,
 }
 
-// Whether the volunteers agree on what's in this photograph, which may be nothing.
+// Whether an expert or the volunteers have decided what's in this photograph, which may be nothing.
 spec fn Register.is_settled(self, photo: Str, agreement: Agreement) -> Bool {
-  tags.settle(@votes_on(photo), agreement)
+  @rulings.has(photo) or tags.settle(@votes_on(photo), agreement)
 }
 
-// Returns the photographs whose votes don't settle them, in order of camera and time.
+// Returns the photographs that neither a ruling nor their votes settle, in order of camera and
+// time.
 export fn Register.needs_opinion(self, agreement: Agreement) -> List<Unsettled> fails Problem {
   claim never panics
   claim succeeds == agreement.is_valid()
@@ -350,6 +400,7 @@ export fn Register.needs_opinion(self, agreement: Agreement) -> List<Unsettled> 
         == Int(@photos.has(other) and not _rest.has(other) and not @is_settled(other, agreement))
     }
 
+    if @rulings.has(id) { continue }
     votes = @votes_on(id)
     verdict = tags.judge(votes, agreement)
     if verdict.is_settled { continue }
@@ -373,13 +424,16 @@ export fn Register.needs_opinion(self, agreement: Agreement) -> List<Unsettled> 
 // How tags are settled, and how many seconds without a photograph of a species end its visit.
 pub data Rules { agreement: Agreement, quiet_gap: Int }
 
-// Whether the photograph is on a card, and the volunteers agree that it shows this species.
+// Whether the photograph is on a card, and this species is ruled, or else present.
 spec fn Register.has_species(self, photo: Str, species: Text, agreement: Agreement) -> Bool {
-  @photos.has(photo) and is_present(@votes_on(photo), species, agreement)
+  @photos.has(photo) and match @rulings.get(photo) {
+    some(ruling) => ruling.species.names.has(species)
+    none => is_present(@votes_on(photo), species, agreement)
+  }
 }
 
 // Whether these are the photograph's camera and one of its species, and the shot is rightly timed
-// and marked.
+// and marked, and names its expert.
 spec fn Register.bears_out(
   self,
   camera: Str,
@@ -389,6 +443,7 @@ spec fn Register.bears_out(
 ) -> Bool {
   @was_taken(shot.photo, camera, shot.time, shot.is_in_doubt)
     and @has_species(shot.photo, species, agreement)
+    and shot.expert == @rulings.get(shot.photo)?.expert
     and @cameras.get(camera) is some(known)
     and shot.in_working_time == known.is_watching(shot.time)
 }
@@ -437,6 +492,7 @@ export fn Register.visits(self, rules: Rules) -> List<Visit> fails Problem {
 fn Register.species_of(self, photo: Str, agreement: Agreement) -> List<Text> {
   require agreement.is_valid()
 
+  if @rulings.get(photo) is some(ruling) { return ruling.species.names }
   tags.judge(@votes_on(photo), agreement).present
 }
 
@@ -459,8 +515,9 @@ fn Register.sightings(self, agreement: Agreement) -> List<Sighting> {
     if names.is_empty() { continue }
     Timing { time, is_in_doubt } = @timing(photo)
     in_working_time = @camera_of(photo).is_working(time)
+    expert = @rulings.get(id)?.expert
     for species in take names {
-      shot = Shot { photo: id, time, in_working_time, is_in_doubt }
+      shot = Shot { photo: id, time, in_working_time, is_in_doubt, expert }
       sightings.push(Sighting { camera: photo.camera, species, shot })
     }
   }
@@ -518,7 +575,7 @@ fn Register.waiting_by_camera(self, agreement: Agreement, period: Span) -> Map<T
 
   var waiting = Map<Text, Int>()
   for id, photo in @photos {
-    if tags.judge(@votes_on(id), agreement).is_settled { continue }
+    if @rulings.has(id) or tags.judge(@votes_on(id), agreement).is_settled { continue }
     time = @timing(photo).time
     if period.has(time) and @camera_of(photo).is_working(time) { waiting.increment(photo.camera) }
   }

@@ -139,6 +139,18 @@ test "bad votes and bad rules for agreement are refused" {
   expect register.needs_opinion(Agreement { min_votes, min_percent }) fails :invalid_agreement
 }
 
+test "a bad ruling is refused whole" {
+  var register = Register()
+  _ = register.upload(card("oak", 0, 100, [1]))
+  expect register.rule(["oak-1", "oak-2"], "xi", :blank) fails :unknown_photo("oak-2")
+  expect register.rule(["oak-1", ""], "xi", :blank) fails :unknown_photo("")
+  expect register.rule([], "xi", :blank) fails :empty_list
+  expect register.rule(["oak-1"], "xi", :species([])) fails :empty_list
+  expect register.rule(["oak-1"], "", :blank) fails :empty_name
+  expect register.rule(["oak-1"], "xi", :species(["deer", ""])) fails :empty_name
+  expect register.rulings.is_empty()
+}
+
 const rules = Rules { agreement: two_agree, quiet_gap: 10 }
 
 // Uploads a card on which everyone sees deer.

@@ -20,7 +20,7 @@ pub Problem is Shown {
   fn text(self) -> Text {
     match self {
       :empty_name => "a name or an id can't be empty"
-      :empty_list => "a list of species can't be empty"
+      :empty_list => "a list of species or photographs can't be empty"
       :invalid_time => "a time has to be in the years 1000 to 9999"
       :invalid_span => "a span has to end after it starts, and be in the years 1000 to 9999"
       :card_overlaps(other) =>

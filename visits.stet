@@ -10,6 +10,8 @@ pub data Shot {
   in_working_time: Bool,
   // The time is a guess. That's only a warning, and the shot is grouped and counted like any other.
   is_in_doubt: Bool,
+  // Whoever ruled on the photograph.
+  expert: Text?,
 }
 
 // One of the species in a photograph.

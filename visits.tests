@@ -4,6 +4,7 @@ fn seen(time: Int, species: Str = "deer", camera: Str = "oak") -> Sighting {
     time,
     in_working_time: true,
     is_in_doubt: false,
+    expert: none,
   }
 
   Sighting { camera, species, shot }

@@ -9,6 +9,7 @@ import ../tags { Agreement, Tag }
 // The world is small, so that steps often meet.
 type Site = ford | oak
 type Person = ann | bob | cy | di
+type Expert = xi | yan
 type Animal = badger | deer | fox
 type Seen = one(Animal) | several(List<Animal>) | nothing
 type Slot = Int where 0 <= it <= 4
@@ -37,6 +38,8 @@ type Step =
   | vote(u8, Person, Seen)
   | all_vote(Seen)
   | withdraw_vote(u8, Person)
+  | rule(List<u8>, Expert, Seen)
+  | withdraw_rulings(List<u8>)
   | outages(Site, List<(Second, Gap)>)
   | checks(Site, List<(Second, ClockError, Bool)>)
 
@@ -46,6 +49,7 @@ data Model {
   cards: List<(Site, Span)> = [],
   photos: List<Photo> = [],
   votes: Map<(Text, Person), Set<Animal>> = Map(),
+  rulings: Map<Text, (Expert, List<Animal>)> = Map(),
   outages: Map<Site, List<Span>> = Map(),
   checks: Map<Site, List<ClockCheck>> = Map(),
 }
@@ -159,9 +163,16 @@ fn Model.settled(self, photo: Photo, agreement: Agreement) -> List<Animal>? {
   if present.size > 0 and @open(photo, agreement).is_empty() { present } else { none }
 }
 
+fn Model.species(self, photo: Photo, agreement: Agreement) -> List<Animal> {
+  (_, ruled) = @rulings.get(photo.id) else return @present(photo, agreement)
+  Animal.all.filter(animal => ruled.has(animal))
+}
+
 fn Model.unsettled(self, agreement: Agreement) -> List<Unsettled> {
   var unsettled = List<Unsettled>()
-  for photo in @photos.filter(photo => @settled(photo, agreement) is none) {
+  for photo in @photos.filter(
+    photo => not @rulings.has(photo.id) and @settled(photo, agreement) is none
+  ) {
     voters = Person.all.filter(person => @votes.has((photo.id, person)))
     unsettled.push(Unsettled {
       photo: photo.id,
@@ -194,7 +205,7 @@ fn Model.stays(self, rules: Rules) -> List<Stay> {
   var stays = List<Stay>()
   for site in Site.all {
     for seen in Animal.all {
-      photos = @photos.filter(p => p.site == site and @present(p, rules.agreement).has(seen))
+      photos = @photos.filter(p => p.site == site and @species(p, rules.agreement).has(seen))
       shots = photos.map(photo => (@time_of(photo), copy photo.id, @is_in_doubt(photo))).sorted()
       for at, shot in shots {
         if shots[..at].all(earlier => earlier.0 + rules.quiet_gap <= shot.0) {
@@ -268,6 +279,21 @@ fn Run.vote(edit self, id: Text, person: Person, seen: Seen) {
   @model.votes[(id, person)] = Set.of(animals_in(seen))
 }
 
+fn Run.ids_at(self, picks: [u8]) -> List<Text> {
+  if @ids.is_empty() { [] } else { picks.map(pick => copy @ids[pick % @ids.size]) }
+}
+
+fn Run.rule(edit self, ids: [Text], expert: Expert, seen: Seen) {
+  if ids.is_empty() or seen == :several([]) {
+    expect @register.rule(ids, expert.name, tag_of(seen)) fails :empty_list
+  } else if not ids.all(id => @model.photos.any(photo => photo.id == id)) {
+    expect @register.rule(ids, expert.name, tag_of(seen)) fails :unknown_photo(_)
+  } else {
+    @register.rule(ids, expert.name, tag_of(seen))
+    for id in ids { @model.rulings[id] = (expert, animals_in(seen)) }
+  }
+}
+
 fn Run.take_step(edit self, step: Step) {
   match step {
     :upload(site, dates, offsets) => {
@@ -308,6 +334,12 @@ fn Run.take_step(edit self, step: Step) {
       id = @ids[pick % @ids.size]
       @register.withdraw_vote(id, person.name)
       @model.votes.swap_remove((id, person))
+    }
+    :rule(picks, expert, seen) => @rule(@ids_at(picks), expert, seen)
+    :withdraw_rulings(picks) => {
+      ids = @ids_at(picks)
+      @register.withdraw_rulings(ids)
+      @model.rulings.retain((id, _) => not ids.has(id))
     }
     :outages(site, drawn) => {
       outages = drawn.map(((start, length)) => Span { start, end: start + length })
@@ -376,6 +408,9 @@ fn compare(model: Model, register: Register, rules: Rules, period: Span) {
   ) == stays.map(stay => (copy stay.site.name, copy stay.seen.name, stay.shots))
   expect visits.map(visit => visit.shots.map(shot => shot.in_working_time))
     == stays.map(stay => stay.shots.map(shot => model.is_working(stay.site, shot.0)))
+  for shot in visits.flat_map(visit => copy visit.shots) {
+    expect shot.expert == model.rulings.get(shot.photo).map(ruling => copy ruling.0.name)
+  }
 
   queue = model.unsettled(rules.agreement)
   expect register.needs_opinion(rules.agreement) == queue
@@ -454,6 +489,29 @@ test "while a card is out, a vote on it can be withdrawn but not given" {
   ]
 
   expect visits_after([3, 4], steps) == [("oak", ["7-1"])]
+}
+
+test "while a card is out, its rulings are kept, and can be withdrawn but not given" {
+  steps: List<Step> = [
+    :rule([0, 1, 0], :xi, :nothing),
+    :withdraw_card(0),
+    :withdraw_rulings([0, 2]),
+    :rule([2], :yan, :nothing),
+    :upload_again(0, []),
+  ]
+
+  expect visits_after([3, 4, 5], steps) == [("oak", ["0-0", "4-2"])]
+}
+
+test "withdrawing a ruling brings back the votes as they now are, and not an earlier ruling" {
+  steps: List<Step> = [
+    :rule([0, 1], :xi, :one(:badger)),
+    :rule([1, 0], :yan, :several([:fox, :badger, :fox])),
+    :vote(1, :bob, :one(:fox)),
+  ]
+
+  expect visits_after([3, 4], steps) == [("oak", ["0-0", "7-1"]), ("oak", ["0-0", "7-1"])]
+  expect visits_after([3, 4], steps + [:withdraw_rulings([0, 1])]) == [("oak", ["0-0"])]
 }
 
 test "a card that shares an end with another, or lies inside or around it, isn't that card" {

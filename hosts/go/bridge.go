@@ -150,11 +150,10 @@ func (a *arguments) text(s string) C.camtrap_Text {
 	return C.camtrap_Text{data: str.data, size: str.size}
 }
 
-// texts returns the start of a pinned array of the strings.
-func (a *arguments) texts(strings []string) *C.camtrap_Text {
-	first := unsafe.SliceData(convert(strings, a.text))
-	a.pinner.Pin(first)
-	return first
+func (a *arguments) texts(strings []string) C.camtrap_TextSlice {
+	items := convert(strings, a.text)
+	a.pinner.Pin(unsafe.SliceData(items))
+	return C.camtrap_TextSlice{data: unsafe.SliceData(items), size: C.size_t(len(items))}
 }
 
 func goString(text C.camtrap_Text) string {

@@ -5,6 +5,7 @@
 #undef camtrap_Str
 #undef camtrap_Text
 #undef camtrap_TextList
+#undef camtrap_TextSlice
 
 // cgo can't link to the header's constants, which are static.
 static inline camtrap_Span all_time(void) {

@@ -28,6 +28,7 @@ func fill(r *Register) *Register {
 	uploadSeen(r, card(oak, days(0, 7), 0, time.Minute, day), deer)
 	must(r.Upload(card(ford, days(0, 7), 0)))
 	must(0, r.Vote(ford+"-0s", long("ann"), otter))
+	must(0, r.Rule(names(oak+"-1m0s"), long("xi"), names(otter, fox)))
 	must(0, r.SetOutages(oak, []Span{days(2, 3)}))
 	must(0, r.SetClockChecks(oak, []ClockCheck{{at(day), at(day), true}}))
 	return r
@@ -67,9 +68,12 @@ var changes = []call{
 	{"outages", func(r *Register) error { return r.SetOutages(elm, []Span{days(0, 1)}) }, nil},
 	{"checks", func(r *Register) error { return r.SetClockChecks(oak, dailyChecks(4096)) }, nil},
 	{"vote", func(r *Register) error { return r.Vote(oak+"-0s", "ann", fox) }, nil},
-	{"several", func(r *Register) error { return r.VoteSeveral(oak+"-0s", "ann", []string{fox, deer, fox}) }, nil},
+	{"several", func(r *Register) error { return r.VoteSeveral(oak+"-0s", "ann", names(fox, deer, fox)) }, nil},
 	{"blank", func(r *Register) error { return r.VoteBlank(ford+"-0s", long("bob")) }, nil},
 	{"withdraw vote", func(r *Register) error { return r.WithdrawVote(oak+"-0s", "ann") }, nil},
+	{"rule", func(r *Register) error { return r.Rule(names(oak+"-0s", oak+"-1m0s"), "yan", names(fox, deer)) }, nil},
+	{"rule blank", func(r *Register) error { return r.RuleBlank(names(ford+"-0s"), long("yan")) }, nil},
+	{"withdraw rulings", func(r *Register) error { return r.WithdrawRulings(names(oak+"-0s", oak+"-1m0s")) }, nil},
 }
 
 var refusedChanges = []call{
@@ -77,6 +81,10 @@ var refusedChanges = []call{
 	{"conflict", func(r *Register) error { return errorOf(r.Upload(card(oak, days(7, 9), 0))) }, ErrPhotoConflict},
 	{"unknown card", func(r *Register) error { return r.WithdrawCard(oak, days(0, 6)) }, ErrUnknownCard},
 	{"unknown photograph", func(r *Register) error { return r.Vote(elm+"-0s", "ann", fox) }, ErrUnknownPhoto},
+	{"unknown in a ruling", func(r *Register) error {
+		return r.Rule(names(oak+"-0s", elm+"-0s"), long("yan"), names(fox))
+	}, ErrUnknownPhoto},
+	{"empty ruling", func(r *Register) error { return r.Rule(nil, long("yan"), names(fox)) }, ErrInvalid},
 	{"clock conflict", func(r *Register) error {
 		return r.SetClockChecks(oak, []ClockCheck{{at(0), at(day), false}, {at(day), at(0), false}})
 	}, ErrClockConflict},

@@ -67,7 +67,7 @@ func (r *Register) Upload(card Card) (int, error) {
 }
 
 // WithdrawCard takes out a card and its photographs, so that it can be uploaded with the right
-// camera or dates. Their votes count again when they come back.
+// camera or dates. Their votes and rulings count again when they come back.
 func (r *Register) WithdrawCard(camera string, span Span) error {
 	var args arguments
 	name, dates := args.str(camera), span.toC()
@@ -140,7 +140,7 @@ func (r *Register) VoteSeveral(photo, volunteer string, species []string) error 
 
 func (a *arguments) speciesTag(species []string) *C.camtrap_Tag {
 	tag, names := C.camtrap_Tag{kind: C.camtrap_Tag_species}, a.texts(species)
-	*member[C.camtrap_TextList](tag.anon0[:]) = C.camtrap_TextList{data: names, size: C.size_t(len(species))}
+	*member[C.camtrap_TextList](tag.anon0[:]) = C.camtrap_TextList{data: names.data, size: names.size}
 	return &tag
 }
 
@@ -162,5 +162,36 @@ func (r *Register) WithdrawVote(photo, volunteer string) error {
 	id, name := args.str(photo), args.str(volunteer)
 	return r.edit(&args, func() C.camtrap_TryStatus {
 		return C.camtrap_try_Register_withdraw_vote(r.heap, r.handle, id, name)
+	}, func() error { return nil })
+}
+
+// Rule records the species that an expert sees in each of the photographs, in place of any earlier
+// ruling by anyone. That alone decides its species, though its votes are kept and can still change.
+// Order and repeats mean nothing. If a list or a name is empty, or any photograph isn't on a card,
+// none is ruled on. It's for the caller to decide who's an expert.
+func (r *Register) Rule(photos []string, expert string, species []string) error {
+	var args arguments
+	return r.rule(&args, photos, expert, args.speciesTag(species))
+}
+
+// RuleBlank is a ruling that none of the photographs has an animal in it.
+func (r *Register) RuleBlank(photos []string, expert string) error {
+	return r.rule(&arguments{}, photos, expert, &C.camtrap_Tag{kind: C.camtrap_Tag_blank})
+}
+
+func (r *Register) rule(args *arguments, photos []string, expert string, tag *C.camtrap_Tag) error {
+	ids, name := args.texts(photos), args.str(expert)
+	return r.editOrRefuse(args, func(result *C.camtrap_NothingOrProblem) C.camtrap_TryStatus {
+		return C.camtrap_try_Register_rule(r.heap, r.handle, ids, name, tag, result)
+	})
+}
+
+// WithdrawRulings leaves each of the photographs with no ruling, so that its votes decide again. It's
+// accepted even for one that has no ruling, or isn't on a card.
+func (r *Register) WithdrawRulings(photos []string) error {
+	var args arguments
+	ids := args.texts(photos)
+	return r.edit(&args, func() C.camtrap_TryStatus {
+		return C.camtrap_try_Register_withdraw_rulings(r.heap, r.handle, ids)
 	}, func() error { return nil })
 }

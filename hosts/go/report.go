@@ -60,7 +60,8 @@ type Unsettled struct {
 	Present, Open []string
 }
 
-// NeedsOpinion returns the photographs whose votes don't settle them, in order of camera and time.
+// NeedsOpinion returns the photographs that neither a ruling nor their votes settle, in order of
+// camera and time.
 func (r *Register) NeedsOpinion(agreement Agreement) ([]Unsettled, error) {
 	input := agreement.toC()
 	var result C.camtrap_UnsettledListOrProblem
@@ -97,6 +98,8 @@ type Shot struct {
 	// InDoubt means that Time is a guess: no setting of the clock fits the photograph and its card, or
 	// several do and the outages don't leave just one. It's only a warning, and changes no count.
 	InDoubt bool
+	// Expert is whoever ruled on the photograph, and is empty if nobody has.
+	Expert string
 }
 
 // A Visit has at least one shot, and they're in order of time.
@@ -105,7 +108,8 @@ type Visit struct {
 	Shots           []Shot
 }
 
-// Visits returns every visit, in order of camera, species and time.
+// Visits returns every visit, in order of camera, species and time. A photograph is in one for each
+// of its species, ruled or else present.
 func (r *Register) Visits(rules Rules) ([]Visit, error) {
 	input := rules.toC()
 	var result C.camtrap_VisitListOrProblem
@@ -125,7 +129,11 @@ func (r *Register) Visits(rules Rules) ([]Visit, error) {
 }
 
 func goShot(shot C.camtrap_Shot) Shot {
-	return Shot{goString(shot.photo), goTime(shot.time), bool(shot.in_working_time), bool(shot.is_in_doubt)}
+	var expert string
+	if shot.expert.is_some {
+		expert = goString(shot.expert.value)
+	}
+	return Shot{goString(shot.photo), goTime(shot.time), bool(shot.in_working_time), bool(shot.is_in_doubt), expert}
 }
 
 // A SpeciesRate gives a species' visits, and those for each working camera day.

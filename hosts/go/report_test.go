@@ -49,8 +49,8 @@ func TestClockChecksRegroupVisits(t *testing.T) {
 	}), nil)
 	is(t, r.SetOutages("oak", []Span{{at(22*time.Hour + 45*time.Minute), AllTime().End}}), nil)
 	equal(t, must(r.Visits(rules)), []Visit{{"oak", "deer", []Shot{
-		{"oak-24h0m0s", at(22*time.Hour + 30*time.Minute), true, false},
-		{"oak-24h31m0s", at(22*time.Hour + 59*time.Minute + 3*time.Second), false, false},
+		{"oak-24h0m0s", at(22*time.Hour + 30*time.Minute), true, false, ""},
+		{"oak-24h31m0s", at(22*time.Hour + 59*time.Minute + 3*time.Second), false, false, ""},
 	}}})
 
 	is(t, r.SetClockChecks("oak", nil), nil)

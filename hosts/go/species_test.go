@@ -2,6 +2,7 @@ package camtrap
 
 import (
 	"fmt"
+	"strings"
 	"testing"
 	"time"
 )
@@ -25,11 +26,13 @@ func bothVote(r *Register, species string, photos ...string) {
 	}
 }
 
-// hasSeen takes each visit as its species and its photographs, as in "fox [10:00 10:20]".
+// hasSeen takes each visit as its species, its photographs and their experts, as in "fox [10:00 10:20/X]".
 func hasSeen(t *testing.T, r *Register, rules Rules, want ...string) {
 	t.Helper()
 	equal(t, convert(must(r.Visits(rules)), func(visit Visit) string {
-		return fmt.Sprint(visit.Species, " ", convert(visit.Shots, func(shot Shot) string { return shot.Photo }))
+		return fmt.Sprint(visit.Species, " ", convert(visit.Shots, func(shot Shot) string {
+			return strings.TrimSuffix(shot.Photo+"/"+shot.Expert, "/")
+		}))
 	}), names(want...))
 }
 
