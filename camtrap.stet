@@ -421,6 +421,73 @@ export fn Register.needs_opinion(self, agreement: Agreement) -> List<Unsettled> 
   unsettled
 }
 
+// A photograph whose ruling differs from what its votes alone would settle, with its true time.
+pub data Overruled {
+  photo: Text,
+  camera: Text,
+  time: Int,
+  // The time is a guess.
+  is_in_doubt: Bool,
+  expert: Text,
+  // The expert's species and the volunteers', in order of name. Blank is an empty list.
+  ruled: List<Text>,
+  present: List<Text>,
+}
+
+spec fn Register.is_overruled(self, photo: Str, agreement: Agreement) -> Bool {
+  votes = @votes_on(photo)
+  @photos.has(photo)
+    and @rulings.get(photo) is some(ruling)
+    and tags.settle(votes, agreement)
+    and any name: Text {
+      ruling.species.names.has(name) != is_present(votes, name, agreement)
+    }
+}
+
+// Returns the photographs on which an expert and the volunteers differ, in order of camera, time
+// and id.
+export fn Register.overruled(self, agreement: Agreement) -> List<Overruled> fails Problem {
+  claim never panics
+  claim succeeds == agreement.is_valid()
+  claim if succeeds {
+    every id: Text {
+      result.count(each => each.photo == id) == Int(@is_overruled(id, agreement))
+    }
+  }
+
+  claim if succeeds {
+    every each in result {
+      @was_taken(each.photo, each.camera, each.time, each.is_in_doubt)
+        and @rulings.get(each.photo) is some(ruling)
+        and each.expert == ruling.expert
+        and each.ruled == ruling.species.names
+        and tags.are_present(each.present, @votes_on(each.photo), agreement)
+    }
+  }
+
+  if not agreement.is_valid() { fail :invalid_agreement }
+
+  var overruled = List<Overruled>()
+  for id, ruling in @rulings {
+    photo = @photos.get(id) else continue
+    verdict = tags.judge(@votes_on(id), agreement)
+    if not verdict.is_settled or verdict.present == ruling.species.names { continue }
+    Timing { time, is_in_doubt } = @timing(photo)
+    overruled.push(Overruled {
+      photo: id,
+      camera: photo.camera,
+      time,
+      is_in_doubt,
+      expert: ruling.expert,
+      ruled: ruling.species.names,
+      present: verdict.present,
+    })
+  }
+
+  overruled.sort_by(each => (each.camera[..], each.time, each.photo[..]))
+  overruled
+}
+
 // How tags are settled, and how many seconds without a photograph of a species end its visit.
 pub data Rules { agreement: Agreement, quiet_gap: Int }
 

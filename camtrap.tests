@@ -137,6 +137,7 @@ test "bad votes and bad rules for agreement are refused" {
 
   (min_votes, min_percent) = each((0, 66), (2, 50), (2, 101))
   expect register.needs_opinion(Agreement { min_votes, min_percent }) fails :invalid_agreement
+  expect register.overruled(Agreement { min_votes, min_percent }) fails :invalid_agreement
 }
 
 test "a bad ruling is refused whole" {
@@ -149,6 +150,35 @@ test "a bad ruling is refused whole" {
   expect register.rule(["oak-1"], "", :blank) fails :empty_name
   expect register.rule(["oak-1"], "xi", :species(["deer", ""])) fails :empty_name
   expect register.rulings.is_empty()
+}
+
+test "the overruled photographs are in order of camera, time and id" {
+  var register = Register()
+  _ = register.upload(card("oak", 0, 100, [10, 9]))
+  _ = register.upload(Card { ..card("oak", 0, 100, []), frames: [Frame { id: "a", stamp: 10 }] })
+  _ = register.upload(card("ford", 0, 100, [50]))
+  ids = register.photos.keys()
+  for id in ids { register.agree(id, "fox") }
+  register.rule(ids, "xi", :blank)
+  expect register.overruled(two_agree).map(each => each.photo)
+    == ["ford-50", "oak-9", "a", "oak-10"]
+}
+
+test "a photograph is only overruled once its votes settle it, and on another set of species" {
+  var register = Register()
+  _ = register.upload(card("oak", 0, 100, [1]))
+  register.rule(["oak-1"], "xi", :blank)
+  register.vote("oak-1", "ann", :species(["deer"]))
+  register.vote("oak-1", "bob", :species(["deer", "fox"]))
+
+  // The deer is present, but the fox is open.
+  expect register.overruled(two_agree).is_empty() and register.needs_opinion(two_agree).is_empty()
+
+  register.vote("oak-1", "ann", :species(["fox", "deer"]))
+  expect register.overruled(two_agree).map(each => each.present) == [["deer", "fox"]]
+
+  register.rule(["oak-1"], "xi", :species(["fox", "deer", "fox"]))
+  expect register.overruled(two_agree).is_empty()
 }
 
 const rules = Rules { agreement: two_agree, quiet_gap: 10 }

@@ -1,7 +1,7 @@
 // Compares the register with a slow, plain model, through any run of uploads and corrections. The
 // model shares no code with the library, and forgets a mistake as soon as it's corrected.
 
-import ../camtrap { Card, Frame, Register, Rules, Unsettled }
+import ../camtrap { Card, Frame, Overruled, Register, Rules, Unsettled }
 import ../clock { ClockCheck }
 import ../spans { Span }
 import ../tags { Agreement, Tag }
@@ -187,6 +187,26 @@ fn Model.unsettled(self, agreement: Agreement) -> List<Unsettled> {
   }
 
   unsettled.sorted_by(each => (each.camera[..], each.time, each.photo[..]))
+}
+
+fn Model.overruled(self, agreement: Agreement) -> List<Overruled> {
+  var overruled = List<Overruled>()
+  for photo in @photos {
+    (expert, ruled) = @rulings.get(photo.id) else continue
+    settled = @settled(photo, agreement) else continue
+    if Set.of(settled) == Set.of(ruled) { continue }
+    overruled.push(Overruled {
+      photo: photo.id,
+      camera: photo.site.name,
+      time: @time_of(photo),
+      is_in_doubt: @is_in_doubt(photo),
+      expert: expert.name,
+      ruled: names_of(@species(photo, agreement)),
+      present: names_of(settled),
+    })
+  }
+
+  overruled.sorted_by(each => (each.camera[..], each.time, each.photo[..]))
 }
 
 fn Model.is_working(self, site: Site, time: Int) -> Bool {
@@ -414,6 +434,7 @@ fn compare(model: Model, register: Register, rules: Rules, period: Span) {
 
   queue = model.unsettled(rules.agreement)
   expect register.needs_opinion(rules.agreement) == queue
+  expect register.overruled(rules.agreement) == model.overruled(rules.agreement)
 
   rates = register.rates(rules, period)
   sites = Site.all.filter(site => model.cards.any(((at, _)) => at == site))

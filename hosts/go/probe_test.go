@@ -50,6 +50,7 @@ var reports = []report{
 	{"visits", func(r *Register) (any, error) { return r.Visits(rules) }},
 	{"rates", func(r *Register) (any, error) { return r.Rates(rules, AllTime()) }},
 	{"needs opinion", func(r *Register) (any, error) { return r.NeedsOpinion(rules.Agreement) }},
+	{"overruled", func(r *Register) (any, error) { return r.Overruled(rules.Agreement) }},
 }
 
 var reads = convert(reports, func(each report) call {
@@ -60,6 +61,7 @@ var refusedReads = []call{
 	{"bad visits", func(r *Register) error { return errorOf(r.Visits(Rules{})) }, ErrInvalid},
 	{"bad rates", func(r *Register) error { return errorOf(r.Rates(rules, Span{})) }, ErrInvalid},
 	{"bad agreement", func(r *Register) error { return errorOf(r.NeedsOpinion(Agreement{})) }, ErrInvalid},
+	{"bad overruled", func(r *Register) error { return errorOf(r.Overruled(Agreement{})) }, ErrInvalid},
 }
 
 var changes = []call{

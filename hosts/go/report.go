@@ -88,6 +88,46 @@ func (r *Register) NeedsOpinion(agreement Agreement) ([]Unsettled, error) {
 	})
 }
 
+// Overruled is a photograph whose votes alone would settle it on other species than its ruling has.
+type Overruled struct {
+	Photo, Camera string
+	// Time is corrected for the camera's clock.
+	Time time.Time
+	// InDoubt means that Time is a guess, as it does in a Shot.
+	InDoubt bool
+	Expert  string
+	// Ruled has the expert's species, and Present has the volunteers'. Each is in order of name, and
+	// is empty for blank.
+	Ruled, Present []string
+}
+
+// Overruled returns the photographs on which an expert and the volunteers differ, in order of camera,
+// time and ID. It leaves out any whose card has been withdrawn.
+func (r *Register) Overruled(agreement Agreement) ([]Overruled, error) {
+	input := agreement.toC()
+	var result C.camtrap_OverruledListOrProblem
+	return read(r, func(heap *C.camtrap_Heap) C.camtrap_TryStatus {
+		return C.camtrap_try_Register_overruled(heap, r.handle, &input, &result)
+	}, func() ([]Overruled, error) {
+		if result.kind != C.camtrap_OverruledListOrProblem_ok {
+			return nil, refusal(result.anon0[:])
+		}
+
+		list := member[C.camtrap_OverruledList](result.anon0[:])
+		return convert(unsafe.Slice(list.data, list.size), func(each C.camtrap_Overruled) Overruled {
+			return Overruled{
+				Photo:   goString(each.photo),
+				Camera:  goString(each.camera),
+				Time:    goTime(each.time),
+				InDoubt: bool(each.is_in_doubt),
+				Expert:  goString(each.expert),
+				Ruled:   goStrings(each.ruled),
+				Present: goStrings(each.present),
+			}
+		}), nil
+	})
+}
+
 // A Shot is a photograph in a visit.
 type Shot struct {
 	Photo string

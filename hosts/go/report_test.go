@@ -99,6 +99,7 @@ func TestBadCallsAreRefused(t *testing.T) {
 		r.SetOutages("oak", []Span{{Start: at(0)}}),
 		r.SetClockChecks("oak", []ClockCheck{{Actual: at(0)}}),
 		errorOf(r.NeedsOpinion(Agreement{2, 50})),
+		errorOf(r.Overruled(Agreement{2, 50})),
 		errorOf(r.Visits(Rules{Agreement: rules.Agreement})),
 		errorOf(r.Visits(Rules{QuietGap: time.Hour})),
 		errorOf(r.Rates(rules, Span{})),

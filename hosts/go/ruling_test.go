@@ -7,21 +7,32 @@ import (
 	"time"
 )
 
+func hasOverruled(t *testing.T, r *Register, agreement Agreement, want ...Overruled) {
+	t.Helper()
+	equal(t, must(r.Overruled(agreement)), append([]Overruled{}, want...))
+}
+
 func TestTheWrongAnimal(t *testing.T) {
 	r := survey(t, 2, "10:00", "10:20", "10:40")
 	bothVote(r, "fox", "10:00", "10:20", "10:40")
 	is(t, r.Rule(names("10:20"), "X", names("marten")), nil)
 	hasSeen(t, r, rules, "fox [10:00]", "fox [10:40]", "marten [10:20/X]")
+	hasOverruled(t, r, rules.Agreement,
+		Overruled{"10:20", "oak", may(2, 10, 20), false, "X", names("marten"), names("fox")})
 
 	fiveVotes := Rules{Agreement{5, 66}, rules.QuietGap}
 	hasSeen(t, r, fiveVotes, "marten [10:20/X]")
 	equal(t, queue(r, fiveVotes.Agreement), names("10:00", "10:40"))
+	hasOverruled(t, r, fiveVotes.Agreement)
 
 	is(t, r.Rule(names("10:20"), "Y", names("marten", "fox")), nil)
 	hasSeen(t, r, rules, "fox [10:00 10:20/Y 10:40]", "marten [10:20/Y]")
+	hasOverruled(t, r, rules.Agreement,
+		Overruled{"10:20", "oak", may(2, 10, 20), false, "Y", names("fox", "marten"), names("fox")})
 
 	is(t, r.WithdrawRulings(names("10:20")), nil)
 	hasSeen(t, r, rules, "fox [10:00 10:20 10:40]")
+	hasOverruled(t, r, rules.Agreement)
 }
 
 func TestNinetyFrames(t *testing.T) {
@@ -40,16 +51,21 @@ func TestNinetyFrames(t *testing.T) {
 	is(t, r.Rule(ids, "X", names("deer")), nil)
 	hasSeen(t, r, rules, allNinety)
 	equal(t, tallyOf(t, r, AllTime()).Waiting, 0)
+	hasOverruled(t, r, rules.Agreement)
 
 	is(t, r.VoteBlank("0", "A"), nil)
 	is(t, r.VoteBlank("0", "B"), nil)
 	hasSeen(t, r, rules, allNinety)
+	first := Overruled{"0", "oak", may(2, 10, 0), false, "X", names("deer"), names()}
+	hasOverruled(t, r, rules.Agreement, first)
 
 	is(t, r.WithdrawCard("oak", tenDays), nil)
 	hasSeen(t, r, rules)
+	hasOverruled(t, r, rules.Agreement)
 
 	must(r.Upload(ninety))
 	hasSeen(t, r, rules, allNinety)
+	hasOverruled(t, r, rules.Agreement, first)
 
 	is(t, r.WithdrawCard("oak", tenDays), nil)
 	is(t, r.WithdrawRulings(ids), nil)
@@ -66,9 +82,11 @@ func TestRuledBlank(t *testing.T) {
 	is(t, r.RuleBlank(names("10:00"), "X"), nil)
 	hasSeen(t, r, rules)
 	equal(t, queue(r, rules.Agreement), names())
+	hasOverruled(t, r, rules.Agreement)
 
 	is(t, r.WithdrawVote("10:00", "D"), nil)
 	hasSeen(t, r, rules)
+	hasOverruled(t, r, rules.Agreement, Overruled{"10:00", "oak", may(2, 10, 0), false, "X", names(), names("deer")})
 
 	is(t, r.WithdrawRulings(names("10:00")), nil)
 	hasSeen(t, r, rules, "deer [10:00]")
@@ -98,6 +116,8 @@ func TestARulingLeavesATimeInDoubt(t *testing.T) {
 	shots := []Shot{{Photo: "11:15", Time: may(2, 11, 15), InWorkingTime: true, InDoubt: true, Expert: "X"}}
 	equal(t, must(r.Visits(rules)), []Visit{{"oak", "deer", shots}, {"oak", "fox", shots}})
 	hasCounts(t, r, AllTime(), counts{visits: 2, inDoubt: 2})
+	hasOverruled(t, r, rules.Agreement,
+		Overruled{"11:15", "oak", may(2, 11, 15), true, "X", names("deer", "fox"), names("deer")})
 }
 
 func TestRulingsThatAreNotThereCanBeWithdrawn(t *testing.T) {
