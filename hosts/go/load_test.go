@@ -44,6 +44,36 @@ func TestUploadersVolunteersAndReadersAtOnce(t *testing.T) {
 	equal(t, must(r.Rates(rules, AllTime())).Overall.Species, []SpeciesRate{{"deer", 1, 0.5}})
 }
 
+func TestExpertsVolunteersAndReadersAtOnce(t *testing.T) {
+	photos := names("10:00", "10:20", "10:40")
+	r := survey(t, 2, photos...)
+	bothVote(r, "fox", photos...)
+
+	var group sync.WaitGroup
+	for worker := range 8 {
+		group.Add(1)
+		go func() {
+			defer group.Done()
+			name := fmt.Sprint("worker ", worker)
+			for range 50 {
+				must(0, r.Rule(photos, name, names(name+"'s marten")))
+				must(0, r.Vote("10:20", name, "fox"))
+
+				// Each ruling and each withdrawal takes all three photographs at once.
+				visits, overruled := must(r.Visits(rules)), must(r.Overruled(rules.Agreement))
+				if len(visits) != 1 || len(visits[0].Shots) != 3 || len(overruled)%3 != 0 {
+					t.Errorf("saw a half-made change: %+v and %+v", visits, overruled)
+				}
+				must(0, r.WithdrawRulings(photos))
+			}
+		}()
+	}
+	group.Wait()
+
+	hasSeen(t, r, rules, "fox [10:00 10:20 10:40]")
+	equal(t, queue(r, Agreement{MinVotes: 10, MinPercent: 100}), names("10:00", "10:40"))
+}
+
 // 100 cameras run for 20 cards of 30 days. Each card has 50 visits of 10 photographs.
 func TestAMillionPhotographs(t *testing.T) {
 	if testing.Short() {
@@ -57,6 +87,7 @@ func TestAMillionPhotographs(t *testing.T) {
 		t.Log(name, time.Since(start).Round(time.Millisecond))
 	}
 
+	var ids []string
 	timed("fill", func() {
 		for camera := range 100 {
 			name := fmt.Sprint("camera ", camera)
@@ -64,7 +95,9 @@ func TestAMillionPhotographs(t *testing.T) {
 			var outages []Span
 			for month := range time.Duration(20) {
 				span := days(month*30, month*30+30)
-				uploadSeen(r, busyCard(name, span), "deer")
+				card := busyCard(name, span)
+				uploadSeen(r, card, "deer")
+				ids = append(ids, idsOn(card)...)
 				outages = append(outages, days(month*30+25, month*30+30))
 				checks = append(checks,
 					ClockCheck{span.Start, span.Start, true},
@@ -80,7 +113,28 @@ func TestAMillionPhotographs(t *testing.T) {
 	})
 	timed("visits", func() { equal(t, len(must(r.Visits(rules))), 100_000) })
 	timed("needs opinion", func() { equal(t, len(must(r.NeedsOpinion(Agreement{3, 66}))), 1_000_000) })
+	timed("rule", func() { is(t, r.Rule(ids, "X", names("marten")), nil) })
+	timed("overruled", func() { equal(t, len(must(r.Overruled(rules.Agreement))), 1_000_000) })
+	timed("withdraw rulings", func() { is(t, r.WithdrawRulings(ids), nil) })
 	timed("withdraw", func() { is(t, r.WithdrawCard("camera 0", days(0, 30)), nil) })
+}
+
+// A list of species has no limit, so nothing may go through one for each of its names.
+func TestAMillionSpeciesInOnePhotograph(t *testing.T) {
+	if testing.Short() {
+		t.Skip("it's too slow under the race detector")
+	}
+
+	r, species := survey(t, 2, "10:00"), make([]string, 1_000_000)
+	for i := range species {
+		species[i] = fmt.Sprint(i)
+	}
+	is(t, r.VoteSeveral("10:00", "A", species), nil)
+	equal(t, len(must(r.NeedsOpinion(rules.Agreement))[0].Open), len(species))
+	is(t, r.VoteSeveral("10:00", "B", species), nil)
+	equal(t, len(must(r.Rates(rules, AllTime())).Overall.Species), len(species))
+	is(t, r.Rule(names("10:00"), "X", species[1:]), nil)
+	equal(t, len(must(r.Overruled(rules.Agreement))), 1)
 }
 
 func busyCard(camera string, span Span) Card {

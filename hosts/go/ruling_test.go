@@ -35,6 +35,10 @@ func TestTheWrongAnimal(t *testing.T) {
 	hasOverruled(t, r, rules.Agreement)
 }
 
+func idsOn(card Card) []string {
+	return convert(card.Frames, func(frame Frame) string { return frame.ID })
+}
+
 func TestNinetyFrames(t *testing.T) {
 	r, ninety := open(t), Card{Camera: "oak", Span: tenDays}
 	for i := range 90 {
@@ -42,7 +46,7 @@ func TestNinetyFrames(t *testing.T) {
 		ninety.Frames = append(ninety.Frames, Frame{fmt.Sprint(i), stamp})
 	}
 	must(r.Upload(ninety))
-	ids := convert(ninety.Frames, func(frame Frame) string { return frame.ID })
+	ids := idsOn(ninety)
 	allNinety := "deer [" + strings.Join(ids, "/X ") + "/X]"
 
 	is(t, r.Rule(append(ids, "unknown"), "X", names("deer")), ErrUnknownPhoto)
