@@ -444,6 +444,15 @@ spec fn Register.is_overruled(self, photo: Str, agreement: Agreement) -> Bool {
     }
 }
 
+spec fn Register.is_true_of_ruling(self, entry: Overruled, agreement: Agreement) -> Bool {
+  opaque
+  @was_taken(entry.photo, entry.camera, entry.time, entry.is_in_doubt)
+    and @rulings.get(entry.photo) is some(ruling)
+    and entry.expert == ruling.expert
+    and entry.ruled == ruling.species.names
+    and tags.are_present(entry.present, @votes_on(entry.photo), agreement)
+}
+
 // Returns the photographs on which an expert and the volunteers differ, in order of camera, time
 // and id.
 export fn Register.overruled(self, agreement: Agreement) -> List<Overruled> fails Problem {
@@ -456,21 +465,23 @@ export fn Register.overruled(self, agreement: Agreement) -> List<Overruled> fail
   }
 
   claim if succeeds {
-    every each in result {
-      @was_taken(each.photo, each.camera, each.time, each.is_in_doubt)
-        and @rulings.get(each.photo) is some(ruling)
-        and each.expert == ruling.expert
-        and each.ruled == ruling.species.names
-        and tags.are_present(each.present, @votes_on(each.photo), agreement)
-    }
+    every each in result { @is_true_of_ruling(each, agreement) }
   }
 
   if not agreement.is_valid() { fail :invalid_agreement }
 
   var overruled = List<Overruled>()
   for id, ruling in @rulings {
+    invariant every other: Text {
+      overruled.count(each => each.photo == other)
+        == Int(not _rest.has(other) and @is_overruled(other, agreement))
+    }
+
+    invariant every each in overruled { @is_true_of_ruling(each, agreement) }
+
     photo = @photos.get(id) else continue
     verdict = tags.judge(@votes_on(id), agreement)
+    proof tags.lists_differ_in_a_name(ruling.species.names, verdict.present)
     if not verdict.is_settled or verdict.present == ruling.species.names { continue }
     Timing { time, is_in_doubt } = @timing(photo)
     overruled.push(Overruled {
@@ -558,6 +569,11 @@ export fn Register.visits(self, rules: Rules) -> List<Visit> fails Problem {
 
 fn Register.species_of(self, photo: Str, agreement: Agreement) -> List<Text> {
   require agreement.is_valid()
+  proved require @photos.has(photo)
+  claim tags.are_in_order(result)
+  claim every species: Text {
+    result.has(species) == @has_species(photo, species, agreement)
+  }
 
   if @rulings.get(photo) is some(ruling) { return ruling.species.names }
   tags.judge(@votes_on(photo), agreement).present
@@ -583,7 +599,13 @@ fn Register.sightings(self, agreement: Agreement) -> List<Sighting> {
     Timing { time, is_in_doubt } = @timing(photo)
     in_working_time = @camera_of(photo).is_working(time)
     expert = @rulings.get(id)?.expert
-    for species in take names {
+    spec before = sightings
+    for at, species in names {
+      invariant every other: Text, name: Text {
+        times_sighted(sightings, other, name)
+          == times_sighted(before, other, name) + Int(other == id and names[..at].has(name))
+      }
+
       shot = Shot { photo: id, time, in_working_time, is_in_doubt, expert }
       sightings.push(Sighting { camera: photo.camera, species, shot })
     }
@@ -607,8 +629,7 @@ export fn Register.rates(self, rules: Rules, period: Span) -> Rates fails Proble
   claim if succeeds {
     result.overall.waiting == result.cameras.sum(row => row.tally.waiting)
       and every row in result.cameras {
-        row.tally.waiting
-          == @photos.count((id, _) => @is_waiting(id, row.camera, rules.agreement, period))
+        row.tally.waiting == @count_waiting(@photos.keys(), row.camera, rules.agreement, period)
       }
   }
 
@@ -633,15 +654,29 @@ spec fn Register.is_waiting(
     and period.has(time)
 }
 
+spec fn Register.count_waiting(
+  self,
+  ids: [Text],
+  camera: Str,
+  agreement: Agreement,
+  period: Span,
+) -> Int {
+  ids.count(id => @is_waiting(id, camera, agreement, period))
+}
+
 fn Register.waiting_by_camera(self, agreement: Agreement, period: Span) -> Map<Text, Int> {
   require agreement.is_valid()
   claim every camera: Text {
-    (result.get(camera) else 0)
-      == @photos.count((id, _) => @is_waiting(id, camera, agreement, period))
+    (result.get(camera) else 0) == @count_waiting(@photos.keys(), camera, agreement, period)
   }
 
   var waiting = Map<Text, Int>()
   for id, photo in @photos {
+    invariant every camera: Text {
+      done = @photos.keys()[..@photos.size - _rest.size()]
+      (waiting.get(camera) else 0) == @count_waiting(done, camera, agreement, period)
+    }
+
     if @rulings.has(id) or tags.judge(@votes_on(id), agreement).is_settled { continue }
     time = @timing(photo).time
     if period.has(time) and @camera_of(photo).is_working(time) { waiting.increment(photo.camera) }

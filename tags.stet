@@ -1,5 +1,7 @@
 // Volunteers' votes on a photograph, and when they agree well enough to settle it.
 
+part tags_laws
+
 import ./problems { Problem }
 
 // What somebody saw, as they gave it. `blank` is a frame with no animal in it.
@@ -131,8 +133,17 @@ pub fn judge(votes: [Vote], agreement: Agreement) -> Verdict {
     2 * votes.count(vote => vote.species.names.is_empty()) > votes.size
   }
 
+  named = support_by_species(votes)
   var present = List<Text>(), open = List<Text>()
-  for name, support in support_by_species(votes) {
+  for name, support in named {
+    invariant every other: Text {
+      present.count_of(other) == Int(not _rest.has(other) and is_present(votes, other, agreement))
+    }
+
+    invariant every other: Text {
+      open.count_of(other) == Int(not _rest.has(other) and is_open(votes, other, agreement))
+    }
+
     if agreement.is_met(support, votes.size) {
       present.push(name)
     } else if not agreement.is_met(votes.size - support, votes.size) {
@@ -142,15 +153,41 @@ pub fn judge(votes: [Vote], agreement: Agreement) -> Verdict {
 
   present.sort()
   open.sort()
+  prove every name: Text {
+    present.count_of(name) == Int(is_present(votes, name, agreement))
+  }
+
+  prove every name: Text { open.count_of(name) == Int(is_open(votes, name, agreement)) }
+  proof sorted_without_repeats(present)
+  proof sorted_without_repeats(open)
+  prove if present.first() is some(name) { is_present(votes, name, agreement) }
+  prove if open.first() is some(name) { is_open(votes, name, agreement) }
   is_blank = agreement.is_met(votes.count(vote => vote.species.names.is_empty()), votes.size)
   is_settled = is_blank or (not present.is_empty() and open.is_empty())
   Verdict { present, open, is_settled }
 }
 
-fn support_by_species(votes: [Vote]) -> Map<Text, Int> {
-  var support = Map<Text, Int>()
-  for vote in votes {
-    for name in vote.species.names { support.increment(name) }
+fn support_by_species(votes: [Vote]) -> Map<Str, Int> {
+  claim every name: Text {
+    (result.get(name) else 0) == times_named(votes, name)
+      and result.has(name) == (times_named(votes, name) > 0)
+  }
+
+  var support = Map<Str, Int>()
+  for at, vote in votes {
+    invariant every name: Text {
+      count = times_named(votes[..at], name)
+      (support.get(name) else 0) == count and support.has(name) == (count > 0)
+    }
+
+    for done, name in vote.species.names {
+      invariant every other: Text {
+        count = times_named(votes[..at], other) + Int(vote.species.names[..done].has(other))
+        (support.get(other) else 0) == count and support.has(other) == (count > 0)
+      }
+
+      support.increment(name)
+    }
   }
 
   support
@@ -181,6 +218,12 @@ pub spec fn differ(votes: [Vote]) -> Bool {
 
 pub fn is_disputed(votes: [Vote]) -> Bool {
   claim result == differ(votes)
+
+  prove every vote in votes {
+    if vote.species != votes[0].species { differ(votes) }
+  } by {
+    lists_differ_in_a_name(vote.species.names, votes[0].species.names)
+  }
 
   votes.any(vote => vote.species != votes[0].species)
 }
