@@ -4,6 +4,8 @@
 // Times are whole seconds since 1970. Arguments are plain values that each call checks, so that bad
 // input is a Problem and never stops a call.
 
+part camtrap_laws
+
 import ./camera { Camera }
 import ./clock { CameraClock, ClockCheck, Timing, are_consistent }
 import ./problems { Problem }
@@ -586,9 +588,12 @@ fn Register.sightings(self, agreement: Agreement) -> List<Sighting> {
   }
 
   claim every each in result { @bears_out(each.camera, each.species, each.shot, agreement) }
+  claim result == @photos.keys().flat_map(id => @sightings_in(id, agreement))
 
   var sightings = List<Sighting>()
   for id, photo in @photos {
+    invariant sightings == @photos.keys()[..@photos.size - _rest.size()]
+      .flat_map(done => @sightings_in(done, agreement))
     invariant every other: Text, species: Text {
       times_sighted(sightings, other, species)
         == Int(not _rest.has(other) and @has_species(other, species, agreement))
@@ -601,6 +606,7 @@ fn Register.sightings(self, agreement: Agreement) -> List<Sighting> {
     expert = @rulings.get(id)?.expert
     spec before = sightings
     for at, species in names {
+      invariant sightings == before + @sightings_in(id, agreement)[..at]
       invariant every other: Text, name: Text {
         times_sighted(sightings, other, name)
           == times_sighted(before, other, name) + Int(other == id and names[..at].has(name))
