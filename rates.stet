@@ -214,7 +214,6 @@ pub fn Rates.of(
     if counts_in(visit, period) { total_seconds > 0 }
   } by {
     counted_visit_was_watched(visit, cameras, period)
-    total_has_camera(rows, cameras, visit.camera, period)
   }
 
   var overall = Counts {}

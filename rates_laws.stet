@@ -1,5 +1,5 @@
 // Figures for two periods can be added up: no visit or second is lost between them, or counted in
-// both. The lemmas that Rates.of uses come last.
+// both. The lemma that Rates.of uses comes last.
 
 part of rates
 
@@ -32,16 +32,4 @@ pub proof fn no_visit_is_dropped(visit: Visit, period: Span) {
 proof fn counted_visit_was_watched(visit: Visit, cameras: Map<Text, Camera>, period: Span) {
   require was_watched(visit, cameras), counts_in(visit, period)
   claim cameras[visit.camera].seconds_watching(period.start, period.end) > 0
-}
-
-proof fn total_has_camera(
-  rows: [CameraTally],
-  cameras: Map<Text, Camera>,
-  name: Text,
-  period: Span,
-) {
-  require rows.count(row => row.camera == name) > 0, cameras.has(name)
-  require every row in rows { row.has_true_effort(cameras, period) }
-  claim rows.sum(row => row.tally.working_seconds)
-    >= cameras[name].seconds_watching(period.start, period.end)
 }

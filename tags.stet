@@ -175,11 +175,6 @@ fn support_by_species(votes: [Vote]) -> Map<Str, Int> {
 
   var support = Map<Str, Int>()
   for at, vote in votes {
-    invariant every name: Text {
-      count = times_named(votes[..at], name)
-      (support.get(name) else 0) == count and support.has(name) == (count > 0)
-    }
-
     for done, name in vote.species.names {
       invariant every other: Text {
         count = times_named(votes[..at], other) + Int(vote.species.names[..done].has(other))
