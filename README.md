@@ -1,9 +1,9 @@
 # camtrap
 
 A register that groups camera trap photographs into visits and counts working camera days. It's a
-library for a Go service to call. Give it cards, volunteers' votes, outages and clock checks, and ask
-for visits, visits per working camera day, or the photographs that need another opinion. Each answer
-is worked out afresh, so a corrected tag or clock regroups the visits at once.
+library for a Go service to call. Give it cards, volunteers' votes, experts' rulings, outages and clock
+checks, and ask for visits, visits per working camera day, or the photographs that need another look.
+Each answer is worked out afresh, so a corrected tag or clock regroups the visits at once.
 
 ## Build it and run the demo
 You need Stet, Go 1.22 or later, and a C compiler for cgo.
@@ -59,27 +59,57 @@ func check(err error) {
 | To | Call |
 |-|-|
 | Add a card, or take out one with the wrong camera or dates | `Upload`, `WithdrawCard` |
-| Give, change or take back a volunteer's tag | `Vote`, `VoteBlank`, `WithdrawVote` |
+| Give, change or take back a volunteer's tag | `Vote`, `VoteSeveral`, `VoteBlank`, `WithdrawVote` |
+| Give, replace or take back an expert's ruling on a list of photographs | `Rule`, `RuleBlank`, `WithdrawRulings` |
 | Give or correct a camera's whole list of outages or clock checks | `SetOutages`, `SetClockChecks` |
-| Get answers | `Visits`, `Rates`, `NeedsOpinion` |
+| Get answers | `Visits`, `Rates`, `NeedsOpinion`, `Overruled` |
 
 `go doc -all` in hosts/go has the details, and NOTES.md has the finer rules. Three things matter most:
 - **A photograph's ID has to be the same each time its card is read.** Use a hash of the image.
 - **A card's span is when its camera was in the field.** Working time is that, less the outages.
 - **The register saves nothing.** Keep what you give it, and fill it again when the service starts,
-  with each card before its votes.
+  with each card before its votes and rulings, and those in the order that they were given.
 
 Goroutines may share a register, and a change waits for any report that's under way. With a million
-photographs and two million votes, filling it took a second or two, each report took about half a
-second, and the process peaked at 1.2 GB. A report goes through a camera's cards, outages and
-clock settings for each of its photographs, so long logs slow it. With an outage and a setting on
-every day of ten years, it takes from 6 to 15 seconds.
+photographs and two million votes, filling it took about two seconds, each report took up to a second,
+and the process peaked at 1.3 to 1.8 GB. Repeated reports took that to 2.5 GB, since glibc keeps freed
+memory for each thread. With `MALLOC_ARENA_MAX=1` it stayed at 1.3 GB.
+
+A report goes through a camera's cards, outages and clock settings for each of its photographs, so
+long logs slow it. `Rates` does that for untagged photographs too, to see which are waiting. With an
+outage and a setting on every day of ten years, a report takes from 6 to 17 seconds.
+
+## Several species, and rulings
+A vote may name several species. Each one that somebody named is judged alone, among all who voted on
+the photograph.
+
+| A species is | If the agreement is met by |
+|-|-|
+| present | those who name it |
+| absent | those who don't name it, counting blank votes |
+| open | neither |
+
+A photograph joins a visit for each present species, even while another is open. Its votes *settle* it
+if they agree on blank, or if some species is present and none is open. Until then it's in the queue
+that `NeedsOpinion` returns, with its present species and its open ones. That can leave a rate wrong, so
+`Rates` says how many photographs from the period's working time are `Waiting` in the queue.
+
+An expert's ruling alone decides a photograph's species, and takes it out of the queue. Each of its
+visits then gives the `Expert`. **The library takes any name, so your service decides who's an expert.**
+
+```go
+check(register.VoteSeveral("sha256:9f2c", "cy", []string{"roe deer", "fox"}))
+check(register.Rule([]string{"sha256:9f2c"}, "dr lee", []string{"roe deer", "pine marten"}))
+```
+
+A ruled photograph's votes are kept, and can still change. If they alone would settle it on a different
+set of species, `Overruled` lists it, so look there for an expert's slips.
 
 ## When a time is in doubt
 If a clock is set with a card in, its stamps may not say which side of that they came from. Photographs
-can then be swapped, and two visits can count as one, or one as two. So each photograph in `Visits`
-and `NeedsOpinion` has `InDoubt`, and `Rates` has `VisitsInDoubt` for each camera and overall. It's
-only a warning, and changes no time, visit, count or rate.
+can then be swapped, and two visits can count as one, or one as two. So each photograph in `Visits`,
+`NeedsOpinion` and `Overruled` has `InDoubt`, and `Rates` has `VisitsInDoubt` for each camera and
+overall. It's only a warning, and changes no time, visit, count or rate.
 
 A setting of the clock *fits* a photograph if it puts it at a time when that setting and the
 photograph's own card were both in use. A time is sure if exactly one setting fits, or if several do
@@ -109,14 +139,25 @@ These hold for every call of the Stet library that returns. The proofs stop at i
 none covers the Go wrapper.
 
 **Visits and tags**
-- Each photograph with a settled species is in exactly one visit, for that species and its own
-  camera. No other photograph is in any.
+- Each photograph is in exactly one visit for each of its species, ruled or else present, and in no
+  other. Those visits are at its own camera, and name the expert who ruled on it, if any.
 - Within a visit, each photograph follows the last by less than the quiet gap. Two visits of one
   species to one camera are at least the gap apart.
-- A tag is only settled with the votes and the share that you ask for, and more votes than all
-  others together. Nobody has two votes on a photograph. The photographs that need another opinion
-  are exactly those with no such tag, each listed once, with just those who have voted on it. One is
-  marked as disputed exactly when two of its votes differ.
+- A species is only present, and votes only settle on blank, with the votes and the share that you ask
+  for, and a majority. Votes never settle a photograph without a species that half of them name.
+  Nobody has two votes on a photograph, and order and repeats in a list of species mean nothing.
+- The photographs that need another opinion are exactly those that have no ruling and that their votes
+  don't settle. Each is listed once, with just those who have voted on it, and with its present and open
+  species in order of name. It's marked as disputed exactly when two of its votes name different sets.
+- If no vote on a photograph names several species, its votes settle it exactly when one species, or
+  blank, meets the agreement. Only that species is present.
+
+**Rulings**
+- While a photograph has a ruling, no vote on it changes a visit, or any figure in the rates. Nor does
+  a ruling that has been replaced or withdrawn.
+- The overruled photographs are exactly those on a card that have a ruling, and that the votes alone
+  would settle on a different set of species. Each is listed once, with its own camera, time, mark and
+  expert, and with its ruled and present species in order of name.
 
 **Rates**
 - Each camera that has a card gets one row. Its working seconds are exactly those of the period in
@@ -126,6 +167,8 @@ none covers the Go wrapper.
   reported as uncounted. The visits and seconds of two periods that meet add up to the whole's.
 - Each rate is its visits divided by its working days, in floating point. No rate divides by zero,
   and each is a finite number.
+- The photographs that are waiting at a camera are exactly its own that are in the queue, and timed in
+  its working time within the period. The overall figure is their sum.
 
 **Clocks**
 - A named camera's checks are accepted exactly when their times are in the calendar and the clock
@@ -155,21 +198,23 @@ none covers the Go wrapper.
 
 **Changes**
 - A change is accepted exactly when its input is well formed and contradicts nothing that's held,
-  and the card to be withdrawn, or the photograph to be voted on, is there. Withdrawing a vote is
-  always accepted. A change that's refused leaves the register exactly as it was, and so does
-  uploading a card that it holds.
+  and the card to be withdrawn, or each photograph to be voted or ruled on, is there. Withdrawing a
+  vote or rulings is always accepted. A change that's refused leaves the register exactly as it was,
+  and so does uploading a card that it holds.
 - An upload adds that card and its photographs. Withdrawing a card takes out just those, and keeps
-  their votes. A vote, or its withdrawal, replaces only that volunteer's vote on that photograph.
+  their votes and rulings. A vote, or its withdrawal, replaces only that volunteer's vote on that
+  photograph. A ruling replaces only those on its own photographs, and withdrawing them leaves none.
   New outages or checks replace all of that camera's earlier ones. Nothing else changes.
 
-**Panics.** No change can panic, and nor can listing the visits or the photographs that need another
-opinion. They can still run out of memory.
+**Panics.** No change can panic, and nor can listing the visits, the queue or the overruled
+photographs. They can still run out of memory.
 
 ## What's only tested
 The first two are compared with a plain model, through generated runs of uploads and corrections.
 - That the answers after any run of corrections are those of a survey with no mistakes. Each
   correction's effect is proved, but not that the order of the changes never shows in an answer.
-- The order of each list, and of photographs that were taken in the same second.
+- The order of each list, other than a photograph's species, and of photographs that were taken in the
+  same second.
 - Which reason a refusal gives, and its message.
 - All of the Go wrapper. That includes how it rounds fractions of a second, many callers at once,
   that it frees the library's reports, refusals and registers and its own blocks, and what it does when
