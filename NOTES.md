@@ -1,11 +1,7 @@
 # Notes
 
 ## Open questions
-- **Should a photograph be overruled while one of its species is open?** It isn't, since the votes alone
-  wouldn't settle it. So if an expert rules it blank, and one volunteer votes "deer" and another "deer,
-  fox", the deer is present but the slip shows nowhere. Nobody is asked about the fox either, since the
-  ruling keeps the photograph out of the queue. The alternative is also to list a ruling that leaves out
-  a present species.
+None.
 
 ## Rules that must always hold
 1. Each photograph is in exactly one visit for each of its species, ruled or else present, and in no
@@ -32,6 +28,10 @@
     answer is as if it had never had one.
 13. With no rulings, and no vote for several species, a photograph settles on the one species, or on
     blank, whose votes meet the agreement. If there's none, it's in no visit and needs another opinion.
+14. Every answer is as if each vote and ruling had been given with the names that are counted. The
+    other rules on this page speak of those names. With an empty list of aliases, they're the names
+    that were given.
+15. A list of aliases that has been replaced leaves no trace in any answer.
 
 ## Other rules
 - The service keeps the data. The register lives in memory, and is filled again after a restart.
@@ -47,7 +47,15 @@
   leave out the photographs that it already has.
 - A vote or a ruling is refused whole if a name or a list is empty, or if a photograph isn't on any
   card. Order and repeats in its lists mean nothing. Both outlast their card's withdrawal.
-- Ids and names are compared exactly, and can't be empty. "Roe deer" and "roe deer" are two species.
+- Ids and names are compared exactly, and can't be empty. "Roe deer" and "roe deer" are two species,
+  unless an alias makes them one.
+- An *alias* is a species name and the name that it counts as, which needn't be in any vote. Any other
+  name counts as itself. The list applies to all votes and rulings, given before it or after.
+- A register starts with no aliases. A new list, which may be empty, replaces the old one whole. Order
+  and repeats in it mean nothing, and a name may be paired with itself.
+- A list is refused whole if a name is empty, if one name counts as two different ones, of which itself
+  may be one, or if one counts as a second that counts as something other than itself.
+- A vote or a ruling with several names that count as one names that species once.
 - A vote names one species, several or blank, and replaces that volunteer's whole earlier vote.
 - Each species that somebody named is judged alone, among all who voted on the photograph. It's
   *present* if those who name it meet the agreement, *absent* if those who don't name it do, counting
@@ -61,8 +69,9 @@
 - A ruled photograph's votes are kept, and can still be given, changed and withdrawn.
 - Withdrawing rulings brings no earlier one back. It's accepted even with no ruling, no card or an
   empty list. As in every call, Go refuses text that isn't UTF-8.
-- A photograph is *overruled* if it's on a card, has a ruling, and the votes alone would settle it on a
-  different set of species. Blank is the empty set.
+- A photograph is *overruled* if it's on a card, has a ruling, and either the votes alone would settle
+  it on a different set of species, or the ruling leaves out a present species, even while another is
+  open. Blank is the empty set.
 - A photograph is *waiting* if it's in the queue, and timed in its camera's working time within the
   period. That's so even if it's already in a visit, or its time is in doubt.
 - A quiet of exactly the gap starts a new visit. Only a photograph that has the same species at the
