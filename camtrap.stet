@@ -423,7 +423,8 @@ export fn Register.needs_opinion(self, agreement: Agreement) -> List<Unsettled> 
   unsettled
 }
 
-// A photograph whose ruling differs from what its votes alone would settle, with its true time.
+// A photograph whose ruling leaves out a present species, or differs from what its votes alone
+// would settle, with its true time.
 pub data Overruled {
   photo: Text,
   camera: Text,
@@ -438,12 +439,10 @@ pub data Overruled {
 
 spec fn Register.is_overruled(self, photo: Str, agreement: Agreement) -> Bool {
   votes = @votes_on(photo)
-  @photos.has(photo)
-    and @rulings.get(photo) is some(ruling)
-    and tags.settle(votes, agreement)
-    and any name: Text {
-      ruling.species.names.has(name) != is_present(votes, name, agreement)
-    }
+  @photos.has(photo) and @rulings.get(photo) is some(ruling) and any name: Text {
+    ruling.species.names.has(name) != is_present(votes, name, agreement)
+      and (is_present(votes, name, agreement) or tags.settle(votes, agreement))
+  }
 }
 
 spec fn Register.is_true_of_ruling(self, entry: Overruled, agreement: Agreement) -> Bool {
@@ -483,8 +482,7 @@ export fn Register.overruled(self, agreement: Agreement) -> List<Overruled> fail
 
     photo = @photos.get(id) else continue
     verdict = tags.judge(@votes_on(id), agreement)
-    proof tags.lists_differ_in_a_name(ruling.species.names, verdict.present)
-    if not verdict.is_settled or verdict.present == ruling.species.names { continue }
+    if not verdict.contradicts(ruling.species) { continue }
     Timing { time, is_in_doubt } = @timing(photo)
     overruled.push(Overruled {
       photo: id,

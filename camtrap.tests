@@ -164,7 +164,7 @@ test "the overruled photographs are in order of camera, time and id" {
     == ["ford-50", "oak-9", "a", "oak-10"]
 }
 
-test "a photograph is only overruled once its votes settle it, and on another set of species" {
+test "a photograph is overruled if its ruling drops a present species, or differs once votes settle" {
   var register = Register()
   _ = register.upload(card("oak", 0, 100, [1]))
   register.rule(["oak-1"], "xi", :blank)
@@ -172,7 +172,14 @@ test "a photograph is only overruled once its votes settle it, and on another se
   register.vote("oak-1", "bob", :species(["deer", "fox"]))
 
   // The deer is present, but the fox is open.
-  expect register.overruled(two_agree).is_empty() and register.needs_opinion(two_agree).is_empty()
+  expect register.overruled(two_agree).map(each => each.present) == [["deer"]]
+  expect register.needs_opinion(two_agree).is_empty()
+
+  register.rule(["oak-1"], "xi", :species(["badger", "fox"]))
+  expect register.overruled(two_agree).map(each => each.present) == [["deer"]]
+
+  register.rule(["oak-1"], "xi", :species(["deer", each("badger", "deer", "marten")]))
+  expect register.overruled(two_agree).is_empty()
 
   register.vote("oak-1", "ann", :species(["fox", "deer"]))
   expect register.overruled(two_agree).map(each => each.present) == [["deer", "fox"]]

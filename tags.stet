@@ -39,6 +39,12 @@ pub fn SpeciesSet.of(tag: Tag) -> SpeciesSet fails Problem {
   SpeciesSet { names }
 }
 
+fn SpeciesSet.has(self, name: Text) -> Bool {
+  claim result == @names.has(name)
+
+  @names.get(@names.partition_point(each => each < name)) == name
+}
+
 pub data Vote { volunteer: Text, species: SpeciesSet }
 
 // Volunteers agree when there are this many of them, with this share of all the photograph's votes.
@@ -120,6 +126,18 @@ pub spec fn are_open(names: [Text], votes: [Vote], agreement: Agreement) -> Bool
 
 // What a photograph's votes come to.
 pub data Verdict { present: List<Text>, open: List<Text>, is_settled: Bool }
+
+// Until the votes settle a photograph, a ruling may add to the present species, but not drop one.
+pub fn Verdict.contradicts(self, ruled: SpeciesSet) -> Bool {
+  proved require are_in_order(@present)
+  claim result == any name: Text {
+    ruled.names.has(name) != @present.has(name) and (@present.has(name) or @is_settled)
+  }
+
+  proof lists_differ_in_a_name(ruled.names, @present)
+  if @is_settled { return @present != ruled.names }
+  @present.any(name => not ruled.has(name))
+}
 
 // Judges each species that somebody named alone, among all who voted.
 pub fn judge(votes: [Vote], agreement: Agreement) -> Verdict {

@@ -193,8 +193,9 @@ fn Model.overruled(self, agreement: Agreement) -> List<Overruled> {
   var overruled = List<Overruled>()
   for photo in @photos {
     (expert, ruled) = @rulings.get(photo.id) else continue
-    settled = @settled(photo, agreement) else continue
-    if Set.of(settled) == Set.of(ruled) { continue }
+    present = @present(photo, agreement)
+    differs = @settled(photo, agreement) is some(settled) and Set.of(settled) != Set.of(ruled)
+    if not differs and present.all(animal => ruled.has(animal)) { continue }
     overruled.push(Overruled {
       photo: photo.id,
       camera: photo.site.name,
@@ -202,7 +203,7 @@ fn Model.overruled(self, agreement: Agreement) -> List<Overruled> {
       is_in_doubt: @is_in_doubt(photo),
       expert: expert.name,
       ruled: names_of(@species(photo, agreement)),
-      present: names_of(settled),
+      present: names_of(present),
     })
   }
 

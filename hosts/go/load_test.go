@@ -135,6 +135,10 @@ func TestAMillionSpeciesInOnePhotograph(t *testing.T) {
 	equal(t, len(must(r.Rates(rules, AllTime())).Overall.Species), len(species))
 	is(t, r.Rule(names("10:00"), "X", species[1:]), nil)
 	equal(t, len(must(r.Overruled(rules.Agreement))), 1)
+
+	// One species is now open, and the ruling has all the others.
+	is(t, r.VoteSeveral("10:00", "B", species[1:]), nil)
+	hasOverruled(t, r, rules.Agreement)
 }
 
 func busyCard(camera string, span Span) Card {

@@ -88,7 +88,8 @@ func (r *Register) NeedsOpinion(agreement Agreement) ([]Unsettled, error) {
 	})
 }
 
-// Overruled is a photograph whose votes alone would settle it on other species than its ruling has.
+// Overruled is a photograph whose votes alone would settle it on other species than its ruling has,
+// or whose ruling leaves out a present species, even while another is open.
 type Overruled struct {
 	Photo, Camera string
 	// Time is corrected for the camera's clock.

@@ -96,6 +96,24 @@ func TestRuledBlank(t *testing.T) {
 	hasSeen(t, r, rules, "deer [10:00]")
 }
 
+func TestASlipWhileASpeciesIsOpen(t *testing.T) {
+	r := survey(t, 2, "10:00")
+	is(t, r.Vote("10:00", "A", "deer"), nil)
+	is(t, r.VoteSeveral("10:00", "B", names("deer", "fox")), nil)
+	is(t, r.RuleBlank(names("10:00"), "X"), nil)
+	hasSeen(t, r, rules)
+	equal(t, queue(r, rules.Agreement), names())
+	hasOverruled(t, r, rules.Agreement, Overruled{"10:00", "oak", may(2, 10, 0), false, "X", names(), names("deer")})
+
+	is(t, r.Rule(names("10:00"), "X", names("deer", "marten")), nil)
+	hasSeen(t, r, rules, "deer [10:00/X]", "marten [10:00/X]")
+	hasOverruled(t, r, rules.Agreement)
+
+	is(t, r.Vote("10:00", "C", "deer"), nil)
+	hasOverruled(t, r, rules.Agreement,
+		Overruled{"10:00", "oak", may(2, 10, 0), false, "X", names("deer", "marten"), names("deer")})
+}
+
 func TestARulingWithAnOutageAndAClock(t *testing.T) {
 	r := survey(t, 3, "12:00", "13:00")
 	is(t, r.SetOutages("oak", []Span{{may(3, 0, 0), may(4, 0, 0)}}), nil)
