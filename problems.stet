@@ -15,6 +15,9 @@ pub type Problem =
   | clock_runs_backward(Time)
   | invalid_agreement
   | invalid_quiet_gap
+  | alias_conflict(Text)
+  // It holds the name in the middle of the chain.
+  | alias_chain(Text)
 
 pub Problem is Shown {
   fn text(self) -> Text {
@@ -31,6 +34,8 @@ pub Problem is Shown {
       :clock_runs_backward(time) => "the clock check at {date(time)} contradicts an earlier one"
       :invalid_agreement => "agreement needs at least 1 vote, and from 51 to 100 percent"
       :invalid_quiet_gap => "the quiet gap has to be more than zero"
+      :alias_conflict(name) => "{name} can't count as two different names"
+      :alias_chain(name) => "a name counts as {name}, so that can't count as another"
     }
   }
 }
