@@ -35,11 +35,15 @@ pub fn Aliases.of(list: [Alias]) -> Aliases fails Problem {
   claim succeeds == are_valid(list)
   claim if succeeds { result.follow(list) }
 
+  // Each kind of fault has its own pass, so that the list's order doesn't choose between them.
   if list.any(alias => alias.name.is_empty() or alias.counts_as.is_empty()) { fail :empty_name }
 
   aliases = Aliases { counts_as: Map.of(list, alias => (copy alias.name, copy alias.counts_as)) }
   for Alias { name, counts_as } in list {
     if aliases.counted(name) != counts_as { fail :alias_conflict(name) }
+  }
+
+  for Alias { counts_as, .. } in list {
     if aliases.counted(counts_as) != counts_as { fail :alias_chain(counts_as) }
   }
 

@@ -6,12 +6,13 @@
 
 part camtrap_laws
 
+import ./aliases { Alias, Aliases }
 import ./camera { Camera }
 import ./clock { CameraClock, ClockCheck, Timing, are_consistent }
 import ./problems { Problem }
 import ./rates { Rates, are_rows_for }
 import ./spans { Span, Time }
-import ./tags { Agreement, Ballot, SpeciesSet, Tag, Vote, are_voters, differ, is_present }
+import ./tags { Agreement, Ballot, SpeciesSet, Tag, Verdict, Vote, are_voters, differ, is_present }
 import ./visits { Shot, Sighting, Visit, appearances, are_grouped, times_sighted }
 
 // A photograph as it's found on a card. Its id has to be the same each time the card is read, and
@@ -31,6 +32,8 @@ pub type Register {
   // These are kept apart from the photographs, so that withdrawing a card loses nobody's work.
   ballots: Map<Text, Ballot> = Map(),
   rulings: Map<Text, Ruling> = Map(),
+  // Only the reports apply these. Votes and rulings keep the names that they were given with.
+  aliases: Aliases = Aliases(),
 }
   // Each photograph is on a card that its camera has.
   claim every _, photo in @photos {
@@ -43,7 +46,7 @@ spec fn has_card(cameras: Map<Text, Camera>, name: Str, span: Span) -> Bool {
 
 export fn Register.new() -> Register {
   claim result.cameras.is_empty() and result.photos.is_empty()
-  claim result.ballots.is_empty() and result.rulings.is_empty()
+  claim result.ballots.is_empty() and result.rulings.is_empty() and result.aliases.follow([])
 
   Register {}
 }
@@ -81,10 +84,11 @@ spec fn Register.accepts_frames(self, card: Card, frames: [Frame]) -> Bool {
 // A camera that the register hasn't heard of is like one with no cards, outages or clock checks.
 spec fn Register.camera_named(self, name: Str) -> Camera { @cameras.get(name) else Camera() }
 
-// No vote or ruling has changed, and nor has any camera but this one.
+// No vote, ruling or alias has changed, and nor has any camera but this one.
 spec fn Register.keeps_the_rest(self, before: Register, camera: Str) -> Bool {
   identical(@ballots, before.ballots)
     and identical(@rulings, before.rulings)
+    and identical(@aliases, before.aliases)
     and every other: Text {
       other == camera or identical(@cameras.get(other), before.cameras.get(other))
     }
@@ -270,6 +274,7 @@ spec fn Register.keeps_all_but_votes_on(self, before: Register, photo: Str) -> B
   identical(@cameras, before.cameras)
     and identical(@photos, before.photos)
     and identical(@rulings, before.rulings)
+    and identical(@aliases, before.aliases)
     and every other: Text { other == photo or @votes_on(other) == before.votes_on(other) }
 }
 
@@ -316,9 +321,42 @@ spec fn Register.keeps_all_but_rulings_on(self, before: Register, photos: [Text]
   identical(@cameras, before.cameras)
     and identical(@photos, before.photos)
     and identical(@ballots, before.ballots)
+    and identical(@aliases, before.aliases)
     and every other: Text {
       photos.has(other) or @rulings.get(other) == before.rulings.get(other)
     }
+}
+
+// Replaces the whole list of species names that count as others.
+export fn Register.set_aliases(edit self, list: [Alias]) fails Problem {
+  claim never panics
+  claim succeeds == aliases.are_valid(list)
+  claim if fails { identical(self, old self) }
+
+  // Nothing is left of the earlier list, and nothing else changes.
+  claim if succeeds {
+    identical(self, Register { ..old self, aliases: Aliases.of(list) })
+  }
+
+  @aliases = Aliases.of(list)
+}
+
+fn Register.counted_votes(self, photo: Str) -> List<Vote> {
+  @votes_on(photo).map(vote => vote.counted(@aliases))
+}
+
+// Copying votes takes as long as judging them, so it's only done if the aliases change a name.
+fn Register.with_counted_votes<R: Owned>(self, photo: Str, use: pure fn([Vote]) -> R) -> R {
+  given = @votes_on(photo)
+  if given.all(vote => vote.species.is_counted_as_given(@aliases)) { return use(given) }
+  use(@counted_votes(photo))
+}
+
+fn Register.verdict(self, photo: Str, agreement: Agreement) -> Verdict {
+  require agreement.is_valid()
+  claim result == tags.judge(@counted_votes(photo), agreement)
+
+  @with_counted_votes(photo, votes => tags.judge(votes, agreement))
 }
 
 fn Register.camera_of(self, photo: Photo) -> read Camera {
@@ -362,7 +400,7 @@ pub data Unsettled {
 
 // Whether an expert or the volunteers have decided what's in this photograph, which may be nothing.
 spec fn Register.is_settled(self, photo: Str, agreement: Agreement) -> Bool {
-  @rulings.has(photo) or tags.settle(@votes_on(photo), agreement)
+  @rulings.has(photo) or tags.settle(@counted_votes(photo), agreement)
 }
 
 // Returns the photographs that neither a ruling nor their votes settle, in order of camera and
@@ -385,8 +423,8 @@ export fn Register.needs_opinion(self, agreement: Agreement) -> List<Unsettled> 
 
   claim if succeeds {
     every each in result {
-      votes = @votes_on(each.photo)
-      are_voters(each.voters, votes)
+      votes = @counted_votes(each.photo)
+      are_voters(each.voters, @votes_on(each.photo))
         and each.is_disputed == differ(votes)
         and tags.are_present(each.present, votes, agreement)
         and tags.are_open(each.open, votes, agreement)
@@ -403,8 +441,7 @@ export fn Register.needs_opinion(self, agreement: Agreement) -> List<Unsettled> 
     }
 
     if @rulings.has(id) { continue }
-    votes = @votes_on(id)
-    verdict = tags.judge(votes, agreement)
+    verdict = @verdict(id, agreement)
     if verdict.is_settled { continue }
     Timing { time, is_in_doubt } = @timing(photo)
     unsettled.push(Unsettled {
@@ -412,8 +449,8 @@ export fn Register.needs_opinion(self, agreement: Agreement) -> List<Unsettled> 
       camera: photo.camera,
       time,
       is_in_doubt,
-      voters: tags.voters(votes),
-      is_disputed: tags.is_disputed(votes),
+      voters: tags.voters(@votes_on(id)),
+      is_disputed: @with_counted_votes(id, tags.is_disputed),
       present: verdict.present,
       open: verdict.open,
     })
@@ -438,9 +475,9 @@ pub data Overruled {
 }
 
 spec fn Register.is_overruled(self, photo: Str, agreement: Agreement) -> Bool {
-  votes = @votes_on(photo)
+  votes = @counted_votes(photo)
   @photos.has(photo) and @rulings.get(photo) is some(ruling) and any name: Text {
-    ruling.species.names.has(name) != is_present(votes, name, agreement)
+    ruling.species.counted(@aliases).names.has(name) != is_present(votes, name, agreement)
       and (is_present(votes, name, agreement) or tags.settle(votes, agreement))
   }
 }
@@ -450,8 +487,8 @@ spec fn Register.is_true_of_ruling(self, entry: Overruled, agreement: Agreement)
   @was_taken(entry.photo, entry.camera, entry.time, entry.is_in_doubt)
     and @rulings.get(entry.photo) is some(ruling)
     and entry.expert == ruling.expert
-    and entry.ruled == ruling.species.names
-    and tags.are_present(entry.present, @votes_on(entry.photo), agreement)
+    and entry.ruled == ruling.species.counted(@aliases).names
+    and tags.are_present(entry.present, @counted_votes(entry.photo), agreement)
 }
 
 // Returns the photographs on which an expert and the volunteers differ, in order of camera, time
@@ -481,8 +518,9 @@ export fn Register.overruled(self, agreement: Agreement) -> List<Overruled> fail
     invariant every each in overruled { @is_true_of_ruling(each, agreement) }
 
     photo = @photos.get(id) else continue
-    verdict = tags.judge(@votes_on(id), agreement)
-    if not verdict.contradicts(ruling.species) { continue }
+    verdict = @verdict(id, agreement)
+    ruled = ruling.species.counted(@aliases)
+    if not verdict.contradicts(ruled) { continue }
     Timing { time, is_in_doubt } = @timing(photo)
     overruled.push(Overruled {
       photo: id,
@@ -490,7 +528,7 @@ export fn Register.overruled(self, agreement: Agreement) -> List<Overruled> fail
       time,
       is_in_doubt,
       expert: ruling.expert,
-      ruled: ruling.species.names,
+      ruled: ruled.names,
       present: verdict.present,
     })
   }
@@ -505,8 +543,8 @@ pub data Rules { agreement: Agreement, quiet_gap: Int }
 // Whether the photograph is on a card, and this species is ruled, or else present.
 spec fn Register.has_species(self, photo: Str, species: Text, agreement: Agreement) -> Bool {
   @photos.has(photo) and match @rulings.get(photo) {
-    some(ruling) => ruling.species.names.has(species)
-    none => is_present(@votes_on(photo), species, agreement)
+    some(ruling) => ruling.species.counted(@aliases).names.has(species)
+    none => is_present(@counted_votes(photo), species, agreement)
   }
 }
 
@@ -575,8 +613,8 @@ fn Register.species_of(self, photo: Str, agreement: Agreement) -> List<Text> {
     result.has(species) == @has_species(photo, species, agreement)
   }
 
-  if @rulings.get(photo) is some(ruling) { return ruling.species.names }
-  tags.judge(@votes_on(photo), agreement).present
+  if @rulings.get(photo) is some(ruling) { return ruling.species.counted(@aliases).names }
+  @verdict(photo, agreement).present
 }
 
 fn Register.sightings(self, agreement: Agreement) -> List<Sighting> {
@@ -681,7 +719,7 @@ fn Register.waiting_by_camera(self, agreement: Agreement, period: Span) -> Map<T
       (waiting.get(camera) else 0) == @count_waiting(done, camera, agreement, period)
     }
 
-    if @rulings.has(id) or tags.judge(@votes_on(id), agreement).is_settled { continue }
+    if @rulings.has(id) or @verdict(id, agreement).is_settled { continue }
     time = @timing(photo).time
     if period.has(time) and @camera_of(photo).is_working(time) { waiting.increment(photo.camera) }
   }

@@ -225,6 +225,40 @@ test "a photograph joins a visit for each present species, even while another is
     == [("oak-8", ["fox"], ["deer"])]
 }
 
+const mustelids: List<Alias> = [
+  Alias { name: "stoat", counts_as: "mustelid" },
+  Alias { name: "weasel", counts_as: "mustelid" },
+]
+
+test "aliases join two visits, a refused list leaves them joined, and an empty one splits them" {
+  var register = Register()
+  _ = register.upload(card("oak", 0, 100, [0, 8]))
+  register.agree("oak-0", "stoat")
+  register.set_aliases(mustelids)
+  register.rule(["oak-8"], "xi", :species(["weasel"]))
+  expect register.visit_times() == [[0, 8]]
+
+  chain = mustelids + [Alias { name: "Stoat", counts_as: "stoat" }]
+  expect register.set_aliases(chain) fails :alias_chain("stoat")
+  expect register.visits(rules).map(visit => visit.species) == ["mustelid"]
+
+  register.set_aliases([])
+  expect register.visits(rules).map(visit => visit.species) == ["stoat", "weasel"]
+}
+
+test "two names that count as one make neither two votes nor two visits" {
+  var register = Register()
+  _ = register.upload(card("oak", 0, 100, [1]))
+  register.set_aliases(mustelids)
+  tag = Tag.species(["stoat", "vole", "weasel"])
+  register.vote("oak-1", "ann", tag)
+  expect register.visit_times().is_empty()
+  expect register.needs_opinion(two_agree).map(each => each.open) == [["mustelid", "vole"]]
+
+  register.rule(["oak-1"], "xi", tag)
+  expect register.visit_times() == [[1], [1]]
+}
+
 test "a clock check joins a visit across two cards, and taking it back splits it" {
   var register = Register()
   register.upload_deer(card("oak", 0, 100, [98]))

@@ -2,6 +2,7 @@
 
 part tags_laws
 
+import ./aliases { Aliases }
 import ./problems { Problem }
 
 // What somebody saw, as they gave it. `blank` is a frame with no animal in it.
@@ -45,7 +46,29 @@ fn SpeciesSet.has(self, name: Text) -> Bool {
   @names.get(@names.partition_point(each => each < name)) == name
 }
 
+// Returns the names that these count as. Several that count as one give it once.
+pub fn SpeciesSet.counted(self, aliases: Aliases) -> SpeciesSet {
+  claim every name: Text {
+    result.names.has(name) == any given in @names { aliases.counted(given) == name }
+  }
+
+  var names = @names.map(name => copy aliases.counted(name))
+  names.sort()
+  names.dedup()
+  SpeciesSet { names }
+}
+
+pub fn SpeciesSet.is_counted_as_given(self, aliases: Aliases) -> Bool {
+  claim if result { @counted(aliases) == self }
+
+  @names.all(name => aliases.counted(name) == name)
+}
+
 pub data Vote { volunteer: Text, species: SpeciesSet }
+
+pub fn Vote.counted(self, aliases: Aliases) -> Vote {
+  Vote { volunteer: @volunteer, species: @species.counted(aliases) }
+}
 
 // Volunteers agree when there are this many of them, with this share of all the photograph's votes.
 pub data Agreement { min_votes: Int, min_percent: Int }

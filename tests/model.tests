@@ -1,6 +1,7 @@
 // Compares the register with a slow, plain model, through any run of uploads and corrections. The
 // model shares no code with the library, and forgets a mistake as soon as it's corrected.
 
+import ../aliases { Alias }
 import ../camtrap { Card, Frame, Overruled, Register, Rules, Unsettled }
 import ../clock { ClockCheck }
 import ../spans { Span }
@@ -40,6 +41,9 @@ type Step =
   | withdraw_vote(u8, Person)
   | rule(List<u8>, Expert, Seen)
   | withdraw_rulings(List<u8>)
+  | aliases(List<(Animal, Animal)>)
+  // Few long lists are valid, but a list of one pair always is.
+  | alias(Animal, Animal)
   | outages(Site, List<(Second, Gap)>)
   | checks(Site, List<(Second, ClockError, Bool)>)
 
@@ -50,6 +54,7 @@ data Model {
   photos: List<Photo> = [],
   votes: Map<(Text, Person), Set<Animal>> = Map(),
   rulings: Map<Text, (Expert, List<Animal>)> = Map(),
+  aliases: List<(Animal, Animal)> = [],
   outages: Map<Site, List<Span>> = Map(),
   checks: Map<Site, List<ClockCheck>> = Map(),
 }
@@ -136,6 +141,18 @@ fn drifted(checks: [ClockCheck], stamp: Int) -> Int {
 
   (shown, actual) = (before else after) else (0, 0)
   stamp - shown + actual
+}
+
+// Returns the model as if each vote and ruling had been given with the names that are counted.
+fn Model.as_counted(self) -> Model {
+  var model = Model { ..self, aliases: [] }
+  for key, vote in @votes { model.votes[key] = Set.of(@counted(vote.keys())) }
+  for id, (expert, ruled) in @rulings { model.rulings[id] = (expert, @counted(ruled)) }
+  model
+}
+
+fn Model.counted(self, animals: [Animal]) -> List<Animal> {
+  animals.map(animal => (@aliases.first_where(pair => pair.0 == animal) else (animal, animal)).1)
 }
 
 // Whether enough of those who voted on the photograph say so.
@@ -315,6 +332,20 @@ fn Run.rule(edit self, ids: [Text], expert: Expert, seen: Seen) {
   }
 }
 
+fn Run.set_aliases(edit self, pairs: [(Animal, Animal)]) {
+  list = pairs.map(pair => Alias { name: pair.0.name, counts_as: pair.1.name })
+  has_conflict = pairs.any(a => pairs.any(b => a.0 == b.0 and a.1 != b.1))
+  has_chain = pairs.any(a => pairs.any(b => a.1 == b.0 and b.0 != b.1))
+  if has_conflict {
+    expect @register.set_aliases(list) fails :alias_conflict(_)
+  } else if has_chain {
+    expect @register.set_aliases(list) fails :alias_chain(_)
+  } else {
+    @register.set_aliases(list)
+    @model.aliases = pairs
+  }
+}
+
 fn Run.take_step(edit self, step: Step) {
   match step {
     :upload(site, dates, offsets) => {
@@ -362,6 +393,8 @@ fn Run.take_step(edit self, step: Step) {
       @register.withdraw_rulings(ids)
       @model.rulings.retain((id, _) => not ids.has(id))
     }
+    :aliases(pairs) => @set_aliases(pairs)
+    :alias(name, counts_as) => @set_aliases([(name, counts_as)])
     :outages(site, drawn) => {
       outages = drawn.map(((start, length)) => Span { start, end: start + length })
       @register.set_outages(site.name, outages)
@@ -459,7 +492,7 @@ fn play(steps: [Step], rules: Rules, period: Span) -> Register {
   var run = Run {}
   for step in steps {
     run.take_step(step)
-    compare(run.model, run.register, rules, period)
+    compare(run.model.as_counted(), run.register, rules, period)
   }
 
   run.register
