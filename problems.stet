@@ -34,8 +34,8 @@ pub Problem is Shown {
       :clock_runs_backward(time) => "the clock check at {date(time)} contradicts an earlier one"
       :invalid_agreement => "agreement needs at least 1 vote, and from 51 to 100 percent"
       :invalid_quiet_gap => "the quiet gap has to be more than zero"
-      :alias_conflict(name) => "{name} can't count as two different names"
-      :alias_chain(name) => "a name counts as {name}, so that can't count as another"
+      :alias_conflict(name) => "\"{name}\" can't count as two different names"
+      :alias_chain(name) => "a name counts as \"{name}\", so that can't count as another"
     }
   }
 }

@@ -27,6 +27,7 @@ var (
 	ErrPhotoConflict = errors.New("camtrap: conflicting photograph")
 	ErrUnknownPhoto  = errors.New("camtrap: unknown photograph")
 	ErrClockConflict = errors.New("camtrap: conflicting clock checks")
+	ErrAliasConflict = errors.New("camtrap: conflicting aliases")
 	ErrClosed        = errors.New("camtrap: the register is closed")
 )
 
@@ -182,6 +183,8 @@ func refusal(union []byte) error {
 		kind = ErrUnknownPhoto
 	case C.camtrap_Problem_clock_runs_backward:
 		kind = ErrClockConflict
+	case C.camtrap_Problem_alias_conflict, C.camtrap_Problem_alias_chain:
+		kind = ErrAliasConflict
 	}
 
 	// Even with no memory left for the message, the call was refused and the register is whole.

@@ -126,7 +126,7 @@ func (r *Register) SetClockChecks(camera string, checks []ClockCheck) error {
 }
 
 // Vote records the species that a volunteer saw in a photograph, in place of any earlier vote of
-// theirs on it. Names are compared exactly, so take them from a fixed list.
+// theirs on it. Names are compared exactly, so take them from a fixed list, or see SetAliases.
 func (r *Register) Vote(photo, volunteer, species string) error {
 	return r.VoteSeveral(photo, volunteer, []string{species})
 }
@@ -194,4 +194,24 @@ func (r *Register) WithdrawRulings(photos []string) error {
 	return r.edit(&args, func() C.camtrap_TryStatus {
 		return C.camtrap_try_Register_withdraw_rulings(r.heap, r.handle, ids)
 	}, func() error { return nil })
+}
+
+// An Alias says that the species Name counts as CountsAs, which needn't be in any vote.
+type Alias struct{ Name, CountsAs string }
+
+// SetAliases replaces the whole list of aliases, which starts empty. Every report is then as if each
+// vote and ruling, earlier or later, had been given with the names that are counted. Names are
+// compared exactly, and one with no alias counts as itself. Order and repeats mean nothing.
+//
+// An empty name is ErrInvalid. It's ErrAliasConflict if one name counts as two different ones, or as
+// a second that counts as something other than itself. The old list then stays.
+func (r *Register) SetAliases(aliases []Alias) error {
+	var args arguments
+	items := convert(aliases, func(alias Alias) C.camtrap_Alias {
+		return C.camtrap_Alias{name: args.text(alias.Name), counts_as: args.text(alias.CountsAs)}
+	})
+	input := C.camtrap_AliasSlice{data: unsafe.SliceData(items), size: C.size_t(len(items))}
+	return r.editOrRefuse(&args, func(result *C.camtrap_NothingOrProblem) C.camtrap_TryStatus {
+		return C.camtrap_try_Register_set_aliases(r.heap, r.handle, input, result)
+	})
 }
