@@ -74,6 +74,34 @@ func TestExpertsVolunteersAndReadersAtOnce(t *testing.T) {
 	equal(t, queue(r, Agreement{MinVotes: 10, MinPercent: 100}), names("10:00", "10:40"))
 }
 
+func TestAliasesVolunteersAndReadersAtOnce(t *testing.T) {
+	r := survey(t, 2, "10:00", "10:20", "10:40")
+	bothVote(r, "stoat", "10:00", "10:20")
+	is(t, r.Rule(names("10:40"), "X", names("weasel")), nil)
+
+	var group sync.WaitGroup
+	for worker := range 8 {
+		group.Add(1)
+		go func() {
+			defer group.Done()
+			name := fmt.Sprint("worker ", worker)
+			for range 50 {
+				must(0, r.SetAliases([]Alias{{"stoat", name + "'s mustelid"}, {"weasel", name + "'s mustelid"}}))
+				must(0, r.Vote("10:20", name, "weasel"))
+
+				// Whoever gave the list, it makes one species of the two.
+				if visits := must(r.Visits(rules)); len(visits) != 1 || len(visits[0].Shots) != 3 {
+					t.Errorf("saw a half-made change: %+v", visits)
+				}
+			}
+		}()
+	}
+	group.Wait()
+
+	is(t, r.SetAliases([]Alias{}), nil)
+	hasSeen(t, r, rules, "stoat [10:00]", "weasel [10:20 10:40/X]")
+}
+
 // 100 cameras run for 20 cards of 30 days. Each card has 50 visits of 10 photographs.
 func TestAMillionPhotographs(t *testing.T) {
 	if testing.Short() {
@@ -116,6 +144,10 @@ func TestAMillionPhotographs(t *testing.T) {
 	timed("rule", func() { is(t, r.Rule(ids, "X", names("marten")), nil) })
 	timed("overruled", func() { equal(t, len(must(r.Overruled(rules.Agreement))), 1_000_000) })
 	timed("withdraw rulings", func() { is(t, r.WithdrawRulings(ids), nil) })
+	timed("rates with every vote renamed", func() {
+		is(t, r.SetAliases([]Alias{{"deer", "roe"}}), nil)
+		equal(t, must(r.Rates(rules, AllTime())).Overall.Species, []SpeciesRate{{"roe", 100_000, 2}})
+	})
 	timed("withdraw", func() { is(t, r.WithdrawCard("camera 0", days(0, 30)), nil) })
 }
 
@@ -138,6 +170,15 @@ func TestAMillionSpeciesInOnePhotograph(t *testing.T) {
 
 	// One species is now open, and the ruling has all the others.
 	is(t, r.VoteSeveral("10:00", "B", species[1:]), nil)
+	hasOverruled(t, r, rules.Agreement)
+
+	// A list of aliases has no limit either.
+	aliases := make([]Alias, len(species))
+	for i, name := range species {
+		aliases[i] = Alias{name, fmt.Sprint("pair ", i/2)}
+	}
+	is(t, r.SetAliases(aliases), nil)
+	equal(t, len(must(r.Visits(rules))), len(species)/2)
 	hasOverruled(t, r, rules.Agreement)
 }
 

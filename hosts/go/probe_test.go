@@ -29,6 +29,7 @@ func fill(r *Register) *Register {
 	must(r.Upload(card(ford, days(0, 7), 0)))
 	must(0, r.Vote(ford+"-0s", long("ann"), otter))
 	must(0, r.Rule(names(oak+"-1m0s"), long("xi"), names(otter, fox)))
+	must(0, r.SetAliases([]Alias{{otter, long("mustelid")}}))
 	must(0, r.SetOutages(oak, []Span{days(2, 3)}))
 	must(0, r.SetClockChecks(oak, []ClockCheck{{at(day), at(day), true}}))
 	return r
@@ -76,6 +77,7 @@ var changes = []call{
 	{"rule", func(r *Register) error { return r.Rule(names(oak+"-0s", oak+"-1m0s"), "yan", names(fox, deer)) }, nil},
 	{"rule blank", func(r *Register) error { return r.RuleBlank(names(ford+"-0s"), long("yan")) }, nil},
 	{"withdraw rulings", func(r *Register) error { return r.WithdrawRulings(names(oak+"-0s", oak+"-1m0s")) }, nil},
+	{"aliases", func(r *Register) error { return r.SetAliases([]Alias{{otter, fox}, {deer, fox}}) }, nil},
 }
 
 var refusedChanges = []call{
@@ -90,6 +92,8 @@ var refusedChanges = []call{
 	{"clock conflict", func(r *Register) error {
 		return r.SetClockChecks(oak, []ClockCheck{{at(0), at(day), false}, {at(day), at(0), false}})
 	}, ErrClockConflict},
+	{"alias conflict", func(r *Register) error { return r.SetAliases([]Alias{{otter, fox}, {otter, deer}}) }, ErrAliasConflict},
+	{"alias chain", func(r *Register) error { return r.SetAliases([]Alias{{otter, fox}, {fox, deer}}) }, ErrAliasConflict},
 	{"not UTF-8", func(r *Register) error { return r.Vote(oak+"-0s", "ann", "\xff") }, ErrInvalid},
 }
 
