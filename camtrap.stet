@@ -354,9 +354,18 @@ fn Register.with_counted_votes<R: Owned>(self, photo: Str, use: pure fn([Vote]) 
 
 fn Register.verdict(self, photo: Str, agreement: Agreement) -> Verdict {
   require agreement.is_valid()
+  claim tags.are_present(result.present, @counted_votes(photo), agreement)
+  claim tags.are_open(result.open, @counted_votes(photo), agreement)
   claim result == tags.judge(@counted_votes(photo), agreement)
+  claim result.is_settled == tags.settle(@counted_votes(photo), agreement)
 
   @with_counted_votes(photo, votes => tags.judge(votes, agreement))
+}
+
+fn Register.is_disputed(self, photo: Str) -> Bool {
+  claim result == differ(@counted_votes(photo))
+
+  @with_counted_votes(photo, tags.is_disputed)
 }
 
 fn Register.camera_of(self, photo: Photo) -> read Camera {
@@ -440,6 +449,16 @@ export fn Register.needs_opinion(self, agreement: Agreement) -> List<Unsettled> 
         == Int(@photos.has(other) and not _rest.has(other) and not @is_settled(other, agreement))
     }
 
+    invariant every each in unsettled { are_voters(each.voters, @votes_on(each.photo)) }
+    invariant every each in unsettled { each.is_disputed == differ(@counted_votes(each.photo)) }
+    invariant every each in unsettled {
+      tags.are_present(each.present, @counted_votes(each.photo), agreement)
+    }
+
+    invariant every each in unsettled {
+      tags.are_open(each.open, @counted_votes(each.photo), agreement)
+    }
+
     if @rulings.has(id) { continue }
     verdict = @verdict(id, agreement)
     if verdict.is_settled { continue }
@@ -450,7 +469,7 @@ export fn Register.needs_opinion(self, agreement: Agreement) -> List<Unsettled> 
       time,
       is_in_doubt,
       voters: tags.voters(@votes_on(id)),
-      is_disputed: @with_counted_votes(id, tags.is_disputed),
+      is_disputed: @is_disputed(id),
       present: verdict.present,
       open: verdict.open,
     })

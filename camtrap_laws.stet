@@ -4,10 +4,13 @@ part of camtrap
 
 // They differ at most in the votes on ruled photographs, and in how they came by their rulings.
 spec fn are_ruled_alike(a: Register, b: Register) -> Bool {
-  identical(a.cameras, b.cameras) and identical(a.photos, b.photos) and every id: Text {
-    a.rulings.get(id) == b.rulings.get(id)
-      and (a.rulings.has(id) or a.votes_on(id) == b.votes_on(id))
-  }
+  identical(a.cameras, b.cameras)
+    and identical(a.photos, b.photos)
+    and identical(a.aliases, b.aliases)
+    and every id: Text {
+      a.rulings.get(id) == b.rulings.get(id)
+        and (a.rulings.has(id) or a.votes_on(id) == b.votes_on(id))
+    }
 }
 
 // Each figure in the rates is claimed to follow from the cameras, these visits and these counts.
@@ -17,6 +20,10 @@ pub proof fn ruling_hides_votes(a: Register, b: Register, rules: Rules, period: 
   claim every camera: Text {
     a.count_waiting(a.photos.keys(), camera, rules.agreement, period)
       == b.count_waiting(b.photos.keys(), camera, rules.agreement, period)
+  }
+
+  prove every id: Text {
+    a.rulings.has(id) or a.counted_votes(id) == b.counted_votes(id)
   }
 
   prove every id, _ in a.photos {

@@ -61,6 +61,7 @@ pub fn SpeciesSet.counted(self, aliases: Aliases) -> SpeciesSet {
 pub fn SpeciesSet.is_counted_as_given(self, aliases: Aliases) -> Bool {
   claim if result { @counted(aliases) == self }
 
+  proof lists_differ_in_a_name(@names, @counted(aliases).names)
   @names.all(name => aliases.counted(name) == name)
 }
 
