@@ -35,6 +35,11 @@ pub fn Aliases.of(list: [Alias]) -> Aliases fails Problem {
   claim succeeds == are_valid(list)
   claim if succeeds { result.follow(list) }
 
+  // No name is left halfway, so a name and the one that it counts as never make two species.
+  claim if succeeds {
+    every name: Text { result.counted(result.counted(name)) == result.counted(name) }
+  }
+
   // Each kind of fault has its own pass, so that the list's order doesn't choose between them.
   if list.any(alias => alias.name.is_empty() or alias.counts_as.is_empty()) { fail :empty_name }
 

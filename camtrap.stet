@@ -342,6 +342,15 @@ export fn Register.set_aliases(edit self, list: [Alias]) fails Problem {
 }
 
 fn Register.counted_votes(self, photo: Str) -> List<Vote> {
+  claim tags.are_renamed(@votes_on(photo), result, @aliases)
+  claim if @aliases.follow([]) { result == @votes_on(photo) }
+
+  prove if @aliases.follow([]) {
+    every vote in @votes_on(photo) {
+      vote.species.is_counted_as_given(@aliases) and vote.counted(@aliases) == vote
+    }
+  }
+
   @votes_on(photo).map(vote => vote.counted(@aliases))
 }
 

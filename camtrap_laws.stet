@@ -1,4 +1,4 @@
-// What a vote never does to a photograph that has a ruling.
+// What a vote never does to a photograph that has a ruling, and all that the aliases do.
 
 part of camtrap
 
@@ -31,6 +31,57 @@ pub proof fn ruling_hides_votes(a: Register, b: Register, rules: Rules, period: 
   }
 
   prove a.sightings(rules.agreement) == b.sightings(rules.agreement)
+}
+
+// They differ only in that b has no aliases, and was given each vote and ruling with the names that
+// a counts.
+spec fn was_given_as_counted(a: Register, b: Register) -> Bool {
+  identical(a.cameras, b.cameras)
+    and identical(a.photos, b.photos)
+    and b.aliases.follow([])
+    and (every id: Text { tags.are_renamed(a.votes_on(id), b.votes_on(id), a.aliases) })
+    and every id: Text {
+      a.rulings.get(id)?.expert == b.rulings.get(id)?.expert
+        and if a.rulings.get(id) is some(given) and b.rulings.get(id) is some(renamed) {
+          tags.is_renamed(given.species, renamed.species, a.aliases)
+        }
+    }
+}
+
+// Beside the visits, these are all that the other three reports are claimed to follow from.
+pub proof fn aliases_only_rename(a: Register, b: Register, rules: Rules, period: Span) {
+  require was_given_as_counted(a, b)
+  require rules.agreement.is_valid(), rules.quiet_gap > 0, period.is_valid()
+  claim a.visits(rules) == b.visits(rules)
+  claim every camera: Text {
+    a.count_waiting(a.photos.keys(), camera, rules.agreement, period)
+      == b.count_waiting(b.photos.keys(), camera, rules.agreement, period)
+  }
+
+  claim are_counted_alike(a, b)
+
+  prove every id: Text { a.counted_votes(id) == b.counted_votes(id) } by {
+    tags.renamed_votes_count_alike(a.votes_on(id), b.votes_on(id), a.aliases, b.aliases)
+  }
+
+  prove every id, ruling in a.rulings {
+    ruling.species.counted(a.aliases) == b.rulings[id].species.counted(b.aliases)
+  } by {
+    tags.renamed_sets_count_alike(ruling.species, b.rulings[id].species, a.aliases, b.aliases)
+  }
+
+  prove every id, _ in a.photos {
+    a.sightings_in(id, rules.agreement) == b.sightings_in(id, rules.agreement)
+  }
+
+  prove a.sightings(rules.agreement) == b.sightings(rules.agreement)
+}
+
+spec fn are_counted_alike(a: Register, b: Register) -> Bool {
+  (every id: Text { a.counted_votes(id) == b.counted_votes(id) }) and every id, given in a.rulings {
+    b.rulings.get(id) is some(renamed)
+      and given.species.counted(a.aliases) == renamed.species.counted(b.aliases)
+  }
 }
 
 // What one photograph adds to the sightings, in the order that it does.

@@ -1,4 +1,4 @@
-// What judging each species alone never does. The lemmas about lists of names come last.
+// What judging each species alone, or an alias, never does. The lemmas about lists come last.
 
 part of tags
 
@@ -40,6 +40,58 @@ spec fn is_agreed(votes: [Vote], names: [Text], agreement: Agreement) -> Bool {
 pub proof fn no_sighting_is_dropped(votes: [Vote], name: Text, agreement: Agreement) {
   require agreement.is_valid(), settle(votes, agreement)
   claim is_present(votes, name, agreement) or 2 * times_named(votes, name) < votes.size
+}
+
+pub spec fn is_renamed(given: SpeciesSet, renamed: SpeciesSet, aliases: Aliases) -> Bool {
+  every name: Text {
+    renamed.names.has(name) == any each in given.names { aliases.counted(each) == name }
+  }
+}
+
+pub spec fn are_renamed(given: [Vote], renamed: [Vote], aliases: Aliases) -> Bool {
+  given.size == renamed.size and every at, vote in given {
+    vote.volunteer == renamed[at].volunteer
+      and is_renamed(vote.species, renamed[at].species, aliases)
+  }
+}
+
+// No list of aliases loses an animal that the volunteers agreed on.
+pub proof fn aliases_lose_no_sighting(
+  given: [Vote],
+  renamed: [Vote],
+  aliases: Aliases,
+  name: Text,
+  agreement: Agreement,
+) {
+  require are_renamed(given, renamed, aliases), is_present(given, name, agreement)
+  claim is_present(renamed, aliases.counted(name), agreement)
+}
+
+pub proof fn renamed_sets_count_alike(
+  given: SpeciesSet,
+  renamed: SpeciesSet,
+  aliases: Aliases,
+  empty: Aliases,
+) {
+  require is_renamed(given, renamed, aliases), empty.follow([])
+  claim given.counted(aliases) == renamed.counted(empty)
+
+  lists_differ_in_a_name(given.counted(aliases).names, renamed.names)
+  prove renamed.is_counted_as_given(empty)
+}
+
+pub proof fn renamed_votes_count_alike(
+  given: [Vote],
+  renamed: [Vote],
+  aliases: Aliases,
+  empty: Aliases,
+) {
+  require are_renamed(given, renamed, aliases), empty.follow([])
+  claim given.map(vote => vote.counted(aliases)) == renamed.map(vote => vote.counted(empty))
+
+  prove every at, vote in given { vote.counted(aliases) == renamed[at].counted(empty) } by {
+    renamed_sets_count_alike(vote.species, renamed[at].species, aliases, empty)
+  }
 }
 
 pub proof fn lists_differ_in_a_name(a: [Text], b: [Text]) {
