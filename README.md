@@ -61,6 +61,7 @@ func check(err error) {
 | Add a card, or take out one with the wrong camera or dates | `Upload`, `WithdrawCard` |
 | Give, change or take back a volunteer's tag | `Vote`, `VoteSeveral`, `VoteBlank`, `WithdrawVote` |
 | Give, replace or take back an expert's ruling on a list of photographs | `Rule`, `RuleBlank`, `WithdrawRulings` |
+| Give or replace the whole list of species names that count as others | `SetAliases` |
 | Give or correct a camera's whole list of outages or clock checks | `SetOutages`, `SetClockChecks` |
 | Get answers | `Visits`, `Rates`, `NeedsOpinion`, `Overruled` |
 
@@ -68,7 +69,8 @@ func check(err error) {
 - **A photograph's ID has to be the same each time its card is read.** Use a hash of the image.
 - **A card's span is when its camera was in the field.** Working time is that, less the outages.
 - **The register saves nothing.** Keep what you give it, and fill it again when the service starts,
-  with each card before its votes and rulings, and those in the order that they were given.
+  with each card before its votes and rulings, and those in the order that they were given. The
+  latest list of aliases can go in at any point.
 
 Goroutines may share a register, and a change waits for any report that's under way. With a million
 photographs and two million votes, filling it took about two seconds, each report took up to a second,
@@ -103,7 +105,30 @@ check(register.Rule([]string{"sha256:9f2c"}, "dr lee", []string{"roe deer", "pin
 ```
 
 A ruled photograph's votes are kept, and can still change. If they alone would settle it on a different
-set of species, `Overruled` lists it, so look there for an expert's slips.
+set of species, or if the ruling leaves out a present species, even while another is open, `Overruled`
+lists it. So look there for an expert's slips.
+
+## When one name should count as another
+Names are compared exactly, so "Roe deer" and "roe deer" never agree. An *alias* makes them one species,
+without anybody voting again.
+
+```go
+check(register.SetAliases([]camtrap.Alias{
+	{Name: "Roe deer", CountsAs: "roe deer"},
+	{Name: "stoat", CountsAs: "mustelid"},
+	{Name: "weasel", CountsAs: "mustelid"},
+}))
+```
+
+All four reports are then as if each vote and ruling, earlier or later, had been given with the names
+that are counted. So a vote for "stoat, weasel" is one vote for mustelid. Each list replaces the last
+one whole, and an empty one brings back the names as they were given.
+
+A list is refused, and the old one stays, if a name is empty (`ErrInvalid`), or if one name counts as two
+different ones or there's a chain (`ErrAliasConflict`). To add "Stoat" to the list above, pair it with
+"mustelid", since "Stoat" as "stoat" would make a chain.
+
+With every vote on a million photographs renamed, a report took up to 0.4 seconds longer.
 
 ## When a time is in doubt
 If a clock is set with a card in, its stamps may not say which side of that they came from. Photographs
@@ -136,7 +161,7 @@ instead, and the photograph gets 26 May, is sure, and counts.
 
 ## What's proved
 These hold for every call of the Stet library that returns. The proofs stop at its C interface, so
-none covers the Go wrapper.
+none covers the Go wrapper. In a report, a species is the name that's counted.
 
 **Visits and tags**
 - Each photograph is in exactly one visit for each of its species, ruled or else present, and in no
@@ -155,9 +180,18 @@ none covers the Go wrapper.
 **Rulings**
 - While a photograph has a ruling, no vote on it changes a visit, or any figure in the rates. Nor does
   a ruling that has been replaced or withdrawn.
-- The overruled photographs are exactly those on a card that have a ruling, and that the votes alone
-  would settle on a different set of species. Each is listed once, with its own camera, time, mark and
-  expert, and with its ruled and present species in order of name.
+- The overruled photographs are exactly those on a card whose ruling leaves out a present species, or
+  differs from what the votes alone would settle. Each is listed once, with its own camera, time, mark
+  and expert, and with its ruled and present species in order of name.
+
+**Aliases**
+- A list is accepted exactly when no name is empty, none counts as two different ones, and there's no
+  chain. Each name then counts as the list says, or else as itself, whatever the order and the repeats.
+- The visits, the figures in the rates, and the entries in the queue and the overruled list are those
+  of a register with no aliases that holds each vote and ruling with the names that are counted.
+- A register starts with no aliases, and with none, votes and rulings count as they were given. A new
+  list leaves nothing of the old one, and changes no vote or ruling.
+- If a species is present with no aliases, then under any list, so is the name that it counts as.
 
 **Rates**
 - Each camera that has a card gets one row. Its working seconds are exactly those of the period in
