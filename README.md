@@ -169,7 +169,7 @@ none covers the Go wrapper. In a report, a species is the name that's counted.
 - Within a visit, each photograph follows the last by less than the quiet gap. Two visits of one
   species to one camera are at least the gap apart.
 - A species is only present, and votes only settle on blank, with the votes and the share that you ask
-  for, and a majority. Votes never settle a photograph without a species that half of them name.
+  for, and a majority. If votes settle a photograph, any species that half of them name is present.
   Nobody has two votes on a photograph, and order and repeats in a list of species mean nothing.
 - The photographs that need another opinion are exactly those that have no ruling and that their votes
   don't settle. Each is listed once, with just those who have voted on it, and with its present and open
@@ -192,6 +192,7 @@ none covers the Go wrapper. In a report, a species is the name that's counted.
 - A register starts with no aliases, and with none, votes and rulings count as they were given. A new
   list leaves nothing of the old one, and changes no vote or ruling.
 - If a species is present with no aliases, then under any list, so is the name that it counts as.
+  Its photograph may still go back in the queue, since two absent species can make one that's open.
 
 **Rates**
 - Each camera that has a card gets one row. Its working seconds are exactly those of the period in
@@ -205,26 +206,31 @@ none covers the Go wrapper. In a report, a species is the name that's counted.
   its working time within the period. The overall figure is their sum.
 
 **Clocks**
-- A named camera's checks are accepted exactly when their times are in the calendar and the clock
-  runs forward between settings. Its clock is then made of those checks and no others.
-- The time that's reported for a photograph is its stamp, corrected by the checks of one setting of
-  its own camera's clock. That's the first setting that fits its card best, and one that keeps it out
-  of the outages wins a tie. Drift is spread evenly between checks and held outside them, and a
-  camera with no checks is taken to be right.
-- If, by the checks, the camera showed a photograph's stamp while it held that card and had no
-  outage, the photograph is given such a time.
+- A camera's checks are accepted exactly when its name isn't empty, their times are in the calendar, and
+  the clock runs forward between settings. Its clock is then made of those checks and no others.
+- A photograph's time is its stamp, corrected by the checks of one setting of its own camera's clock.
+  Drift is spread evenly between checks, and the time is rounded down to the second. Outside them the
+  error stays as it was at the nearest. A camera with no checks is taken to be right.
+- The setting that's chosen puts the photograph in, or nearest to, the time when that setting and its
+  card were both in use. At a tie, one that keeps it out of the outages wins, and then the earliest.
+- If a stamp is *exact* (see below) for some time when the camera held that card and had no outage,
+  the photograph is given such a time.
 - The correction agrees with a check, unless the clock was set with the card in or between the card
-  and the check. It never swaps two photographs, on one card or on two, unless the clock was set
-  between the first card going in and the last coming out.
+  and the check. It never swaps two of a camera's photographs, on one card or on two, unless the clock
+  was set between the first card going in and the last coming out.
+
+A stamp is *exact* for a time if correcting it, by the setting that was then in use, gives that very
+second. **On a clock that drifts, many photographs come out a second off, even with good checks, and the
+two rules about exact stamps aren't proved for those.** It matters at the edges: one from the first
+second or so of working time can be put just before it, and go uncounted. If the clock was also set with
+its card in, it can get a quite different time with no mark, as NOTES.md describes.
 
 **Times in doubt**
 - A photograph is marked exactly when its time is in doubt, as defined above. Marked or not, its
   time, its visit and the rates follow the same rules.
-- If a photograph was taken in working time on its own card, by a clock that ran as its checks say,
-  it gets its true time or is marked. So two such photographs are never swapped unless one is marked,
-  however the clock was set. "As its checks say" means that correcting its stamp, by the setting that
-  was in use, gives the very second that it was taken. Rounding can put a drifting clock a second or
-  so off that, and NOTES.md has a rare case in which that hides a wrong time.
+- If a photograph was taken in working time on its own card, and its stamp is exact for that time, it
+  gets its true time or is marked. So two such photographs are never swapped unless one is marked,
+  however the clock was set.
 - If the clock wasn't set with a card in, a photograph on it is marked exactly when its time is outside
   that card's dates.
 - The visits in doubt, for each camera and overall, are exactly those that count in the period and
@@ -234,14 +240,14 @@ none covers the Go wrapper. In a report, a species is the name that's counted.
 - A change is accepted exactly when its input is well formed and contradicts nothing that's held,
   and the card to be withdrawn, or each photograph to be voted or ruled on, is there. Withdrawing a
   vote or rulings is always accepted. A change that's refused leaves the register exactly as it was,
-  and so does uploading a card that it holds.
+  and so does uploading a card again with the same camera, dates, IDs and stamps.
 - An upload adds that card and its photographs. Withdrawing a card takes out just those, and keeps
   their votes and rulings. A vote, or its withdrawal, replaces only that volunteer's vote on that
   photograph. A ruling replaces only those on its own photographs, and withdrawing them leaves none.
   New outages or checks replace all of that camera's earlier ones. Nothing else changes.
 
 **Panics.** No change can panic, and nor can listing the visits, the queue or the overruled
-photographs. They can still run out of memory.
+photographs. That isn't proved for `Rates`, and any call can still run out of memory.
 
 ## What's only tested
 The first two are compared with a plain model, through generated runs of uploads and corrections.
