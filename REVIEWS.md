@@ -60,3 +60,70 @@ These follow the rules or are known gaps, but each could hurt a user. I saw each
    uploading each in turn took 31 s, where filling a new register took 1.4 s.
 7. **A service that runs `go mod vendor` doesn't build.** It stops at "native/camtrap.h: No such file or
    directory". README.md's own steps work, and don't promise this.
+
+## 8 January 2027, at dba888d
+I looked where the review above didn't, and found one more bug, again about speed. The code hasn't changed
+since that review, so its bug and its questions still stand. My cases have the same defaults as its cases.
+
+### What I tried
+All of it went through a Go caller of my own, against a release build, on four cores.
+- Votes while other goroutines keep asking for reports, which is bug 1.
+- 3,000 surveys built from known visits, with 3.3 million photographs, outages, and clocks that are set but
+  don't drift. They had mixed time zones, and ran across 1970, 2038 and a leap day. Splitting the cards as
+  README.md says cleared all 56,916 marks. Every time was then true, and so was each period's count. A
+  second register, filled in a shuffled order and with each card in parts, gave the same answers.
+- Mistakes in the field notes, README.md's ways to correct them, and filling a register after a restart.
+- Half a million photographs with long, nearly equal ids, or with stamps in awkward orders. No call took
+  half a second. Memory levelled off over 400 rounds of uploading, ruling on and withdrawing a card.
+- Long logs of outages, nil lists, and the demo built static, position-independent and with `-asan`.
+
+### Bugs
+**1. While reports overlap, votes go in at about one for each report, so they can wait for minutes.**
+Think of a busy page of rates, on the day that volunteers tag a new card.
+
+- **Input.** Upload a million photographs, as one card of 365 days at each of 100 cameras, with no outages
+  or checks. Two volunteers vote deer on nine in ten. `Rates` for all time then takes under a second. Start
+  that call in a new goroutine every half second. Meanwhile, have 200 goroutines each `Vote` once.
+- **The right answer** is that all 200 are in within a second or two. README.md says "Goroutines may share
+  a register, and a change waits for any report that's under way", and the votes alone take under 1 ms.
+- **What it did.** The last `Vote` returned after 139 s, having waited through some 280 reports. The machine
+  wasn't overloaded: the reports kept up, and 200 votes on a second register took under 1 ms beside them.
+
+| `Rates` is called | 200 votes, one after another, took |
+|-|-|
+| Never | under 1 ms |
+| Every second, so that no two overlap | 0.6 s |
+| Every half second | 122 s |
+| By four goroutines, each in a loop | 150 s |
+
+`NeedsOpinion` does the same: with two goroutines calling it in a loop, 47 votes went in during 10 s. And
+with just 100,000 photographs, two that loop on `Rates` held votes to 21 a second. No vote was lost.
+
+### For the owner to decide
+These follow the rules or are known gaps, but each could hurt a user. I saw each one happen.
+1. **Correcting a card's camera can take out another card, with no warning.** Cameras "oak" and "ash" are
+   visited on the same days, and each card has one deer. Ash's is uploaded as "oak" by mistake. Its dates
+   are the same, so it's accepted as more of oak's card. Withdraw it and upload it as "ash", as README.md
+   says, and oak is gone from the answers: 1 visit in 10 days, where rule 7 in NOTES.md would give 2 in 20.
+   Uploading oak's card again mends that, but nothing says to. Should a card have an id of its own?
+2. **One mistyped clock check can merge a card's visits, with nothing in doubt.** There are 40 photographs,
+   six hours apart from 03:00 on 1 May. The clock is checked, and right, on 1 and 11 May, but the second
+   `Shown` is typed as 2027. That's accepted as a clock that runs 37 times too fast, and 40 visits become 1.
+   README.md warns that the mark trusts the checks. Should a drift that no clock could have be refused?
+3. **Backdating a reset hides an earlier one.** The clock resets to 1 January 2020 on both 3 and 7 May, and
+   its reading on 11 May only shows the second. Photographs are taken at 00:00 on 4 May and 00:10 on 8 May.
+   After README.md's backdating, both are on 8 May, sure, and in one visit. Should such times stay marked?
+4. **Votes and rulings may not outlast a card's withdrawal across a restart.** If the service refills the
+   register from just the cards that are in, a withdrawn card's votes are refused, and it comes back
+   untagged. A ruling that lists one of its photographs is refused whole, even for those on other cards.
+   Should README.md say to replay withdrawals too, or should such votes and rulings be accepted?
+5. **One photograph with no date refuses its whole card, and isn't named.** With a zero `time.Time` as one
+   `Stamp`, the error is just "a time has to be in the years 1000 to 9999". Should it give the id?
+6. **A card with no photographs can be counted twice.** Upload one for "ash", and again for "Ash". With no
+   ids to clash, both are accepted. Beside oak's one visit, the overall rate is 0.033 for a true 0.05.
+7. **A rate can still change when its period has none waiting.** A deer at 00:05 on 2 May is that day's one
+   visit, and an untagged photograph at 23:50 on 1 May isn't waiting in that day. Once that's tagged deer,
+   2 May has no visit. Should `Waiting` reach back by the quiet gap?
+8. **Long logs slow `Rates` even with no photographs.** With an outage on each of 3,650 days at 1,000
+   cameras, the rates for a single day took 9.7 s. One camera with 50,000 outages took 1.7 s, and with
+   100,000 it took 6.8 s. README.md only gives a cost for each photograph.
