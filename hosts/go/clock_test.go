@@ -1,0 +1,56 @@
+package camtrap
+
+import (
+	"testing"
+	"time"
+)
+
+func date(year int, month time.Month, day int) time.Time {
+	return time.Date(year, month, day, 0, 0, 0, 0, time.UTC)
+}
+
+var rightOnMay1 = ClockCheck{tenDays.Start, tenDays.Start, false}
+
+func TestAMistypedYearInAClockCheckIsRefused(t *testing.T) {
+	stamps := make([]time.Time, 40)
+	for i := range stamps {
+		stamps[i] = may(1, 3+6*i, 0)
+	}
+
+	right, mistyped := date(2026, time.May, 11), date(2027, time.May, 11)
+	for second, actual := range map[ClockCheck]string{
+		{Actual: right, Shown: mistyped}: "2026-05-11T00:00:00.000Z",
+		{Actual: mistyped, Shown: right}: "2027-05-11T00:00:00.000Z",
+	} {
+		r := open(t)
+		uploadDeer(r, tenDays, stamps...)
+		is(t, r.SetClockChecks("oak", []ClockCheck{rightOnMay1}), nil)
+
+		err := r.SetClockChecks("oak", []ClockCheck{second, rightOnMay1})
+		equal(t, tallyOf(t, r, AllTime()).Species, []SpeciesRate{{"deer", 40, 4}})
+		is(t, err, ErrClockConflict)
+		equal(t, err.Error(), "camtrap: conflicting clock checks: by the check at "+actual+
+			", the clock has gained or lost more than an hour plus a tenth of the time since the one before")
+
+		second.WasSet = true
+		is(t, r.SetClockChecks("oak", []ClockCheck{rightOnMay1, second}), nil)
+	}
+}
+
+func TestAClockMayGainOrLose25HoursInTenDays(t *testing.T) {
+	r := open(t)
+	shows := func(first ClockCheck, shown time.Time) error {
+		return r.SetClockChecks("oak", []ClockCheck{first, {tenDays.End, shown, false}})
+	}
+	is(t, shows(rightOnMay1, may(12, 1, 0)), nil)
+	is(t, shows(rightOnMay1, may(9, 23, 0)), nil)
+	is(t, shows(rightOnMay1, may(12, 1, 0).Add(time.Second)), ErrClockConflict)
+	is(t, shows(rightOnMay1, may(9, 23, 0).Add(-time.Second)), ErrClockConflict)
+
+	// The limit is on how much the error changes, and not on the error.
+	reset := ClockCheck{tenDays.Start, date(2020, time.January, 1), false}
+	is(t, r.SetClockChecks("oak", []ClockCheck{reset}), nil)
+	reset.WasSet = true
+	is(t, shows(reset, date(2020, time.January, 11)), nil)
+	is(t, shows(reset, date(2020, time.February, 11)), ErrClockConflict)
+}
