@@ -2,7 +2,7 @@
 
 part clock_laws
 
-import ./drift { Drift, Reading }
+import ./drift { Drift, Reading, keeps_pace }
 import ./problems { Problem }
 import ./spans { Span, Time, TrueTime, any_has, covers, earliest_time, is_time, latest_time }
 
@@ -74,13 +74,22 @@ pub spec fn CameraClock.follows(self, checks: [ClockCheck]) -> Bool {
   every setting in @settings { setting.follows(checks) }
 }
 
-// Each check is in the calendar, and the clock ran forward between any two unless it was set.
+// Each check is in the calendar. Unless it was set, the clock ran forward between any two, and kept
+// pace from each to the next.
 pub spec fn are_consistent(checks: [ClockCheck]) -> Bool {
   every a in checks {
     is_time(a.actual) and is_time(a.shown) and every b in checks {
-      a == b or was_set_between(checks, a, b) or runs_forward(a, b) or runs_forward(b, a)
+      (a == b or was_set_between(checks, a, b) or runs_forward(a, b) or runs_forward(b, a))
+        and if is_next(checks, a, b) and not b.was_set {
+          keeps_pace(b.actual - a.actual, b.shown - a.shown)
+        }
     }
   }
+}
+
+spec fn is_next(checks: [ClockCheck], a: ClockCheck, b: ClockCheck) -> Bool {
+  comes_before(a, b)
+    and not any check in checks { comes_before(a, check) and comes_before(check, b) }
 }
 
 spec fn was_set_between(checks: [ClockCheck], a: ClockCheck, b: ClockCheck) -> Bool {

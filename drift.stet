@@ -13,6 +13,17 @@ pub type Drift { pub readonly readings: List<Reading> = [] }
     }
   }
 
+  // It never gains or loses more than a clock can.
+  claim every i in 1..@readings.size {
+    (before, after) = (@readings[i - 1], @readings[i])
+    keeps_pace(after.actual - before.actual, after.shown - before.shown)
+  }
+
+// In so many true seconds, the clock gained or lost at most an hour plus a tenth of them.
+pub spec fn keeps_pace(seconds: Int, ticks: Int) -> Bool {
+  9 * seconds - 36_000 <= 10 * ticks <= 11 * seconds + 36_000
+}
+
 pub fn Drift.new() -> Drift { Drift {} }
 
 // Adds the next reading. Returns false, and adds nothing, unless it's later by both clocks.
@@ -87,4 +98,15 @@ fn interpolated(stamp: Time, before: Reading, after: Reading) -> Int {
 pub proof fn order_is_kept(drift: Drift, earlier: Time, later: Time) {
   require earlier <= later
   claim drift.true_time(earlier) <= drift.true_time(later)
+}
+
+// Nor does it bring together two that were far apart, or part two that were close. With no reading
+// between them, their stamps are as far apart as a clock could make them, give or take the
+// rounding.
+pub proof fn gaps_are_kept(drift: Drift, earlier: Time, later: Time) {
+  require earlier <= later, not any reading in drift.readings { earlier < reading.shown <= later }
+  claim {
+    seconds = drift.true_time(later) - drift.true_time(earlier)
+    9 * (seconds - 1) - 36_000 <= 10 * (later - earlier) <= 11 * (seconds + 1) + 36_000
+  }
 }

@@ -46,6 +46,8 @@ type Step =
   | alias(Animal, Animal)
   | outages(Site, List<(Second, Gap)>)
   | checks(Site, List<(Second, ClockError, Bool)>)
+  // One more check joins the camera's list, and is about an hour out, which is near the limit.
+  | slip(Site, Second, ClockError, Bool)
 
 data Photo { id: Text, site: Site, card: Span, stamp: Int }
 
@@ -96,6 +98,17 @@ fn is_consistent(checks: [ClockCheck]) -> Bool {
     if a == b or set_at(checks, a) != set_at(checks, b) { return true }
     (a.actual - b.actual) * (a.shown - b.shown) > 0
   }))
+}
+
+// Whether the clock's error changes by more than an hour plus a tenth of the time, from one check
+// to the next.
+fn drifts_too_far(checks: [ClockCheck]) -> Bool {
+  checks.filter(check => not check.was_set).any(check => {
+    earlier = checks.filter(each => each.actual < check.actual)
+    last = earlier.max_by(each => (each.actual, each.was_set)) else return false
+    gained = (check.shown - check.actual) - (last.shown - last.actual)
+    F64(gained.abs()) > 3600.0 + F64(check.actual - last.actual) / 10.0
+  })
 }
 
 // Returns when the clock was last set before a check was made, or -1 if it never was.
@@ -346,6 +359,17 @@ fn Run.set_aliases(edit self, pairs: [(Animal, Animal)]) {
   }
 }
 
+fn Run.set_checks(edit self, site: Site, checks: [ClockCheck]) {
+  if drifts_too_far(checks) {
+    expect @register.set_clock_checks(site.name, checks) fails _
+  } else if not is_consistent(checks) {
+    expect @register.set_clock_checks(site.name, checks) fails :clock_runs_backward(_)
+  } else {
+    @register.set_clock_checks(site.name, checks)
+    @model.checks[site] = checks
+  }
+}
+
 fn Run.take_step(edit self, step: Step) {
   match step {
     :upload(site, dates, offsets) => {
@@ -402,13 +426,11 @@ fn Run.take_step(edit self, step: Step) {
     }
     :checks(site, drawn) => {
       checks = drawn.map(((at, by, was_set)) => ClockCheck { actual: at, shown: at + by, was_set })
-      if not is_consistent(checks) {
-        expect @register.set_clock_checks(site.name, checks) fails :clock_runs_backward(_)
-        return
-      }
-
-      @register.set_clock_checks(site.name, checks)
-      @model.checks[site] = checks
+      @set_checks(site, checks)
+    }
+    :slip(site, at, by, is_fast) => {
+      slip = ClockCheck { actual: at, shown: at + by + if is_fast { 3600 } else { -3600 } }
+      @set_checks(site, (@model.checks.get(site) else []) + [slip])
     }
   }
 }
