@@ -32,6 +32,8 @@ None.
     other rules on this page speak of those names. With an empty list of aliases, they're the names
     that were given.
 15. A list of aliases that has been replaced leaves no trace in any answer.
+16. From one check to the next, unless the later is marked as set, a clock that's accepted gains or loses
+    at most an hour plus a tenth of the true time between them.
 
 ## Other rules
 - The service keeps the data. The register lives in memory, and is filled again after a restart.
@@ -82,6 +84,7 @@ None.
 - A check marked as "set" starts the clock afresh. Without that mark, a check that shows a time no
   later than an earlier check did is refused. An unmarked check in the same second as a marked one
   is taken to have been made before the clock was set.
+- A list of checks with several faults is refused for the earliest, by true time.
 - A reset doesn't reach back from when it was found. The service backdates it.
 - A stamp that the clock seems never to have shown gets the nearer setting. One that two settings
   suit equally well, as when it was shown twice, gets the earlier, unless only the later keeps it out

@@ -130,6 +130,20 @@ different ones or there's a chain (`ErrAliasConflict`). To add "Stoat" to the li
 
 With every vote on a million photographs renamed, a report took up to 0.4 seconds longer.
 
+## Slips in clock checks
+From one check to the next, unless the later has `WasSet`, a clock may gain or lose at most **an hour plus
+a tenth of the true time between them**. That's 25 hours in ten days. A list that goes beyond it is refused
+with `ErrClockConflict`, the message gives the later check's true time, and the old list stays. The slip may
+be in that check or in the one before.
+
+**Smaller slips still pass,** such as a reading that's a day out after ten days, and are taken for drift.
+So does a slip of any size in a check that has no neighbour to be compared with, such as a camera's only one.
+
+| If the clock really | Give |
+|-|-|
+| Jumped | A check with `WasSet`, at the true time of the jump, with what it showed just after |
+| Stood still | A check with `WasSet`, at the true time that it started again, with what it showed then. If the camera was off meanwhile, give that as an outage too |
+
 ## When a time is in doubt
 If a clock is set with a card in, its stamps may not say which side of that they came from. Photographs
 can then be swapped, and two visits can count as one, or one as two. So each photograph in `Visits`,
@@ -207,7 +221,10 @@ none covers the Go wrapper. In a report, a species is the name that's counted.
 
 **Clocks**
 - A camera's checks are accepted exactly when its name isn't empty, their times are in the calendar, and
-  the clock runs forward between settings. Its clock is then made of those checks and no others.
+  between settings the clock runs forward and keeps within the limit on drift. Its clock is then made of
+  those checks and no others.
+- If one setting corrects two stamps, and no check's reading comes between them, they're as far apart as
+  their corrected times, give or take an hour, a tenth of the gap, and a second or so for rounding.
 - A photograph's time is its stamp, corrected by the checks of one setting of its own camera's clock.
   Drift is spread evenly between checks, and the time is rounded down to the second. Outside them the
   error stays as it was at the nearest. A camera with no checks is taken to be right.

@@ -154,7 +154,7 @@ fn CameraClock.of_sorted(checks: [ClockCheck]) -> CameraClock fails Problem {
       settings.push(replace(edit current, next))
     }
 
-    if not current.drift.add(Reading { actual, shown }) { fail :clock_runs_backward(actual) }
+    current.drift.add(Reading { actual, shown })
   }
 
   settings.push(current)

@@ -141,6 +141,20 @@ test "checks that contradict each other are refused" {
   expect CameraClock.of([set(5, 1), set(5, 2)]) fails :clock_runs_backward(5)
 }
 
+test "the limit on drift runs from each check to the next, and starts afresh when the clock is set" {
+  expect CameraClock.of([seen(20, 7220), seen(0, 0), seen(10, 3610)]) succeeds
+  expect CameraClock.of([seen(20, 7220), seen(0, 0)]) fails :clock_drifts_too_far(20)
+
+  // A reading in the second of a setting comes before it.
+  expect CameraClock.of([seen(0, 0), set(10, 9000), seen(10, 10), seen(20, 9010)]) succeeds
+  expect CameraClock.of([seen(0, 0), set(10, 9000), seen(10, 9000)]) fails :clock_drifts_too_far(10)
+}
+
+test "a slip in the middle of a list is reported at its own check" {
+  checks = [seen(0, 0), seen(100, 9000), seen(200, 200)]
+  expect CameraClock.of(checks) fails :clock_drifts_too_far(100)
+}
+
 test "a clock can be read and then set in the calendar's first second, or in its last" {
   time = each(earliest_time, latest_time)
   expect CameraClock.of([seen(time, 5), set(time, 0)]) succeeds
@@ -158,6 +172,6 @@ test "any checks that are accepted give any stamp a time" (
 ) {
   if ends.0 == ends.1 { return }
   log = checks.map(((actual, shown, was_set)) => ClockCheck { actual, shown, was_set })
-  clock = CameraClock.of(log) catch :clock_runs_backward(_) { return }
+  clock = CameraClock.of(log) catch :clock_runs_backward(_) | :clock_drifts_too_far(_) { return }
   _ = clock.true_time(stamp, card(min(ends.0, ends.1), max(ends.0, ends.1)), [])
 }

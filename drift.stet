@@ -1,5 +1,6 @@
 // Turns a camera's stamps into true times, over a stretch in which nobody set its clock.
 
+import ./problems { Problem }
 import ./spans { Time, TrueTime }
 
 // At the true time `actual`, the camera's clock said `shown`.
@@ -26,20 +27,26 @@ pub spec fn keeps_pace(seconds: Int, ticks: Int) -> Bool {
 
 pub fn Drift.new() -> Drift { Drift {} }
 
-// Adds the next reading. Returns false, and adds nothing, unless it's later by both clocks.
-pub fn Drift.add(edit self, reading: Reading) -> Bool {
-  claim result == every earlier in old @readings {
-    earlier.actual < reading.actual and earlier.shown < reading.shown
-  }
+// Adds the next reading. It has to be later by both clocks, and by about as much.
+pub fn Drift.add(edit self, reading: Reading) fails Problem {
+  claim succeeds
+    == ((every earlier in old @readings {
+      earlier.actual < reading.actual and earlier.shown < reading.shown
+    })
+      and if (old @readings).last() is some(last) {
+        keeps_pace(reading.actual - last.actual, reading.shown - last.shown)
+      })
 
-  claim @readings == if result { old @readings + [reading] } else { old @readings }
+  claim @readings == if succeeds { old @readings + [reading] } else { old @readings }
 
   if @readings.last() is some(last) {
-    if reading.actual <= last.actual or reading.shown <= last.shown { return false }
+    seconds = reading.actual - last.actual
+    ticks = reading.shown - last.shown
+    if seconds <= 0 or ticks <= 0 { fail :clock_runs_backward(reading.actual) }
+    if (ticks - seconds).abs() > 3600 + seconds / 10 { fail :clock_drifts_too_far(reading.actual) }
   }
 
   @readings.push(reading)
-  true
 }
 
 // Between two readings the clock is taken to drift steadily. Outside them its error is held as it

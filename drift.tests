@@ -3,7 +3,7 @@ import ./spans { earliest_time, latest_time }
 // Each pair is a true time, and what the clock showed.
 fn drift_of(pairs: [(Time, Time)]) -> Drift {
   var drift = Drift {}
-  for (actual, shown) in pairs { expect drift.add(Reading { actual, shown }) }
+  for (actual, shown) in pairs { drift.add(Reading { actual, shown }) }
   drift
 }
 
@@ -32,6 +32,13 @@ test "readings may be thousands of years apart" {
 
 test "a clock that stood still or ran backward is refused" {
   var drift = drift_of([(100, 100)])
-  expect not drift.add(Reading { actual: 200, shown: each(99, 100) })
-  expect not drift.add(Reading { actual: 100, shown: 101 })
+  expect drift.add(Reading { actual: 200, shown: each(99, 100) }) fails :clock_runs_backward(200)
+  expect drift.add(Reading { actual: 100, shown: 101 }) fails :clock_runs_backward(100)
+}
+
+test "a clock may gain or lose an hour plus a tenth of the time, and not a second more" {
+  var drift = drift_of([(0, 0)])
+  (too_far, edge) = each((14_610, 14_609), (5408, 5409))
+  expect drift.add(Reading { actual: 10_009, shown: too_far }) fails :clock_drifts_too_far(10_009)
+  expect drift.add(Reading { actual: 10_009, shown: edge }) succeeds
 }

@@ -13,6 +13,7 @@ pub type Problem =
   | photo_conflict(Text)
   | unknown_photo(Text)
   | clock_runs_backward(Time)
+  | clock_drifts_too_far(Time)
   | invalid_agreement
   | invalid_quiet_gap
   | alias_conflict(Text)
@@ -32,6 +33,9 @@ pub Problem is Shown {
       :photo_conflict(id) => "photograph {id} already has another card or another stamp"
       :unknown_photo(id) => "photograph {id} isn't on any card"
       :clock_runs_backward(time) => "the clock check at {date(time)} contradicts an earlier one"
+      :clock_drifts_too_far(time) =>
+        "by the check at {date(time)}, the clock has gained or lost more than an hour plus a tenth "
+          + "of the time since the one before"
       :invalid_agreement => "agreement needs at least 1 vote, and from 51 to 100 percent"
       :invalid_quiet_gap => "the quiet gap has to be more than zero"
       :alias_conflict(name) => "\"{name}\" can't count as two different names"

@@ -360,8 +360,12 @@ fn Run.set_aliases(edit self, pairs: [(Animal, Animal)]) {
 }
 
 fn Run.set_checks(edit self, site: Site, checks: [ClockCheck]) {
-  if drifts_too_far(checks) {
-    expect @register.set_clock_checks(site.name, checks) fails _
+  if drifts_too_far(checks) and is_consistent(checks) {
+    expect @register.set_clock_checks(site.name, checks) fails :clock_drifts_too_far(_)
+  } else if drifts_too_far(checks) {
+    // It has both faults, and either is a reason.
+    expect @register.set_clock_checks(site.name, checks) fails :clock_drifts_too_far(_)
+      | :clock_runs_backward(_)
   } else if not is_consistent(checks) {
     expect @register.set_clock_checks(site.name, checks) fails :clock_runs_backward(_)
   } else {

@@ -181,7 +181,7 @@ func refusal(union []byte) error {
 		kind = ErrPhotoConflict
 	case C.camtrap_Problem_unknown_photo:
 		kind = ErrUnknownPhoto
-	case C.camtrap_Problem_clock_runs_backward:
+	case C.camtrap_Problem_clock_runs_backward, C.camtrap_Problem_clock_drifts_too_far:
 		kind = ErrClockConflict
 	case C.camtrap_Problem_alias_conflict, C.camtrap_Problem_alias_chain:
 		kind = ErrAliasConflict

@@ -92,6 +92,9 @@ var refusedChanges = []call{
 	{"clock conflict", func(r *Register) error {
 		return r.SetClockChecks(oak, []ClockCheck{{at(0), at(day), false}, {at(day), at(0), false}})
 	}, ErrClockConflict},
+	{"clock drift", func(r *Register) error {
+		return r.SetClockChecks(oak, []ClockCheck{{at(0), at(0), false}, {at(day), at(2 * day), false}})
+	}, ErrClockConflict},
 	{"alias conflict", func(r *Register) error { return r.SetAliases([]Alias{{otter, fox}, {otter, deer}}) }, ErrAliasConflict},
 	{"alias chain", func(r *Register) error { return r.SetAliases([]Alias{{otter, fox}, {fox, deer}}) }, ErrAliasConflict},
 	{"not UTF-8", func(r *Register) error { return r.Vote(oak+"-0s", "ann", "\xff") }, ErrInvalid},

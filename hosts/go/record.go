@@ -109,6 +109,10 @@ type ClockCheck struct {
 }
 
 // SetClockChecks replaces all of a camera's clock checks. They may be in any order.
+//
+// From one check to the next, unless the later has WasSet, the clock has to run forward, and may gain
+// or lose at most an hour plus a tenth of the true time between them. Otherwise it's
+// ErrClockConflict, and the old list stays.
 func (r *Register) SetClockChecks(camera string, checks []ClockCheck) error {
 	var args arguments
 	name := args.str(camera)
