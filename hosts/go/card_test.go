@@ -1,0 +1,35 @@
+package camtrap
+
+import "testing"
+
+func TestAnotherCamerasCardIsNotTakenForMoreOfThisOne(t *testing.T) {
+	r := open(t)
+	uploadSeen(r, Card{"oak", tenDays, []Frame{{"p", may(2, 10, 0)}}}, "deer")
+
+	ashs := []Frame{{"q", may(3, 10, 0)}}
+	err := errorOf(r.Upload(Card{"oak", tenDays, ashs}))
+	is(t, err, ErrCardOverlaps)
+	equal(t, err.Error(), "camtrap: overlapping card: the camera already has a card with those dates, "+
+		"and this one shares no photograph with it")
+	equal(t, tallyOf(t, r, AllTime()), Tally{10 * 86400, 10, []SpeciesRate{{"deer", 1, 0.1}}, 0, 0, 0})
+
+	uploadSeen(r, Card{"ash", tenDays, ashs}, "deer")
+	equal(t, must(r.Rates(rules, AllTime())).Overall, Tally{20 * 86400, 20, []SpeciesRate{{"deer", 2, 0.1}}, 0, 0, 0})
+}
+
+func TestACardGoesInByPartsThatShareAPhotograph(t *testing.T) {
+	r := open(t)
+	part := func(ids ...string) (int, error) {
+		return r.Upload(Card{"oak", tenDays, convert(ids, func(id string) Frame { return Frame{id, may(2, 10, 0)} })})
+	}
+	equal(t, must(part()), 0)
+	equal(t, must(part("p")), 1)
+	equal(t, must(part("p", "q")), 1)
+	equal(t, must(part("q")), 0)
+	equal(t, must(part()), 0)
+	is(t, errorOf(part("r")), ErrCardOverlaps)
+	equal(t, must(part("r", "q")), 1)
+
+	is(t, r.WithdrawCard("oak", tenDays), nil)
+	equal(t, must(part("s")), 1)
+}
