@@ -70,7 +70,19 @@ spec fn Register.accepts(self, card: Card) -> Bool {
       other == card.span or not other.overlaps(card.span)
     })
     and @accepts_frames(card, card.frames)
+    and not @is_another_card(card)
 }
+
+// It has photographs, and so has a held card with its camera and dates, but they share none.
+spec fn Register.is_another_card(self, card: Card) -> Bool {
+  not card.frames.is_empty()
+    and (any _, photo in @photos { photo.is_on(card.camera, card.span) })
+    and not any frame in card.frames {
+      @photos.get(frame.id) is some(photo) and photo.is_on(card.camera, card.span)
+    }
+}
+
+spec fn Photo.is_on(self, camera: Str, card: Span) -> Bool { @camera == camera and @card == card }
 
 spec fn Register.accepts_frames(self, card: Card, frames: [Frame]) -> Bool {
   every frame in frames {

@@ -1,6 +1,18 @@
-// What a vote never does to a photograph that has a ruling, and all that the aliases do.
+// What correcting a card never costs, what a vote never does to a photograph that has a ruling, and
+// all that the aliases do.
 
 part of camtrap
+
+// If a card's photographs are all new, then whatever camera and dates it was given by mistake,
+// withdrawing it leaves just the photographs that there were.
+pub fn withdrawal_undoes_upload(edit register: Register, card: Card) fails Problem {
+  require not card.frames.is_empty(), card.frames.all(frame => not register.photos.has(frame.id))
+  claim succeeds == (old register).accepts(card)
+  claim every id: Text { register.photos.get(id) == (old register.photos).get(id) }
+
+  _ = register.upload(card)
+  register.withdraw_card(card.camera, card.span)
+}
 
 // They differ at most in the votes on ruled photographs, and in how they came by their rulings.
 spec fn are_ruled_alike(a: Register, b: Register) -> Bool {

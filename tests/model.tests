@@ -29,6 +29,8 @@ type Step =
   | upload(Site, Dates, List<Offset>)
   // The same card comes again, perhaps with more photographs.
   | upload_again(u8, List<Offset>)
+  // Other photographs come with a card's camera and dates.
+  | upload_others(u8, List<Offset>)
   // A card's photographs are offered for another camera or other dates.
   | move(u8, Site, Dates)
   // The same, after the card has been withdrawn.
@@ -86,6 +88,9 @@ fn Model.upload(edit self, site: Site, card: Span, photos: [Photo]) -> Int? {
   }
 
   if photos.any(new => @photos.any(known => known.id == new.id and known != new)) { return none }
+
+  held = @photos.filter(photo => photo.site == site and photo.card == card)
+  if held.size > 0 and photos.size > 0 and not photos.any(photo => held.has(photo)) { return none }
 
   before = @photos.size
   @cards.push_unique((site, card))
@@ -385,6 +390,11 @@ fn Run.take_step(edit self, step: Step) {
       offer = @offer_at(pick)
       more = @new_frames(offer.card, offsets)
       @upload(Offer { ..offer, frames: more + offer.frames.reversed() + more })
+    }
+    :upload_others(pick, offsets) => {
+      offer = @offer_at(pick)
+      frames = @new_frames(offer.card, offsets)
+      @upload(Offer { ..offer, frames })
     }
     :move(pick, site, dates) => @upload(Offer { ..@offer_at(pick), site, card: span_of(dates) })
     :correct_card(pick, site, dates) => {
