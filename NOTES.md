@@ -40,7 +40,8 @@ None.
 - Each card comes with the times when it went in and came out, and a camera only watches while it
   holds a card that has been uploaded. So a card that's still in the field doesn't dilute a rate.
 - A camera holds one card at a time, so a card whose dates overlap another's is refused. One with
-  the very same dates is the same card, and any new photographs on it are added.
+  the very same dates is the same card, and any new photographs on it are added, unless both have
+  photographs and they share none. That's refused too, after any fault in its own photographs.
 - Two photographs are the same one if the service gives them the same id. That has to be the same
   each time a card is read, so a hash of the image suits. The order of a card's photographs means
   nothing.

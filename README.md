@@ -69,8 +69,8 @@ func check(err error) {
 - **A photograph's ID has to be the same each time its card is read.** Use a hash of the image.
 - **A card's span is when its camera was in the field.** Working time is that, less the outages.
 - **The register saves nothing.** Keep what you give it, and fill it again when the service starts,
-  with each card before its votes and rulings, and those in the order that they were given. The
-  latest list of aliases can go in at any point.
+  with each card before its votes and rulings. Give those, and a card's parts, in the order that they
+  were first given. The latest list of aliases can go in at any point.
 
 Goroutines may share a register, and a change waits for any report that's under way. With a million
 photographs and two million votes, filling it took about two seconds, each report took up to a second,
@@ -80,6 +80,16 @@ memory for each thread. With `MALLOC_ARENA_MAX=1` it stayed at 1.3 GB.
 A report goes through a camera's cards, outages and clock settings for each of its photographs, so
 long logs slow it. `Rates` does that for untagged photographs too, to see which are waiting. With an
 outage and a setting on every day of ten years, a report takes from 6 to 17 seconds.
+
+## Cards in parts, and cards with the wrong camera
+A card is known by its camera and dates. It can go in by parts, if **each later part repeats a photograph
+that's already on the card**. An upload is refused with `ErrCardOverlaps` if it has a held card's camera and
+dates, both have photographs, and they share none. That's what happens when two cameras are visited on
+the same days, and one's card is given the other's name.
+
+**If either has no photographs, they're taken for the same card,** so that slip then goes unnoticed. And
+**`WithdrawCard` takes out all that was uploaded with that camera and those dates.** So when you withdraw a
+card that had the wrong camera, upload that camera's own card for those dates again, if it has one.
 
 ## Several species, and rulings
 A vote may name several species. Each one that somebody named is judged alone, among all who voted on
@@ -258,6 +268,9 @@ its card in, it can get a quite different time with no mark, as NOTES.md describ
   and the card to be withdrawn, or each photograph to be voted or ruled on, is there. Withdrawing a
   vote or rulings is always accepted. A change that's refused leaves the register exactly as it was,
   and so does uploading a card again with the same camera, dates, IDs and stamps.
+- An upload with a held card's camera and dates is refused if both have photographs and they share none.
+  So if a card has photographs, and all are new, uploading and then withdrawing it leaves just the
+  photographs that there were.
 - An upload adds that card and its photographs. Withdrawing a card takes out just those, and keeps
   their votes and rulings. A vote, or its withdrawal, replaces only that volunteer's vote on that
   photograph. A ruling replaces only those on its own photographs, and withdrawing them leaves none.

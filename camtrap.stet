@@ -29,6 +29,8 @@ data Ruling { expert: Text, species: SpeciesSet }
 pub type Register {
   cameras: Map<Text, Camera> = Map(),
   photos: Map<Text, Photo> = Map(),
+  // The camera and dates of each card that has a photograph, so that an upload needn't search them.
+  filled_cards: Set<(Text, Span)> = Set(),
   // These are kept apart from the photographs, so that withdrawing a card loses nobody's work.
   ballots: Map<Text, Ballot> = Map(),
   rulings: Map<Text, Ruling> = Map(),
@@ -38,6 +40,11 @@ pub type Register {
   // Each photograph is on a card that its camera has.
   claim every _, photo in @photos {
     photo.card.is_valid() and has_card(@cameras, photo.camera, photo.card)
+  }
+
+  claim every _, photo in @photos { @filled_cards.has((photo.camera, photo.card)) }
+  claim every key in @filled_cards {
+    any _, photo in @photos { photo.is_on(key.0, key.1) }
   }
 
 spec fn has_card(cameras: Map<Text, Camera>, name: Str, span: Span) -> Bool {
@@ -107,7 +114,8 @@ spec fn Register.keeps_the_rest(self, before: Register, camera: Str) -> Bool {
 }
 
 // Records a card, and returns how many of its photographs are new. A card may come in several
-// parts, each with the same camera and span.
+// parts, each with the same camera and span. Once it has photographs, a part that has any has to
+// repeat one of them, or it could be another camera's card that was given this one's name.
 export fn Register.upload(edit self, card: Card) -> Int fails Problem {
   claim never panics
   claim succeeds == (old self).accepts(card)
@@ -128,10 +136,13 @@ export fn Register.upload(edit self, card: Card) -> Int fails Problem {
   if card.camera.is_empty() { fail :empty_name }
   if not card.span.is_valid() { fail :invalid_span }
   fresh = @new_photos(card)
+  is_all_new = not card.frames.is_empty() and card.frames.all(frame => fresh.has(frame.id))
+  if is_all_new and @filled_cards.has((card.camera, card.span)) { fail :card_shares_no_photo }
 
   // This is the last step that can fail, and it can't for a new camera.
   @cameras.get_or_insert(card.camera, Camera()).add_card(card.span)
   add_all(edit @photos, fresh)
+  if is_all_new { @filled_cards.add((card.camera, card.span)) }
   fresh.size
 }
 
@@ -207,6 +218,17 @@ export fn Register.withdraw_card(edit self, camera: Str, span: Span) fails Probl
   edit known = @cameras.get(camera) else fail :unknown_card
   known.remove_card(span)
   @photos.retain((_, photo) => photo.camera != camera or photo.card != span)
+
+  remove_card(edit @filled_cards, camera, span)
+}
+
+// This goes through them all, since making a key would need memory, and withdrawing never does.
+fn remove_card(edit cards: Set<(Text, Span)>, camera: Str, span: Span) {
+  claim every key: (Text, Span) {
+    cards.has(key) == ((old cards).has(key) and (key.0 != camera or key.1 != span))
+  }
+
+  cards.retain(key => key.0 != camera or key.1 != span)
 }
 
 // Replaces all of a camera's outages. They may overlap, and may come before its cards do.

@@ -17,6 +17,23 @@ test "a card that's uploaded again, whole or in parts, only adds what's new" {
   expect register.cameras["oak"].cards == [span(0, 100)]
 }
 
+test "a card with a held card's camera and dates has to share a photograph, if both have any" {
+  var register = Register()
+  _ = register.upload(card("oak", 0, 100, []))
+  _ = register.upload(card("oak", 100, 200, [101]))
+  expect register.upload(card("oak", 0, 100, [1, 1])) == 1
+  expect register.upload(card("oak", 0, 100, [])) == 0
+  expect register.upload(card("oak", 0, 100, [2, 2])) fails :card_shares_no_photo
+
+  // One from another of the camera's cards won't do.
+  expect register.upload(card("oak", 0, 100, [2, 101])) fails :photo_conflict("oak-101")
+  expect register.photos.keys() == ["oak-101", "oak-1"]
+
+  register.withdraw_card("oak", span(0, 100))
+  _ = register.upload(card("oak", 0, 100, []))
+  expect register.upload(card("oak", 0, 100, [2])) == 1
+}
+
 test "a photograph can't move to another camera, card or stamp" {
   var register = Register()
   _ = register.upload(card("oak", 0, 100, [1]))
@@ -154,8 +171,8 @@ test "a bad ruling is refused whole" {
 
 test "the overruled photographs are in order of camera, time and id" {
   var register = Register()
-  _ = register.upload(card("oak", 0, 100, [10, 9]))
-  _ = register.upload(Card { ..card("oak", 0, 100, []), frames: [Frame { id: "a", stamp: 10 }] })
+  oak = card("oak", 0, 100, [10, 9])
+  _ = register.upload(Card { ..oak, frames: oak.frames + [Frame { id: "a", stamp: 10 }] })
   _ = register.upload(card("ford", 0, 100, [50]))
   ids = register.photos.keys()
   for id in ids { register.agree(id, "fox") }

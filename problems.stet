@@ -9,6 +9,7 @@ pub type Problem =
   | invalid_span
   // It holds the dates of the card that's in the way.
   | card_overlaps(Span)
+  | card_shares_no_photo
   | unknown_card
   | photo_conflict(Text)
   | unknown_photo(Text)
@@ -29,6 +30,8 @@ pub Problem is Shown {
       :invalid_span => "a span has to end after it starts, and be in the years 1000 to 9999"
       :card_overlaps(other) =>
         "the camera held another card from {date(other.start)} to {date(other.end)}"
+      :card_shares_no_photo =>
+        "the camera already has a card with those dates, and this one shares no photograph with it"
       :unknown_card => "the camera has no card with those dates"
       :photo_conflict(id) => "photograph {id} already has another card or another stamp"
       :unknown_photo(id) => "photograph {id} isn't on any card"

@@ -571,6 +571,11 @@ test "a photograph only moves to a second camera once its card is withdrawn" {
   expect visits_after([3], [:correct_card(0, :ford, (1, 2))]) == [("ford", ["0-0"])]
 }
 
+test "other photographs only join a card that has none" {
+  steps: List<Step> = [:upload_others(0, [4]), :all_vote(:one(:deer))]
+  expect visits_after(each([3], []), steps) == [("oak", ["0-0"])]
+}
+
 test "while a card is out, a vote on it can be withdrawn but not given" {
   steps: List<Step> = [
     :withdraw_card(0),

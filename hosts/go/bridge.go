@@ -173,7 +173,7 @@ func refusal(union []byte) error {
 	problem := member[C.camtrap_Problem](union)
 	kind := ErrInvalid
 	switch problem.kind {
-	case C.camtrap_Problem_card_overlaps:
+	case C.camtrap_Problem_card_overlaps, C.camtrap_Problem_card_shares_no_photo:
 		kind = ErrCardOverlaps
 	case C.camtrap_Problem_unknown_card:
 		kind = ErrUnknownCard

@@ -82,6 +82,7 @@ var changes = []call{
 
 var refusedChanges = []call{
 	{"overlap", func(r *Register) error { return errorOf(r.Upload(card(oak, days(6, 9), 8*day))) }, ErrCardOverlaps},
+	{"another card", func(r *Register) error { return errorOf(r.Upload(card(oak, days(0, 7), 2*day))) }, ErrCardOverlaps},
 	{"conflict", func(r *Register) error { return errorOf(r.Upload(card(oak, days(7, 9), 0))) }, ErrPhotoConflict},
 	{"unknown card", func(r *Register) error { return r.WithdrawCard(oak, days(0, 6)) }, ErrUnknownCard},
 	{"unknown photograph", func(r *Register) error { return r.Vote(elm+"-0s", "ann", fox) }, ErrUnknownPhoto},

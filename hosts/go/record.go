@@ -39,6 +39,9 @@ type Card struct {
 
 // Upload records a card, and returns how many of its photographs are new. Uploading it again changes
 // nothing. Upload a card with no photographs too, since its camera was still watching.
+//
+// A card may go in by parts, with the same camera and dates. Once it has photographs, a part that has
+// any has to repeat one of them. Otherwise it's taken for another card, and is ErrCardOverlaps.
 func (r *Register) Upload(card Card) (int, error) {
 	var args arguments
 	frames := convert(card.Frames, func(frame Frame) C.camtrap_Frame {
@@ -67,7 +70,8 @@ func (r *Register) Upload(card Card) (int, error) {
 }
 
 // WithdrawCard takes out a card and its photographs, so that it can be uploaded with the right
-// camera or dates. Their votes and rulings count again when they come back.
+// camera or dates. That's all that was uploaded with this camera and these dates. The photographs'
+// votes and rulings count again when they come back.
 func (r *Register) WithdrawCard(camera string, span Span) error {
 	var args arguments
 	name, dates := args.str(camera), span.toC()
