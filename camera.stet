@@ -53,6 +53,8 @@ pub fn Camera.remove_card(edit self, card: Span) fails Problem {
   @cards.retain(other => other != card)
 }
 
+pub fn Camera.has_log(self) -> Bool { not @outages.is_empty() or @clock.has_checks() }
+
 pub spec fn Camera.is_watching(self, time: Int) -> Bool {
   covers(@cards, time) and not covers(@outages, time)
 }

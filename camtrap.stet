@@ -10,7 +10,7 @@ import ./aliases { Alias, Aliases }
 import ./camera { Camera }
 import ./clock { CameraClock, ClockCheck, Timing, are_consistent }
 import ./problems { Problem }
-import ./rates { Rates, are_rows_for }
+import ./rates { Rates, are_rows_for, are_those_with_no_card }
 import ./spans { Span, Time }
 import ./tags { Agreement, Ballot, SpeciesSet, Tag, Verdict, Vote, are_voters, differ, is_present }
 import ./visits { Shot, Sighting, Visit, appearances, are_grouped, times_sighted }
@@ -723,6 +723,19 @@ export fn Register.rates(self, rules: Rules, period: Span) -> Rates fails Proble
   claim succeeds == (period.is_valid() and rules.agreement.is_valid() and rules.quiet_gap > 0)
   claim if succeeds {
     result.has_true_effort(@cameras, period) and are_rows_for(result.cameras, @cameras)
+  }
+
+  claim if succeeds {
+    are_those_with_no_card(result.cameras_with_no_card, @cameras)
+  }
+
+  // No outage or clock check goes unseen: its camera has a row, or is named.
+  claim if succeeds {
+    every name, camera in @cameras {
+      if camera.has_log() {
+        result.cameras.any(row => row.camera == name) or result.cameras_with_no_card.has(name)
+      }
+    }
   }
 
   claim if succeeds { result.has_true_counts(@visits(rules), period) }

@@ -161,6 +161,10 @@ fn CameraClock.of_sorted(checks: [ClockCheck]) -> CameraClock fails Problem {
   CameraClock { settings }
 }
 
+pub fn CameraClock.has_checks(self) -> Bool {
+  @settings.any(setting => not setting.drift.readings.is_empty())
+}
+
 // Whether the setting that was in use at this time would put the stamp there.
 pub spec fn CameraClock.showed(self, stamp: Time, time: Int) -> Bool {
   any setting in @settings {

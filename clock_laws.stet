@@ -9,6 +9,11 @@ pub proof fn unchecked_clock_is_right(stamp: Time, card: Span, outages: [Span]) 
   claim CameraClock.of([]).timing(stamp, card, outages).time == stamp
 }
 
+pub proof fn any_check_shows(checks: [ClockCheck]) {
+  claim not CameraClock().has_checks()
+  claim if CameraClock.of(checks) returns clock { clock.has_checks() == not checks.is_empty() }
+}
+
 // A photograph stays on its own side of a check, and one that was taken at the check gets its time.
 pub proof fn agrees_with_check(
   checks: [ClockCheck],

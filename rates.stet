@@ -33,6 +33,9 @@ pub data Rates {
   cameras: List<CameraTally>,
   // All the visits over all the working days, including those of cameras that saw nothing.
   overall: Tally,
+  // Every camera that has an outage or a clock check and no card, in order of name, whatever the
+  // period. Its card may be still to come, or its name may be misspelled.
+  cameras_with_no_card: List<Text>,
 }
 
 // A visit counts at one moment, so that it's never counted in two periods that don't overlap.
@@ -102,6 +105,14 @@ pub spec fn are_rows_for(rows: [CameraTally], cameras: Map<Text, Camera>) -> Boo
   every name: Text {
     rows.count(row => row.camera == name)
       == Int(cameras.get(name) is some(camera) and not camera.cards.is_empty())
+  }
+}
+
+// Every camera that has a log and no card is named once, and no other is.
+pub spec fn are_those_with_no_card(names: [Text], cameras: Map<Text, Camera>) -> Bool {
+  names.is_sorted() and every name: Text {
+    names.count(each => each == name)
+      == Int(cameras.get(name) is some(camera) and camera.cards.is_empty() and camera.has_log())
   }
 }
 
@@ -202,6 +213,7 @@ pub fn Rates.of(
   proved require every visit in visits { was_watched(visit, cameras) }
   claim result.has_true_effort(cameras, period)
   claim are_rows_for(result.cameras, cameras)
+  claim are_those_with_no_card(result.cameras_with_no_card, cameras)
   claim result.overall.has_true_rates()
     and every row in result.cameras { row.tally.has_true_rates() }
   claim result.has_true_counts(visits, period)
@@ -224,7 +236,11 @@ pub fn Rates.of(
   }
 
   total_waiting = rows.sum(row => row.tally.waiting)
-  Rates { cameras: rows, overall: overall.tally(total_seconds, total_waiting) }
+  Rates {
+    cameras: rows,
+    overall: overall.tally(total_seconds, total_waiting),
+    cameras_with_no_card: [],
+  }
 }
 
 fn camera_rows(

@@ -509,6 +509,11 @@ fn compare(model: Model, register: Register, rules: Rules, period: Span) {
   rates = register.rates(rules, period)
   sites = Site.all.filter(site => model.cards.any(((at, _)) => at == site))
   expect rates.cameras.map(row => row.camera) == sites.map(site => copy site.name)
+  logged = Site.all.filter(
+    site => (model.outages.get(site) else []).size + (model.checks.get(site) else []).size > 0
+  )
+  expect rates.cameras_with_no_card
+    == logged.filter(site => not sites.has(site)).map(site => copy site.name)
   for at, tally in rates.cameras.map(row => copy row.tally) + [rates.overall] {
     its_sites = if at < sites.size { sites[at..at + 1] } else { sites[..] }
     counts = tally.species.map(rate => (copy rate.species, rate.visits))
