@@ -34,6 +34,7 @@ None.
 15. A list of aliases that has been replaced leaves no trace in any answer.
 16. From one check to the next, unless the later is marked as set, a clock that's accepted gains or loses
     at most an hour plus a tenth of the true time between them.
+17. A camera that has an outage or a clock check has a row in the rates, or else is named as having no card.
 
 ## Other rules
 - The service keeps the data. The register lives in memory, and is filled again after a restart.

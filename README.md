@@ -140,6 +140,12 @@ different ones or there's a chain (`ErrAliasConflict`). To add "Stoat" to the li
 
 With every vote on a million photographs renamed, a report took up to 0.4 seconds longer.
 
+## Logs with no card
+Outages and clock checks are accepted for any name, since a log may come before its card. So a log for "Oak"
+does nothing for "oak". **Look in `Rates.CamerasWithNoCard` for such slips.** It names each camera that has
+an outage or a clock check and no card, once, in order of name, whatever the period, and changes no row or
+figure. To clear a misspelled name, give it empty lists of outages and checks.
+
 ## Slips in clock checks
 From one check to the next, unless the later has `WasSet`, a clock may gain or lose at most **an hour plus
 a tenth of the true time between them**. That's 25 hours in ten days. A list that goes beyond it is refused
@@ -221,6 +227,7 @@ none covers the Go wrapper. In a report, a species is the name that's counted.
 **Rates**
 - Each camera that has a card gets one row. Its working seconds are exactly those of the period in
   which it held a card and had no outage, each counted once. The overall figure is their sum.
+- Each camera that has an outage or a clock check and no card is named once, in order of name, and no other is.
 - A visit counts if its first photograph in working time is in the period. It then counts once under
   its own species at its own camera, and once overall. One with no photograph in working time is
   reported as uncounted. The visits and seconds of two periods that meet add up to the whole's.
@@ -283,8 +290,8 @@ photographs. That isn't proved for `Rates`, and any call can still run out of me
 The first two are compared with a plain model, through generated runs of uploads and corrections.
 - That the answers after any run of corrections are those of a survey with no mistakes. Each
   correction's effect is proved, but not that the order of the changes never shows in an answer.
-- The order of each list, other than a photograph's species, and of photographs that were taken in the
-  same second.
+- The order of each list, other than a photograph's species and the cameras with no card, and of
+  photographs that were taken in the same second.
 - Which reason a refusal gives, and its message.
 - All of the Go wrapper. That includes how it rounds fractions of a second, many callers at once,
   that it frees the library's reports, refusals and registers and its own blocks, and what it does when

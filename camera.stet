@@ -53,7 +53,11 @@ pub fn Camera.remove_card(edit self, card: Span) fails Problem {
   @cards.retain(other => other != card)
 }
 
-pub fn Camera.has_log(self) -> Bool { not @outages.is_empty() or @clock.has_checks() }
+pub fn Camera.has_log(self) -> Bool {
+  claim result == (@outages.size > 0 or @clock.has_checks())
+
+  not @outages.is_empty() or @clock.has_checks()
+}
 
 pub spec fn Camera.is_watching(self, time: Int) -> Bool {
   covers(@cards, time) and not covers(@outages, time)

@@ -239,8 +239,20 @@ pub fn Rates.of(
   Rates {
     cameras: rows,
     overall: overall.tally(total_seconds, total_waiting),
-    cameras_with_no_card: [],
+    cameras_with_no_card: cameras_with_no_card(cameras),
   }
+}
+
+fn cameras_with_no_card(cameras: Map<Text, Camera>) -> List<Text> {
+  claim are_those_with_no_card(result, cameras)
+
+  var names = List<Text>()
+  for name, camera in cameras {
+    if camera.cards.is_empty() and camera.has_log() { names.push(name) }
+  }
+
+  names.sort()
+  names
 }
 
 fn camera_rows(

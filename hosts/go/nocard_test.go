@@ -1,16 +1,37 @@
 package camtrap
 
 import (
-	"fmt"
-	"strings"
 	"testing"
+	"time"
 )
 
-func TestAMisspelledCameraShowsInTheRates(t *testing.T) {
+func TestTheRatesNameCamerasWithALogAndNoCard(t *testing.T) {
 	r := open(t)
-	uploadDeer(r, tenDays, may(2, 10, 0))
-	is(t, r.SetOutages("Oak", []Span{{may(3, 0, 0), may(8, 0, 0)}}), nil)
-	if rates := fmt.Sprintf("%+v", must(r.Rates(rules, AllTime()))); !strings.Contains(rates, "Oak") {
-		t.Fatalf("nothing mentions Oak in %s", rates)
+	areNamed := func(want ...string) {
+		t.Helper()
+		for _, period := range []Span{AllTime(), {date(2026, time.June, 1), date(2026, time.July, 1)}} {
+			equal(t, must(r.Rates(rules, period)).CamerasWithNoCard, names(want...))
+		}
 	}
+
+	uploadDeer(r, tenDays, may(2, 10, 0))
+	outages, checks := []Span{{may(3, 0, 0), may(8, 0, 0)}}, []ClockCheck{rightOnMay1}
+	is(t, r.SetClockChecks("ash", checks), nil)
+	is(t, r.SetOutages("Oak", outages), nil)
+	areNamed("Oak", "ash")
+	is(t, r.SetClockChecks("Oak", checks), nil)
+	areNamed("Oak", "ash")
+	equal(t, tallyOf(t, r, AllTime()), Tally{10 * 86400, 10, []SpeciesRate{{"deer", 1, 0.1}}, 0, 0, 0})
+
+	is(t, r.SetOutages("Oak", nil), nil)
+	is(t, r.SetClockChecks("Oak", nil), nil)
+	is(t, r.SetOutages("oak", outages), nil)
+	areNamed("ash")
+	equal(t, tallyOf(t, r, AllTime()), Tally{5 * 86400, 5, []SpeciesRate{{"deer", 1, 0.2}}, 0, 0, 0})
+
+	must(r.Upload(card("ash", tenDays)))
+	areNamed()
+	is(t, r.WithdrawCard("ash", tenDays), nil)
+	is(t, r.WithdrawCard("oak", tenDays), nil)
+	areNamed("ash", "oak")
 }

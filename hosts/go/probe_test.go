@@ -32,6 +32,7 @@ func fill(r *Register) *Register {
 	must(0, r.SetAliases([]Alias{{otter, long("mustelid")}}))
 	must(0, r.SetOutages(oak, []Span{days(2, 3)}))
 	must(0, r.SetClockChecks(oak, []ClockCheck{{at(day), at(day), true}}))
+	must(0, r.SetOutages(long("Oak"), []Span{days(2, 3)}))
 	return r
 }
 

@@ -213,6 +213,9 @@ type Rates struct {
 	Cameras []CameraTally
 	// Overall is all the visits over all the working days, even of cameras that saw nothing.
 	Overall Tally
+	// CamerasWithNoCard names each camera that has an outage or a clock check and no card, in order of
+	// name, whatever the period. Its card may be still to come, or its name may be misspelled.
+	CamerasWithNoCard []string
 }
 
 // Rates returns the rates for a period, which may be AllTime(). A visit counts in the period that
@@ -232,7 +235,7 @@ func (r *Register) Rates(rules Rules, period Span) (Rates, error) {
 		cameras := convert(rows, func(row C.camtrap_CameraTally) CameraTally {
 			return CameraTally{goString(row.camera), goTally(row.tally)}
 		})
-		return Rates{cameras, goTally(rates.overall)}, nil
+		return Rates{cameras, goTally(rates.overall), goStrings(rates.cameras_with_no_card)}, nil
 	})
 }
 

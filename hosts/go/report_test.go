@@ -75,7 +75,8 @@ func TestRatesLeaveOutOutages(t *testing.T) {
 			{"ford", Tally{4 * 86400, 4, []SpeciesRate{{"otter", 1, 0.25}}, 0, 0, 0}},
 			{"oak", Tally{4 * 86400, 4, []SpeciesRate{{"deer", 2, 0.5}}, 1, 0, 0}},
 		},
-		Overall: Tally{8 * 86400, 8, []SpeciesRate{{"deer", 2, 0.25}, {"otter", 1, 0.125}}, 1, 0, 0},
+		Overall:           Tally{8 * 86400, 8, []SpeciesRate{{"deer", 2, 0.25}, {"otter", 1, 0.125}}, 1, 0, 0},
+		CamerasWithNoCard: names(),
 	})
 	equal(t, must(r.Rates(rules, days(4, 9))).Overall, Tally{2 * 86400, 2, []SpeciesRate{}, 1, 0, 0})
 
