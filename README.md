@@ -72,7 +72,12 @@ func check(err error) {
   with each card before its votes and rulings. Give those, and a card's parts, in the order that they
   were first given. The latest list of aliases can go in at any point.
 
-Goroutines may share a register, and a change waits for any report that's under way. With a million
+Goroutines may share a register. Reports run side by side, and take turns with changes. A change waits for
+the reports that are under way, and then begins a turn in which any others go straight in. That lasts half
+as long as it waited, up to half a second, and new reports wait for it to end. A report sees every change
+that returned before it was asked for, and never half of one.
+
+With a million
 photographs and two million votes, filling it took about two seconds, each report took up to a second,
 and the process peaked at 1.3 to 1.8 GB. Repeated reports took that to 2.5 GB, since glibc keeps freed
 memory for each thread. With `MALLOC_ARENA_MAX=1` it stayed at 1.3 GB.

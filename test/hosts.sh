@@ -6,5 +6,5 @@ stet build --lib c camtrap.stet -o hosts/go/native
 cd hosts/go
 test -z "$(gofmt -l .)"
 go vet -tags probe ./...
-go test -tags probe -race -short -count=1 ./...
+go test -tags probe -race -short -parallel 12 -count=1 ./...
 go test -run Million -count=1 .

@@ -9,7 +9,6 @@ import (
 	"errors"
 	"fmt"
 	"runtime"
-	"sync"
 	"unicode/utf8"
 	"unsafe"
 )
@@ -35,9 +34,10 @@ var (
 // register, that's now closed, and a new one has to be filled.
 var ErrAborted = errors.New("camtrap: the call was aborted")
 
-// A Register holds a survey in memory. Any number of goroutines may use it at once.
+// A Register holds a survey in memory. Any number of goroutines may use it at once. Reports run side
+// by side, and take turns with changes.
 type Register struct {
-	mu     sync.RWMutex
+	mu     turnLock
 	handle *C.camtrap_Register
 	// Every change uses this heap, so one that's aborted frees all that the register held.
 	heap *C.camtrap_Heap

@@ -78,7 +78,8 @@ func returnsWithin(t *testing.T, limit time.Duration, name string, call func()) 
 	}
 }
 
-func TestABusyPageOfAMillionPhotographs(t *testing.T) {
+// slow/busy.sh runs this.
+func TestABusyPage(t *testing.T) {
 	if testing.Short() {
 		t.Skip("it's too slow under the race detector")
 	}
