@@ -7,4 +7,4 @@ cd hosts/go
 test -z "$(gofmt -l .)"
 go vet -tags probe ./...
 go test -tags probe -race -short -parallel 12 -count=1 ./...
-go test -run Million -count=1 .
+go test -run 'Million|Solar' -count=1 .

@@ -2,6 +2,7 @@ package camtrap
 
 import (
 	"fmt"
+	"slices"
 	"testing"
 	"time"
 )
@@ -20,9 +21,9 @@ func solarLog() (outages []Span, checks []ClockCheck) {
 	return outages, checks
 }
 
-// solarCard has ten photographs for each day, stamped 200 seconds apart from the first.
-func solarCard(first time.Time) Card {
-	frames := make([]Frame, 10*tenYears)
+// solarCard has photographs in tens, stamped 200 seconds apart from the first.
+func solarCard(first time.Time, count int) Card {
+	frames := make([]Frame, count)
 	for i := range frames {
 		frames[i] = Frame{fmt.Sprint(i), first.Add(time.Duration(i%10) * 200 * time.Second)}
 	}
@@ -34,7 +35,7 @@ func TestASolarCameraThatResetsEachNight(t *testing.T) {
 		t.Skip("it's too slow under the race detector")
 	}
 
-	r, card := open(t), solarCard(factoryTime)
+	r, card := open(t), solarCard(factoryTime, 10*tenYears)
 	outages, checks := solarLog()
 	uploadSeen(r, card, "deer")
 	is(t, r.SetOutages("oak", outages), nil)
@@ -52,4 +53,42 @@ func TestASolarCameraThatResetsEachNight(t *testing.T) {
 	is(t, r.RuleBlank(idsOn(card), "X"), nil)
 	returnsWithin(t, limit, "overruled", func() { found = len(must(r.Overruled(rules.Agreement))) })
 	equal(t, found, len(card.Frames))
+}
+
+// Every setting ties for these stamps, in each way that settings can. No photograph may then cost
+// the settings times the outages, which would be several milliseconds.
+func TestSolarLogsDoNotMultiplyInAnyReport(t *testing.T) {
+	if testing.Short() {
+		t.Skip("it's too slow under the race detector")
+	}
+
+	inOrder, checks := solarLog()
+	backward := slices.Clone(inOrder)
+	slices.Reverse(backward)
+	logs := map[string][]Span{"in order": inOrder, "backward and twice": slices.Concat(backward, backward)}
+
+	for stamps, first := range map[string]time.Duration{
+		"in working time":         0,
+		"in an outage":            20 * time.Hour,
+		"never shown":             30 * time.Hour,
+		"never shown, in outages": -3 * time.Hour,
+	} {
+		for order, outages := range logs {
+			t.Run(stamps+" "+order, func(t *testing.T) {
+				r, card := open(t), solarCard(factoryTime.Add(first), 2000)
+				uploadSeen(r, card, "deer")
+				is(t, r.SetOutages("oak", outages), nil)
+				is(t, r.SetClockChecks("oak", checks), nil)
+
+				const limit = 2 * time.Second
+				untagged := Rules{Agreement{3, 66}, rules.QuietGap}
+				returnsWithin(t, limit, "rates", func() { must(r.Rates(rules, AllTime())) })
+				returnsWithin(t, limit, "rates, untagged", func() { must(r.Rates(untagged, AllTime())) })
+				returnsWithin(t, limit, "visits", func() { must(r.Visits(rules)) })
+				returnsWithin(t, limit, "needs opinion", func() { must(r.NeedsOpinion(untagged.Agreement)) })
+				is(t, r.RuleBlank(idsOn(card), "X"), nil)
+				returnsWithin(t, limit, "overruled", func() { must(r.Overruled(rules.Agreement)) })
+			})
+		}
+	}
 }
