@@ -72,19 +72,31 @@ func check(err error) {
   with each card before its votes and rulings. Give those, and a card's parts, in the order that they
   were first given. The latest list of aliases can go in at any point.
 
+## Many callers, and what calls cost
 Goroutines may share a register. Reports run side by side, and take turns with changes. A change waits for
 the reports that are under way, and then begins a turn in which any others go straight in. That lasts half
 as long as it waited, up to half a second, and new reports wait for it to end. A report sees every change
 that returned before it was asked for, and never half of one.
 
-With a million
-photographs and two million votes, filling it took about two seconds, each report took up to a second,
-and the process peaked at 1.3 to 1.8 GB. Repeated reports took that to 2.5 GB, since glibc keeps freed
-memory for each thread. With `MALLOC_ARENA_MAX=1` it stayed at 1.3 GB.
+These times are for a million photographs and two million votes, on four shared cores. Filling a register
+took about three seconds, each report took one or two, and the process peaked at 1.3 to 1.8 GB. Repeated
+reports took that to 2.5 GB, since glibc keeps freed memory for each thread. With `MALLOC_ARENA_MAX=1` it
+stayed at 1.3 GB.
 
-A report goes through a camera's cards, outages and clock settings for each of its photographs, so
-long logs slow it. `Rates` does that for untagged photographs too, to see which are waiting. With an
-outage and a setting on every day of ten years, a report takes from 6 to 17 seconds.
+With the rates asked for every half second, 200 votes were in within 1.5 seconds, at once or one after
+another. While four callers voted without pause, each report returned within 4.5 seconds. Changes get at
+most a third of the time while reports keep coming, so a run of them that's long anyway takes three to five
+times as long. `WithdrawCard` goes through every photograph, and takes about 40 ms.
+
+A report goes through a camera's cards and clock settings for each of its photographs, so long logs slow
+it. `Rates` does that for untagged photographs too, to see which are waiting. With an outage and a setting
+on every day of ten years, a report took:
+
+| Each morning, the clock | Cards of 30 days | One card |
+|-|-|-|
+| Resets to the same reading | 4 s | 2 s, and under 0.1 s for 36,500 photographs |
+| Is set to the right time | 5 s | 28 s |
+| Resets, and every stamp falls in an outage on every day, which is the worst case | 7 s | 110 s, and 4 s for 36,500 photographs |
 
 ## Cards in parts, and cards with the wrong camera
 A card is known by its camera and dates. It can go in by parts, if **each later part repeats a photograph
@@ -298,10 +310,12 @@ The first two are compared with a plain model, through generated runs of uploads
 - The order of each list, other than a photograph's species and the cameras with no card, and of
   photographs that were taken in the same second.
 - Which reason a refusal gives, and its message.
-- All of the Go wrapper. That includes how it rounds fractions of a second, many callers at once,
-  that it frees the library's reports, refusals and registers and its own blocks, and what it does when
-  any one of the library's requests for memory fails. Those last two run with `go test -tags probe .`
-  The tests of its own blocks need glibc 2.33 or later, and are skipped elsewhere.
+- How long any call takes.
+- All of the Go wrapper. That includes how it rounds fractions of a second, many callers at once and
+  their turns, that it frees the library's reports, refusals and registers and its own blocks, and what
+  it does when any one of the library's requests for memory fails. Those last two run with
+  `go test -tags probe .` The tests of its own blocks need glibc 2.33 or later, and are skipped
+  elsewhere. `slow/busy.sh` times votes beside reports at full size.
 
 ## What's checked at run time
 - That the sums in `Rates` don't overflow. If one did, the call would return `ErrAborted`, as any

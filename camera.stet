@@ -2,18 +2,18 @@
 
 import ./clock { CameraClock }
 import ./problems { Problem }
-import ./spans { Span, any_has, counted_seconds, covers, depth }
+import ./spans { Span, SpanSet, any_has, counted_seconds, covers, depth }
 
 pub type Camera {
   pub readonly cards: List<Span> = [],
-  pub outages: List<Span> = [],
+  pub outages: SpanSet = SpanSet(),
   pub clock: CameraClock = CameraClock(),
 }
   // A camera holds one card at a time.
   claim every time: Int { depth(@cards, time) <= 1 }
 
 pub fn Camera.new() -> Camera {
-  claim result.cards.is_empty() and result.outages.is_empty() and result.clock.follows([])
+  claim result.cards.is_empty() and result.outages.spans.is_empty() and result.clock.follows([])
 
   Camera {}
 }
@@ -21,12 +21,12 @@ pub fn Camera.new() -> Camera {
 // This is the other camera with the card, which it may have had already.
 pub spec fn Camera.is_with_card(self, other: Camera, card: Span) -> Bool {
   cards = if other.cards.has(card) { other.cards } else { other.cards + [card] }
-  @cards == cards and @outages == other.outages and identical(@clock, other.clock)
+  @cards == cards and identical(@outages, other.outages) and identical(@clock, other.clock)
 }
 
 pub spec fn Camera.is_without_card(self, other: Camera, card: Span) -> Bool {
   @cards == other.cards.filter(each => each != card)
-    and @outages == other.outages
+    and identical(@outages, other.outages)
     and identical(@clock, other.clock)
 }
 
@@ -54,13 +54,13 @@ pub fn Camera.remove_card(edit self, card: Span) fails Problem {
 }
 
 pub fn Camera.has_log(self) -> Bool {
-  claim result == (@outages.size > 0 or @clock.has_checks())
+  claim result == (@outages.spans.size > 0 or @clock.has_checks())
 
-  not @outages.is_empty() or @clock.has_checks()
+  not @outages.spans.is_empty() or @clock.has_checks()
 }
 
 pub spec fn Camera.is_watching(self, time: Int) -> Bool {
-  covers(@cards, time) and not covers(@outages, time)
+  covers(@cards, time) and not covers(@outages.spans, time)
 }
 
 // Goes from start to end a second at a time, and counts those in which the camera was watching.
@@ -79,16 +79,19 @@ pub spec fn Camera.seconds_watching(self, start: Int, end: Int) -> Int {
 pub fn Camera.is_working(self, time: Int) -> Bool {
   claim result == @is_watching(time)
 
-  any_has(@cards, time) and not any_has(@outages, time)
+  any_has(@cards, time) and not @outages.has(time)
 }
 
 pub fn Camera.working_seconds(self, period: Span) -> Int {
   claim result == @seconds_watching(period.start, period.end)
 
   // Neither an outage nor time with no card in ever adds to the count.
-  claim if @outages.any(out => out.start <= period.start and period.end <= out.end) { result == 0 }
+  claim if @outages.spans.any(out => out.start <= period.start and period.end <= out.end) {
+    result == 0
+  }
+
   claim if not @cards.any(card => card.overlaps(period)) { result == 0 }
 
-  working = spans.without(@cards, @outages)
+  working = spans.without(@cards, @outages.spans)
   spans.seconds_within(working, period)
 }

@@ -4,7 +4,7 @@ test "a camera only works while it holds a card and isn't out of action" {
   var camera = Camera()
   camera.add_card(span(50, 100))
   camera.add_card(span(0, 30))
-  camera.outages = [span(90, 500), span(20, 60)]
+  camera.outages = SpanSet.of([span(90, 500), span(20, 60)])
 
   expect camera.working_seconds(span(-1000, 1000)) == 50
   expect camera.working_seconds(span(10, 70)) == 20

@@ -11,7 +11,7 @@ import ./camera { Camera }
 import ./clock { CameraClock, ClockCheck, Timing, are_consistent }
 import ./problems { Problem }
 import ./rates { Rates, are_rows_for, are_those_with_no_card }
-import ./spans { Span, Time }
+import ./spans { Span, SpanSet, Time, covers }
 import ./tags { Agreement, Ballot, SpeciesSet, Tag, Verdict, Vote, are_voters, differ, is_present }
 import ./visits { Shot, Sighting, Visit, appearances, are_grouped, times_sighted }
 
@@ -237,7 +237,9 @@ export fn Register.set_outages(edit self, camera: Str, outages: [Span]) fails Pr
   claim succeeds == (not camera.is_empty() and every outage in outages { outage.is_valid() })
   claim if fails { identical(self, old self) }
   claim if succeeds {
-    @cameras.get(camera) is some(known) and known.outages == outages
+    @cameras.get(camera) is some(known)
+      and known.outages.spans.is_empty() == outages.is_empty()
+      and every time: Int { covers(known.outages.spans, time) == covers(outages, time) }
   }
 
   spec before = (old self).camera_named(camera)
@@ -247,7 +249,7 @@ export fn Register.set_outages(edit self, camera: Str, outages: [Span]) fails Pr
 
   if camera.is_empty() { fail :empty_name }
   if not outages.all(outage => outage.is_valid()) { fail :invalid_span }
-  @cameras.get_or_insert(camera, Camera()).outages = outages
+  @cameras.get_or_insert(camera, Camera()).outages = SpanSet.of(outages)
 }
 
 // Replaces all of a camera's clock checks. They may be in any order.
@@ -263,7 +265,7 @@ export fn Register.set_clock_checks(edit self, camera: Str, checks: [ClockCheck]
 
   spec before = (old self).camera_named(camera)
   claim @camera_named(camera).cards == before.cards
-    and @camera_named(camera).outages == before.outages
+    and identical(@camera_named(camera).outages, before.outages)
   claim identical(@photos, old @photos) and @keeps_the_rest(old self, camera)
 
   if camera.is_empty() { fail :empty_name }

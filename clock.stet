@@ -4,7 +4,7 @@ part clock_laws
 
 import ./drift { Drift, Reading, keeps_pace }
 import ./problems { Problem }
-import ./spans { Span, Time, TrueTime, any_has, covers, earliest_time, is_time, latest_time }
+import ./spans { Span, SpanSet, Time, TrueTime, covers, earliest_time, is_time, latest_time }
 
 // At the true time `actual`, the camera's clock said `shown`.
 pub data ClockCheck {
@@ -174,11 +174,11 @@ pub spec fn CameraClock.showed(self, stamp: Time, time: Int) -> Bool {
 
 // How far this setting would put a photograph from the time when it and the card were both in use,
 // and then whether it would put it in an outage.
-spec fn Setting.misfit(self, stamp: Time, card: Span, outages: [Span]) -> (Int, Bool) {
+spec fn Setting.misfit(self, stamp: Time, card: Span, outages: SpanSet) -> (Int, Bool) {
   time = @drift.true_time(stamp)
   (
     max(0, max(max(@span.start, card.start) - time, time + 1 - min(@span.end, card.end))),
-    covers(outages, time),
+    covers(outages.spans, time),
   )
 }
 
@@ -188,7 +188,7 @@ spec fn fits_best(
   chosen: Int,
   stamp: Time,
   card: Span,
-  outages: [Span],
+  outages: SpanSet,
 ) -> Bool {
   0 <= chosen < settings.size
     and settings[chosen].span.overlaps(card)
@@ -211,13 +211,14 @@ spec fn fits_count(settings: [Setting], stamp: Time, card: Span) -> Int {
 }
 
 // How many settings fit, and also keep the photograph out of the outages.
-spec fn working_fits_count(settings: [Setting], stamp: Time, card: Span, outages: [Span]) -> Int {
+spec fn working_fits_count(settings: [Setting], stamp: Time, card: Span, outages: SpanSet) -> Int {
   settings.count(
-    setting => setting.fits(stamp, card) and not covers(outages, setting.drift.true_time(stamp))
+    setting => setting.fits(stamp, card)
+      and not covers(outages.spans, setting.drift.true_time(stamp))
   )
 }
 
-spec fn is_sure(settings: [Setting], stamp: Time, card: Span, outages: [Span]) -> Bool {
+spec fn is_sure(settings: [Setting], stamp: Time, card: Span, outages: SpanSet) -> Bool {
   fits = fits_count(settings, stamp, card)
   fits == 1 or (fits > 1 and working_fits_count(settings, stamp, card, outages) == 1)
 }
@@ -231,7 +232,7 @@ pub data Timing { time: TrueTime, is_in_doubt: Bool }
 // If the clock was set with the card in, the setting that fits best is used. At a tie, that's the
 // first that keeps the photograph out of the outages, or else the first. The time is in doubt if
 // even the best setting misses, or if another is just as good.
-pub fn CameraClock.timing(self, stamp: Time, card: Span, outages: [Span]) -> Timing {
+pub fn CameraClock.timing(self, stamp: Time, card: Span, outages: SpanSet) -> Timing {
   require card.is_valid()
   claim never panics
   claim any at, setting in @settings {
@@ -242,14 +243,16 @@ pub fn CameraClock.timing(self, stamp: Time, card: Span, outages: [Span]) -> Tim
 
   // If the camera can have taken the photograph while it was working, it gets such a time.
   claim every time: Int {
-    if @showed(stamp, time) and card.has(time) and not covers(outages, time) {
-      @showed(stamp, result.time) and card.has(result.time) and not covers(outages, result.time)
+    if @showed(stamp, time) and card.has(time) and not covers(outages.spans, time) {
+      @showed(stamp, result.time)
+        and card.has(result.time)
+        and not covers(outages.spans, result.time)
     }
   }
 
   // And whichever such time it was taken at, it gets that one or is marked.
   claim every time: Int {
-    if @showed(stamp, time) and card.has(time) and not covers(outages, time) {
+    if @showed(stamp, time) and card.has(time) and not covers(outages.spans, time) {
       result.time == time or result.is_in_doubt
     }
   }
@@ -257,6 +260,9 @@ pub fn CameraClock.timing(self, stamp: Time, card: Span, outages: [Span]) -> Tim
   prove any setting in @settings { setting.span.has(card.start) }
   var best: (TrueTime, Int)? = none
   var is_tied = false
+
+  // This is only looked up at a tie, and then only once.
+  var is_best_out: Bool? = none
   spec var chosen = 0
   for at, setting in @settings {
     invariant (best is none) == every each in @settings[..at] { not each.span.overlaps(card) }
@@ -264,6 +270,10 @@ pub fn CameraClock.timing(self, stamp: Time, card: Span, outages: [Span]) -> Tim
       fits_best(@settings[..at], chosen, stamp, card, outages)
         and time == @settings[chosen].drift.true_time(stamp)
         and least == @settings[chosen].misfit(stamp, card, outages).0
+    }
+
+    invariant if is_best_out is some(is_out) {
+      best is some((time, _)) and is_out == covers(outages.spans, time)
     }
 
     // Once a setting fits, the best one's equals are those that fit on the same side of the
@@ -274,7 +284,7 @@ pub fn CameraClock.timing(self, stamp: Time, card: Span, outages: [Span]) -> Tim
       0 <= working <= fits
         and if best is some((time, 0)) {
           fits > 0
-            and (working == 0) == covers(outages, time)
+            and (working == 0) == covers(outages.spans, time)
             and is_tied == (if working == 0 { fits > 1 } else { working > 1 })
         } else {
           fits == 0
@@ -286,19 +296,27 @@ pub fn CameraClock.timing(self, stamp: Time, card: Span, outages: [Span]) -> Tim
     distance = max(setting.span.distance_to(time), card.distance_to(time))
     if best is some((rival, least)) {
       if distance > least { continue }
-      if distance == least and not any_has(outages, rival) {
-        is_tied = is_tied or not any_has(outages, time)
-        continue
-      }
+      if distance == least {
+        is_rival_out = is_best_out else outages.has(rival)
+        is_best_out = is_rival_out
+        if not is_rival_out {
+          is_tied = is_tied or not outages.has(time)
 
-      if distance == least and any_has(outages, time) {
-        is_tied = true
-        continue
+          // No later setting can beat this one, or clear the doubt.
+          if is_tied and least == 0 { return Timing { time: rival, is_in_doubt: true } }
+          continue
+        }
+
+        if outages.has(time) {
+          is_tied = true
+          continue
+        }
       }
     }
 
     best = (time, distance)
     is_tied = false
+    is_best_out = none
     spec chosen = at
   }
 

@@ -2,8 +2,12 @@ fn seen(actual: Int, shown: Int) -> ClockCheck { ClockCheck { actual, shown } }
 fn set(actual: Int, shown: Int) -> ClockCheck { ClockCheck { actual, shown, was_set: true } }
 fn card(start: Int, end: Int) -> Span { Span { start, end } }
 
+fn CameraClock.placed(self, stamp: Time, card: Span, outages: [Span]) -> Timing {
+  @timing(stamp, card, SpanSet.of(outages))
+}
+
 fn CameraClock.true_time(self, stamp: Time, card: Span, outages: [Span]) -> TrueTime {
-  @timing(stamp, card, outages).time
+  @placed(stamp, card, outages).time
 }
 
 fn sure(time: TrueTime) -> Timing { Timing { time, is_in_doubt: false } }
@@ -83,26 +87,26 @@ test "a reset that's found when the card comes out has to be dated to when it ha
 
 test "a time that misses its card by a second is in doubt, and an outage casts none" {
   outages: List<Span> = each([], [Span { start: 0, end: 100 }])
-  expect CameraClock().timing(9, card(10, 20), outages) == in_doubt(9)
-  expect CameraClock().timing(10, card(10, 20), outages) == sure(10)
-  expect CameraClock().timing(19, card(10, 20), outages) == sure(19)
-  expect CameraClock().timing(20, card(10, 20), outages) == in_doubt(20)
+  expect CameraClock().placed(9, card(10, 20), outages) == in_doubt(9)
+  expect CameraClock().placed(10, card(10, 20), outages) == sure(10)
+  expect CameraClock().placed(19, card(10, 20), outages) == sure(19)
+  expect CameraClock().placed(20, card(10, 20), outages) == in_doubt(20)
 }
 
 test "only the stamps that a clock showed twice are in doubt" {
   clock = CameraClock.of([seen(1000, 1000), set(1000, 900)])
-  expect clock.timing(899, card(0, 2000), []) == sure(899)
-  expect clock.timing(900, card(0, 2000), []) == in_doubt(900)
-  expect clock.timing(999, card(0, 2000), []) == in_doubt(999)
-  expect clock.timing(1000, card(0, 2000), []) == sure(1100)
+  expect clock.placed(899, card(0, 2000), []) == sure(899)
+  expect clock.placed(900, card(0, 2000), []) == in_doubt(900)
+  expect clock.placed(999, card(0, 2000), []) == in_doubt(999)
+  expect clock.placed(1000, card(0, 2000), []) == sure(1100)
 }
 
 test "a stamp that was seemingly never shown is in doubt, whatever the outages" {
   clock = CameraClock.of([set(1000, 1100)])
-  expect clock.timing(999, card(0, 2000), []) == sure(999)
-  expect clock.timing(1000, card(0, 2000), []) == in_doubt(1000)
-  expect clock.timing(1099, card(0, 2000), [Span { start: 1050, end: 1100 }]) == in_doubt(999)
-  expect clock.timing(1100, card(0, 2000), []) == sure(1000)
+  expect clock.placed(999, card(0, 2000), []) == sure(999)
+  expect clock.placed(1000, card(0, 2000), []) == in_doubt(1000)
+  expect clock.placed(1099, card(0, 2000), [Span { start: 1050, end: 1100 }]) == in_doubt(999)
+  expect clock.placed(1100, card(0, 2000), []) == sure(1000)
 }
 
 test "of three settings that fit, the outages have to leave exactly one" {
@@ -111,7 +115,7 @@ test "of three settings that fit, the outages have to leave exactly one" {
   is_out = [each(false, true), each(false, true), each(false, true)]
   outages =
     times.filter(time => is_out[time / 100]).map(time => Span { start: time, end: time + 1 })
-  expect clock.timing(50, card(0, 300), outages)
+  expect clock.placed(50, card(0, 300), outages)
     == match times.filter(time => not is_out[time / 100]) {
       [] => in_doubt(50)
       [only] => sure(only)
@@ -121,18 +125,18 @@ test "of three settings that fit, the outages have to leave exactly one" {
 
 test "two settings that miss equally cast no doubt on a third that fits" {
   clock = CameraClock.of([set(100, 201), set(200, 140)])
-  expect clock.timing(150, card(0, 300), []) == sure(210)
+  expect clock.placed(150, card(0, 300), []) == sure(210)
 }
 
 test "rounding can leave a wrong time unmarked, in a drifting clock's first tick of working time" {
   // The clock gains a second in ten, so it showed 111 at 101, and that stamp is corrected to 100.
   clock = CameraClock.of([seen(0, 0), seen(1000, 1100), set(1000, 100)])
-  expect clock.timing(111, card(100, 2000), []) == in_doubt(100)
+  expect clock.placed(111, card(100, 2000), []) == in_doubt(100)
 
   // If the camera only began to work at 101, the later setting seems to be the only one.
-  expect clock.timing(111, card(101, 2000), []) == sure(1011)
-  expect clock.timing(111, card(0, 2000), [Span { start: 50, end: 101 }]) == sure(1011)
-  expect clock.timing(112, card(101, 2000), []) == in_doubt(101)
+  expect clock.placed(111, card(101, 2000), []) == sure(1011)
+  expect clock.placed(111, card(0, 2000), [Span { start: 50, end: 101 }]) == sure(1011)
+  expect clock.placed(112, card(101, 2000), []) == in_doubt(101)
 }
 
 test "checks that contradict each other are refused" {

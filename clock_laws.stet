@@ -3,7 +3,7 @@
 
 part of clock
 
-pub proof fn unchecked_clock_is_right(stamp: Time, card: Span, outages: [Span]) {
+pub proof fn unchecked_clock_is_right(stamp: Time, card: Span, outages: SpanSet) {
   require card.is_valid()
   claim CameraClock().timing(stamp, card, outages).time == stamp
   claim CameraClock.of([]).timing(stamp, card, outages).time == stamp
@@ -20,7 +20,7 @@ pub proof fn agrees_with_check(
   check: ClockCheck,
   stamp: Time,
   card: Span,
-  outages: [Span],
+  outages: SpanSet,
 ) {
   require card.is_valid(), checks.has(check), bears_on(checks, check, card)
   claim if CameraClock.of(checks) returns clock {
@@ -45,7 +45,7 @@ pub proof fn never_swaps(
   its_card: Span,
   later: Time,
   other_card: Span,
-  outages: [Span],
+  outages: SpanSet,
 ) {
   require its_card.is_valid(), other_card.is_valid(), earlier <= later
 
@@ -78,11 +78,11 @@ pub proof fn never_swaps_unmarked(
   stamps: (Time, Time),
   cards: (Span, Span),
   taken: (Int, Int),
-  outages: [Span],
+  outages: SpanSet,
 ) {
   require cards.0.is_valid(), cards.1.is_valid(), taken.0 < taken.1
-  require clock.showed(stamps.0, taken.0), cards.0.has(taken.0), not covers(outages, taken.0)
-  require clock.showed(stamps.1, taken.1), cards.1.has(taken.1), not covers(outages, taken.1)
+  require clock.showed(stamps.0, taken.0), cards.0.has(taken.0), not covers(outages.spans, taken.0)
+  require clock.showed(stamps.1, taken.1), cards.1.has(taken.1), not covers(outages.spans, taken.1)
   claim {
     first = clock.timing(stamps.0, cards.0, outages)
     second = clock.timing(stamps.1, cards.1, outages)
@@ -91,7 +91,7 @@ pub proof fn never_swaps_unmarked(
 }
 
 // If nobody set the clock with the card in, only a time outside the card's dates is marked.
-pub proof fn no_needless_mark(checks: [ClockCheck], stamp: Time, card: Span, outages: [Span]) {
+pub proof fn no_needless_mark(checks: [ClockCheck], stamp: Time, card: Span, outages: SpanSet) {
   require card.is_valid()
   require not any set in checks { set.was_set and card.start < set.actual < card.end }
   claim if CameraClock.of(checks) returns clock {

@@ -58,6 +58,48 @@ pub fn any_has(spans: [Span], time: Int) -> Bool {
   spans.any(span => span.has(time))
 }
 
+// The times that some spans cover, kept so that a time is found without going through them all.
+pub type SpanSet { pub readonly spans: List<Span> = [] }
+  claim are_separate(@spans)
+
+// They're in order, none is empty, and no two meet.
+spec fn are_separate(spans: [Span]) -> Bool {
+  every j in 0..spans.size {
+    spans[j].start < spans[j].end and every i in 0..j { spans[i].end < spans[j].start }
+  }
+}
+
+pub fn SpanSet.new() -> SpanSet { SpanSet {} }
+
+// The spans may overlap, in any order.
+pub fn SpanSet.of(spans: [Span]) -> SpanSet {
+  proved require every span in spans { span.start < span.end }
+  claim every time: Int { covers(result.spans, time) == covers(spans, time) }
+  claim result.spans.is_empty() == spans.is_empty()
+
+  in_order = spans.sorted_by(span => span.start)
+  var merged = List<Span>()
+  for at, span in in_order {
+    invariant are_separate(merged) and merged.is_empty() == (at == 0)
+    invariant every time: Int { covers(merged, time) == covers(in_order[..at], time) }
+    invariant if merged.last() is some(last) { last.start <= in_order[at - 1].start }
+
+    if edit merged.last() is some(last) and span.start <= last.end {
+      last.end = max(last.end, span.end)
+    } else {
+      merged.push(span)
+    }
+  }
+
+  SpanSet { spans: merged }
+}
+
+pub fn SpanSet.has(self, time: Int) -> Bool {
+  claim result == covers(@spans, time)
+
+  @spans.get(@spans.partition_point(span => span.end <= time)) is some(span) and span.has(time)
+}
+
 // How many of the spans include this time.
 pub spec fn depth(spans: [Span], time: Int) -> Int {
   spans.count(span => span.start <= time < span.end)

@@ -27,3 +27,11 @@ test "working time is what a count of each second gives" (
   working = without([span(card.0, card.1)], outages.map(((start, end)) => span(start, end)))
   expect seconds_within(working, span(period.0, period.1)) == expected
 }
+
+test "a set has just the times of its spans, however they overlap" (drawn: List<(Second, Second)>) {
+  spans = drawn.map(((start, length)) => span(start, start + length / 4 + 1))
+  set = SpanSet.of(spans)
+  for time in -1..40 {
+    expect set.has(time) == spans.any(each => each.start <= time < each.end)
+  }
+}
