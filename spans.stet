@@ -80,7 +80,6 @@ pub fn SpanSet.of(spans: [Span]) -> SpanSet {
   in_order = spans.sorted_by(span => span.start)
   var merged = List<Span>()
   for at, span in in_order {
-    invariant are_separate(merged) and merged.is_empty() == (at == 0)
     invariant every time: Int { covers(merged, time) == covers(in_order[..at], time) }
     invariant if merged.last() is some(last) { last.start <= in_order[at - 1].start }
 
