@@ -36,8 +36,8 @@ None.
     at most an hour plus a tenth of the true time between them.
 17. A camera that has an outage or a clock check has a row in the rates, or else is named as having no card.
 18. A report sees every change that returned before it was asked for, and never half of one.
-19. Reports run side by side. Neither they nor changes can keep the other waiting for more than a turn
-    at a time, and a turn of changes takes all that come during it.
+19. Reports run side by side. A run of changes doesn't wait for a report each, and a steady stream of
+    them doesn't hold up a report for long.
 
 ## Other rules
 - The service keeps the data. The register lives in memory, and is filled again after a restart.

@@ -79,13 +79,13 @@ as long as it waited, up to half a second, and new reports wait for it to end. A
 that returned before it was asked for, and never half of one.
 
 These times are for a million photographs and two million votes, on four shared cores. Filling a register
-took about three seconds, each report took one or two, and the process peaked at 1.3 to 1.8 GB. Repeated
+took about three seconds, each report took one or two, and the process peaked at 1.3 to 2 GB. Repeated
 reports took that to 2.5 GB, since glibc keeps freed memory for each thread. With `MALLOC_ARENA_MAX=1` it
 stayed at 1.3 GB.
 
 With the rates asked for every half second, 200 votes were in within 1.5 seconds, at once or one after
-another. While four callers voted without pause, each report returned within 4.5 seconds. Changes get at
-most a third of the time while reports keep coming, so a run of them that's long anyway takes three to five
+another. While four callers voted without pause, each report returned within 4.5 seconds. Changes get a
+third of the time or less while reports keep coming, so a run of them that's long anyway takes several
 times as long. `WithdrawCard` goes through every photograph, and takes about 40 ms.
 
 A report goes through a camera's cards and clock settings for each of its photographs, so long logs slow
@@ -175,7 +175,7 @@ So does a slip of any size in a check that has no neighbour to be compared with,
 | If the clock really | Give |
 |-|-|
 | Jumped | A check with `WasSet`, at the true time of the jump, with what it showed just after |
-| Stood still | A check with `WasSet`, at the true time that it started again, with what it showed then. If the camera was off meanwhile, give that as an outage too |
+| Stood still | A check with `WasSet`, at the true time that it started again, with what it showed then. Leave out readings from while it stood. If the camera was off meanwhile, give that as an outage too |
 
 ## When a time is in doubt
 If a clock is set with a card in, its stamps may not say which side of that they came from. Photographs
