@@ -14,9 +14,13 @@ None.
    photograph that has no ruling, and that its votes don't settle, is offered for another opinion.
 6. From one setting of a clock to the next, correcting for drift agrees with each clock check, and
    never swaps two photographs. If it was set with a card in, each photograph gets the setting that
-   puts it in, or nearest to, the time when that setting and that card were both in use. One
-   that can have been taken in working time is never put outside it.
-7. After a correction, the answers are what they'd have been if the mistake had never been made.
+   puts it in, or nearest to, the time when that setting and that card were both in use. If a setting
+   corrects its stamp to such a time outside the outages, it's never put outside working time. But
+   corrections are rounded down, so one that was really taken in the first second or so of working
+   time can be put just before it.
+7. After a correction, the answers are what they'd have been if the mistake had never been made, with
+   one limit. An upload with no photographs is the same card as one with its camera and dates, and
+   withdrawing takes out both.
 8. If a photograph was taken in working time, by a clock that ran as its checks say, it gets its true
    time or is marked as in doubt. So two such photographs are never swapped unless one is marked,
    even across a setting of the clock. "As its checks say" means to the second, after rounding.
