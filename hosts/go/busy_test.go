@@ -2,81 +2,9 @@ package camtrap
 
 import (
 	"fmt"
-	"sync"
 	"testing"
 	"time"
 )
-
-// keepAsking starts a report at each interval, whether or not the last has returned. Its result stops
-// that, waits for them all, and returns how long the slowest took.
-func keepAsking(interval time.Duration, report func()) (stop func() time.Duration) {
-	var group sync.WaitGroup
-	var mu sync.Mutex
-	var slowest time.Duration
-	ticker, stopped := time.NewTicker(interval), make(chan bool)
-	go func() {
-		for {
-			group.Add(1)
-			go func() {
-				defer group.Done()
-				took := timeOf(report)
-				mu.Lock()
-				defer mu.Unlock()
-				slowest = max(slowest, took)
-			}()
-			select {
-			case <-ticker.C:
-			case <-stopped:
-				return
-			}
-		}
-	}()
-
-	time.Sleep(interval / 2)
-	return func() time.Duration {
-		stopped <- true
-		ticker.Stop()
-		group.Wait()
-		return slowest
-	}
-}
-
-func timeOf(call func()) time.Duration {
-	start := time.Now()
-	call()
-	return time.Since(start)
-}
-
-func allAtOnce(count int, call func(int)) {
-	var group sync.WaitGroup
-	for i := range count {
-		group.Add(1)
-		go func() {
-			defer group.Done()
-			call(i)
-		}()
-	}
-	group.Wait()
-}
-
-func oneAfterAnother(count int, call func(int)) {
-	for i := range count {
-		call(i)
-	}
-}
-
-// returnsWithin doesn't wait beyond the limit, so the call may still be under way if the test fails.
-func returnsWithin(t *testing.T, limit time.Duration, name string, call func()) {
-	t.Helper()
-	took := make(chan time.Duration, 1)
-	go func() { took <- timeOf(call) }()
-	select {
-	case elapsed := <-took:
-		t.Log(name, elapsed.Round(time.Millisecond))
-	case <-time.After(limit):
-		t.Fatalf("%s took over %v", name, limit)
-	}
-}
 
 // slow/busy.sh runs this.
 func TestABusyPage(t *testing.T) {

@@ -5,12 +5,6 @@ import (
 	"time"
 )
 
-func date(year int, month time.Month, day int) time.Time {
-	return time.Date(year, month, day, 0, 0, 0, 0, time.UTC)
-}
-
-var rightOnMay1 = ClockCheck{tenDays.Start, tenDays.Start, false}
-
 func TestAMistypedYearInAClockCheckIsRefused(t *testing.T) {
 	stamps := make([]time.Time, 40)
 	for i := range stamps {

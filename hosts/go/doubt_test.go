@@ -5,18 +5,7 @@ import (
 	"time"
 )
 
-func may(day, hour, minute int) time.Time {
-	return time.Date(2026, time.May, day, hour, minute, 0, 0, time.UTC)
-}
-
 var allOfMay = Span{may(1, 0, 0), may(31, 0, 0)}
-
-// uploadDeer uploads a card of deer from the oak. Each photograph is named for its stamp.
-func uploadDeer(r *Register, span Span, stamps ...time.Time) {
-	uploadSeen(r, Card{"oak", span, convert(stamps, func(stamp time.Time) Frame {
-		return Frame{stamp.Format("Jan 2 15:04"), stamp}
-	})}, "deer")
-}
 
 type timing struct {
 	time    time.Time
@@ -38,21 +27,6 @@ func hasVisits(t *testing.T, r *Register, want ...visit) {
 		}
 		return shots
 	}), want)
-}
-
-type counts struct{ visits, inDoubt, uncounted int }
-
-// There's one camera, so its own figures and the overall ones are the same.
-func hasCounts(t *testing.T, r *Register, period Span, want counts) {
-	t.Helper()
-	rates := must(r.Rates(rules, period))
-	equal(t, rates.Cameras, []CameraTally{{"oak", rates.Overall}})
-
-	got := counts{inDoubt: rates.Overall.VisitsInDoubt, uncounted: rates.Overall.UncountedVisits}
-	for _, rate := range rates.Overall.Species {
-		got.visits += rate.Visits
-	}
-	equal(t, got, want)
 }
 
 // putBack has a clock that was put back by an hour at noon on 11 May.

@@ -1,56 +1,9 @@
 package camtrap
 
 import (
-	"errors"
-	"fmt"
-	"reflect"
 	"testing"
 	"time"
 )
-
-const day = 24 * time.Hour
-
-func at(offset time.Duration) time.Time {
-	return time.Date(2026, 5, 1, 0, 0, 0, 0, time.UTC).Add(offset)
-}
-
-func days(start, end time.Duration) Span { return Span{at(start * day), at(end * day)} }
-
-// Each photograph is named for its camera and its stamp, as in "oak-1m0s".
-func card(camera string, span Span, stamps ...time.Duration) Card {
-	return Card{camera, span, convert(stamps, func(stamp time.Duration) Frame {
-		return Frame{fmt.Sprintf("%s-%v", camera, stamp), at(stamp)}
-	})}
-}
-
-func open(t *testing.T) *Register {
-	r := New()
-	t.Cleanup(r.Close)
-	return r
-}
-
-func equal[T any](t *testing.T, got, want T) {
-	t.Helper()
-	if !reflect.DeepEqual(got, want) {
-		t.Fatalf("got  %+v\nwant %+v", got, want)
-	}
-}
-
-func is(t *testing.T, got, want error) {
-	t.Helper()
-	if !errors.Is(got, want) {
-		t.Fatalf("got error %v, want %v", got, want)
-	}
-}
-
-func must[T any](value T, err error) T {
-	if err != nil {
-		panic(err)
-	}
-	return value
-}
-
-func errorOf[T any](_ T, err error) error { return err }
 
 func TestUploadCountsOnlyNewPhotographs(t *testing.T) {
 	r := open(t)

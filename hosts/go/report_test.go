@@ -5,20 +5,6 @@ import (
 	"time"
 )
 
-var rules = Rules{Agreement{MinVotes: 2, MinPercent: 66}, 30 * time.Minute}
-
-// names is never nil, and nor is a list in an answer.
-func names(each ...string) []string { return append([]string{}, each...) }
-
-// uploadSeen uploads a card on which two volunteers see the same species throughout.
-func uploadSeen(r *Register, card Card, species string) {
-	must(r.Upload(card))
-	for _, frame := range card.Frames {
-		must(0, r.Vote(frame.ID, "ann", species))
-		must(0, r.Vote(frame.ID, "bob", species))
-	}
-}
-
 func TestVotesSettleAndUnsettleAPhotograph(t *testing.T) {
 	r := open(t)
 	must(r.Upload(card("oak", days(0, 7), 0)))

@@ -7,11 +7,6 @@ import (
 	"time"
 )
 
-func hasOverruled(t *testing.T, r *Register, agreement Agreement, want ...Overruled) {
-	t.Helper()
-	equal(t, must(r.Overruled(agreement)), append([]Overruled{}, want...))
-}
-
 func TestTheWrongAnimal(t *testing.T) {
 	r := survey(t, 2, "10:00", "10:20", "10:40")
 	bothVote(r, "fox", "10:00", "10:20", "10:40")
@@ -33,10 +28,6 @@ func TestTheWrongAnimal(t *testing.T) {
 	is(t, r.WithdrawRulings(names("10:20")), nil)
 	hasSeen(t, r, rules, "fox [10:00 10:20 10:40]")
 	hasOverruled(t, r, rules.Agreement)
-}
-
-func idsOn(card Card) []string {
-	return convert(card.Frames, func(frame Frame) string { return frame.ID })
 }
 
 func TestNinetyFrames(t *testing.T) {

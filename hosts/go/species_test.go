@@ -1,52 +1,6 @@
 package camtrap
 
-import (
-	"fmt"
-	"strings"
-	"testing"
-	"time"
-)
-
-var tenDays = Span{may(1, 0, 0), may(11, 0, 0)}
-
-// survey has one card, with these stamps on one day of May. Each photograph is named for its stamp.
-func survey(t *testing.T, day int, stamps ...string) *Register {
-	r := open(t)
-	must(r.Upload(Card{"oak", tenDays, convert(stamps, func(stamp string) Frame {
-		clock := must(time.Parse("15:04", stamp))
-		return Frame{stamp, may(day, clock.Hour(), clock.Minute())}
-	})}))
-	return r
-}
-
-func bothVote(r *Register, species string, photos ...string) {
-	for _, photo := range photos {
-		must(0, r.Vote(photo, "A", species))
-		must(0, r.Vote(photo, "B", species))
-	}
-}
-
-// hasSeen takes each visit as its species, its photographs and their experts, as in "fox [10:00 10:20/X]".
-func hasSeen(t *testing.T, r *Register, rules Rules, want ...string) {
-	t.Helper()
-	equal(t, convert(must(r.Visits(rules)), func(visit Visit) string {
-		return fmt.Sprint(visit.Species, " ", convert(visit.Shots, func(shot Shot) string {
-			return strings.TrimSuffix(shot.Photo+"/"+shot.Expert, "/")
-		}))
-	}), names(want...))
-}
-
-// There's one camera, so its own figures and the overall ones are the same.
-func tallyOf(t *testing.T, r *Register, period Span) Tally {
-	t.Helper()
-	rates := must(r.Rates(rules, period))
-	equal(t, rates.Cameras, []CameraTally{{"oak", rates.Overall}})
-	return rates.Overall
-}
-
-func queue(r *Register, agreement Agreement) []string {
-	return convert(must(r.NeedsOpinion(agreement)), func(each Unsettled) string { return each.Photo })
-}
+import "testing"
 
 func TestAFoxBehindADeer(t *testing.T) {
 	r := survey(t, 2, "10:00", "10:20", "10:40")

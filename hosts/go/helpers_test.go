@@ -1,0 +1,224 @@
+package camtrap
+
+// The helpers that more than one file of tests uses.
+
+import (
+	"errors"
+	"fmt"
+	"reflect"
+	"strings"
+	"sync"
+	"testing"
+	"time"
+)
+
+func equal[T any](t *testing.T, got, want T) {
+	t.Helper()
+	if !reflect.DeepEqual(got, want) {
+		t.Fatalf("got  %+v\nwant %+v", got, want)
+	}
+}
+
+func is(t *testing.T, got, want error) {
+	t.Helper()
+	if !errors.Is(got, want) {
+		t.Fatalf("got error %v, want %v", got, want)
+	}
+}
+
+func must[T any](value T, err error) T {
+	if err != nil {
+		panic(err)
+	}
+	return value
+}
+
+func errorOf[T any](_ T, err error) error { return err }
+
+// names is never nil, and nor is a list in an answer.
+func names(each ...string) []string { return append([]string{}, each...) }
+
+const day = 24 * time.Hour
+
+func at(offset time.Duration) time.Time {
+	return time.Date(2026, 5, 1, 0, 0, 0, 0, time.UTC).Add(offset)
+}
+
+func may(day, hour, minute int) time.Time {
+	return time.Date(2026, time.May, day, hour, minute, 0, 0, time.UTC)
+}
+
+func date(year int, month time.Month, day int) time.Time {
+	return time.Date(year, month, day, 0, 0, 0, 0, time.UTC)
+}
+
+func days(start, end time.Duration) Span { return Span{at(start * day), at(end * day)} }
+
+var tenDays = Span{may(1, 0, 0), may(11, 0, 0)}
+
+var rightOnMay1 = ClockCheck{tenDays.Start, tenDays.Start, false}
+
+var rules = Rules{Agreement{MinVotes: 2, MinPercent: 66}, 30 * time.Minute}
+
+func open(t *testing.T) *Register {
+	r := New()
+	t.Cleanup(r.Close)
+	return r
+}
+
+// Each photograph is named for its camera and its stamp, as in "oak-1m0s".
+func card(camera string, span Span, stamps ...time.Duration) Card {
+	return Card{camera, span, convert(stamps, func(stamp time.Duration) Frame {
+		return Frame{fmt.Sprintf("%s-%v", camera, stamp), at(stamp)}
+	})}
+}
+
+func idsOn(card Card) []string {
+	return convert(card.Frames, func(frame Frame) string { return frame.ID })
+}
+
+// survey has one card, with these stamps on one day of May. Each photograph is named for its stamp.
+func survey(t *testing.T, day int, stamps ...string) *Register {
+	r := open(t)
+	must(r.Upload(Card{"oak", tenDays, convert(stamps, func(stamp string) Frame {
+		clock := must(time.Parse("15:04", stamp))
+		return Frame{stamp, may(day, clock.Hour(), clock.Minute())}
+	})}))
+	return r
+}
+
+// uploadDeer uploads a card of deer from the oak. Each photograph is named for its stamp.
+func uploadDeer(r *Register, span Span, stamps ...time.Time) {
+	uploadSeen(r, Card{"oak", span, convert(stamps, func(stamp time.Time) Frame {
+		return Frame{stamp.Format("Jan 2 15:04"), stamp}
+	})}, "deer")
+}
+
+// uploadSeen uploads a card on which two volunteers see the same species throughout.
+func uploadSeen(r *Register, card Card, species string) {
+	must(r.Upload(card))
+	for _, frame := range card.Frames {
+		must(0, r.Vote(frame.ID, "ann", species))
+		must(0, r.Vote(frame.ID, "bob", species))
+	}
+}
+
+func bothVote(r *Register, species string, photos ...string) {
+	for _, photo := range photos {
+		must(0, r.Vote(photo, "A", species))
+		must(0, r.Vote(photo, "B", species))
+	}
+}
+
+// hasSeen takes each visit as its species, its photographs and their experts, as in "fox [10:00 10:20/X]".
+func hasSeen(t *testing.T, r *Register, rules Rules, want ...string) {
+	t.Helper()
+	equal(t, convert(must(r.Visits(rules)), func(visit Visit) string {
+		return fmt.Sprint(visit.Species, " ", convert(visit.Shots, func(shot Shot) string {
+			return strings.TrimSuffix(shot.Photo+"/"+shot.Expert, "/")
+		}))
+	}), names(want...))
+}
+
+func hasOverruled(t *testing.T, r *Register, agreement Agreement, want ...Overruled) {
+	t.Helper()
+	equal(t, must(r.Overruled(agreement)), append([]Overruled{}, want...))
+}
+
+func queue(r *Register, agreement Agreement) []string {
+	return convert(must(r.NeedsOpinion(agreement)), func(each Unsettled) string { return each.Photo })
+}
+
+// There's one camera, so its own figures and the overall ones are the same.
+func tallyOf(t *testing.T, r *Register, period Span) Tally {
+	t.Helper()
+	rates := must(r.Rates(rules, period))
+	equal(t, rates.Cameras, []CameraTally{{"oak", rates.Overall}})
+	return rates.Overall
+}
+
+type counts struct{ visits, inDoubt, uncounted int }
+
+// There's one camera, so its own figures and the overall ones are the same.
+func hasCounts(t *testing.T, r *Register, period Span, want counts) {
+	t.Helper()
+	rates := must(r.Rates(rules, period))
+	equal(t, rates.Cameras, []CameraTally{{"oak", rates.Overall}})
+
+	got := counts{inDoubt: rates.Overall.VisitsInDoubt, uncounted: rates.Overall.UncountedVisits}
+	for _, rate := range rates.Overall.Species {
+		got.visits += rate.Visits
+	}
+	equal(t, got, want)
+}
+
+func timeOf(call func()) time.Duration {
+	start := time.Now()
+	call()
+	return time.Since(start)
+}
+
+// returnsWithin doesn't wait beyond the limit, so the call may still be under way if the test fails.
+func returnsWithin(t *testing.T, limit time.Duration, name string, call func()) {
+	t.Helper()
+	took := make(chan time.Duration, 1)
+	go func() { took <- timeOf(call) }()
+	select {
+	case elapsed := <-took:
+		t.Log(name, elapsed.Round(time.Millisecond))
+	case <-time.After(limit):
+		t.Fatalf("%s took over %v", name, limit)
+	}
+}
+
+func allAtOnce(count int, call func(int)) {
+	var group sync.WaitGroup
+	for i := range count {
+		group.Add(1)
+		go func() {
+			defer group.Done()
+			call(i)
+		}()
+	}
+	group.Wait()
+}
+
+func oneAfterAnother(count int, call func(int)) {
+	for i := range count {
+		call(i)
+	}
+}
+
+// keepAsking starts a report at each interval, whether or not the last has returned. Its result stops
+// that, waits for them all, and returns how long the slowest took.
+func keepAsking(interval time.Duration, report func()) (stop func() time.Duration) {
+	var group sync.WaitGroup
+	var mu sync.Mutex
+	var slowest time.Duration
+	ticker, stopped := time.NewTicker(interval), make(chan bool)
+	go func() {
+		for {
+			group.Add(1)
+			go func() {
+				defer group.Done()
+				took := timeOf(report)
+				mu.Lock()
+				defer mu.Unlock()
+				slowest = max(slowest, took)
+			}()
+			select {
+			case <-ticker.C:
+			case <-stopped:
+				return
+			}
+		}
+	}()
+
+	time.Sleep(interval / 2)
+	return func() time.Duration {
+		stopped <- true
+		ticker.Stop()
+		group.Wait()
+		return slowest
+	}
+}
