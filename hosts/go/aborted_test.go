@@ -109,7 +109,7 @@ func TestCallersThatWaitedForAnAbortedChangeFindItClosed(t *testing.T) {
 			group.Add(1)
 			go func() {
 				defer group.Done()
-				errs[i] = r.Vote(oak+"-0s", "cy", fox)
+				errs[i] = r.Vote(settled, "cy", fox)
 			}()
 		}
 		group.Wait()

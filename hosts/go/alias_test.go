@@ -3,7 +3,7 @@ package camtrap
 import "testing"
 
 func TestTwoSpellings(t *testing.T) {
-	r := survey(t, 2, "10:00")
+	r := open(t, oakCard(tenDays, may(2, 10, 0)))
 	is(t, r.Vote("10:00", "A", "Fox"), nil)
 	is(t, r.Vote("10:00", "B", "fox"), nil)
 	hasSeen(t, r, rules)
@@ -19,7 +19,7 @@ func TestTwoSpellings(t *testing.T) {
 }
 
 func TestStoatOrWeasel(t *testing.T) {
-	r := survey(t, 2, "10:00", "10:20", "10:40")
+	r := open(t, oakCard(tenDays, may(2, 10, 0), may(2, 10, 20), may(2, 10, 40)))
 	bothVote(r, "stoat", "10:00")
 	bothVote(r, "weasel", "10:40")
 	is(t, r.Vote("10:20", "A", "stoat"), nil)
@@ -44,7 +44,7 @@ func TestStoatOrWeasel(t *testing.T) {
 func TestTheListComesFirst(t *testing.T) {
 	r := open(t)
 	is(t, r.SetAliases([]Alias{{"Fox", "fox"}}), nil)
-	must(r.Upload(Card{"oak", tenDays, []Frame{{"10:00", may(2, 10, 0)}}}))
+	upload(r, oakCard(tenDays, may(2, 10, 0)))
 	is(t, r.VoteSeveral("10:00", "A", names("Fox", "badger")), nil)
 	is(t, r.VoteSeveral("10:00", "B", names("fox", "badger")), nil)
 	hasSeen(t, r, rules, "badger [10:00]", "fox [10:00]")
@@ -55,7 +55,7 @@ func TestTheListComesFirst(t *testing.T) {
 }
 
 func TestAliasesApplyToARuling(t *testing.T) {
-	r := survey(t, 2, "10:00")
+	r := open(t, oakCard(tenDays, may(2, 10, 0)))
 	bothVote(r, "roe", "10:00")
 	is(t, r.Rule(names("10:00"), "X", names("fallow")), nil)
 	hasOverruled(t, r, rules.Agreement,
@@ -72,7 +72,7 @@ func TestAliasesApplyToARuling(t *testing.T) {
 }
 
 func TestBadListsLeaveTheLastOne(t *testing.T) {
-	r := survey(t, 2, "10:00")
+	r := open(t, oakCard(tenDays, may(2, 10, 0)))
 	bothVote(r, "roe", "10:00")
 	is(t, r.SetAliases([]Alias{{"roe", "deer"}, {"roe", "deer"}, {"deer", "deer"}}), nil)
 	hasSeen(t, r, rules, "deer [10:00]")

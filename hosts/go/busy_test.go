@@ -15,14 +15,10 @@ func TestABusyPage(t *testing.T) {
 	r := open(t)
 	var untagged []string
 	for camera := range 100 {
-		stamps := make([]time.Duration, 10_000)
-		for i := range stamps {
-			stamps[i] = time.Duration(i) * 50 * time.Minute
-		}
-		year := card(fmt.Sprint("camera ", camera), days(0, 365), stamps...)
-		must(r.Upload(year))
-		bothVote(r, "deer", idsOn(year)[:9000]...)
-		untagged = append(untagged, idsOn(year)[9000:]...)
+		name := fmt.Sprint("camera ", camera)
+		ids := upload(r, Card{name, days(0, 365), series(name+"-", 10_000, may(1, 0, 0), 50*time.Minute)})
+		bothVote(r, "deer", ids[:9000]...)
+		untagged = append(untagged, ids[9000:]...)
 	}
 
 	// The times are in proportion to one report's, which is taken as 0.8 seconds. That's the quickest

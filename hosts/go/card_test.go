@@ -4,7 +4,7 @@ import "testing"
 
 func TestAnotherCamerasCardIsNotTakenForMoreOfThisOne(t *testing.T) {
 	r := open(t)
-	uploadSeen(r, Card{"oak", tenDays, []Frame{{"p", may(2, 10, 0)}}}, "deer")
+	bothVote(r, "deer", upload(r, Card{"oak", tenDays, []Frame{{"p", may(2, 10, 0)}}})...)
 
 	ashs := []Frame{{"q", may(3, 10, 0)}}
 	err := errorOf(r.Upload(Card{"oak", tenDays, ashs}))
@@ -13,7 +13,7 @@ func TestAnotherCamerasCardIsNotTakenForMoreOfThisOne(t *testing.T) {
 		"and this one shares no photograph with it")
 	equal(t, tallyOf(t, r, AllTime()), Tally{10 * 86400, 10, []SpeciesRate{{"deer", 1, 0.1}}, 0, 0, 0})
 
-	uploadSeen(r, Card{"ash", tenDays, ashs}, "deer")
+	bothVote(r, "deer", upload(r, Card{"ash", tenDays, ashs})...)
 	equal(t, must(r.Rates(rules, AllTime())).Overall, Tally{20 * 86400, 20, []SpeciesRate{{"deer", 2, 0.1}}, 0, 0, 0})
 }
 

@@ -6,18 +6,14 @@ import (
 )
 
 func TestAMistypedYearInAClockCheckIsRefused(t *testing.T) {
-	stamps := make([]time.Time, 40)
-	for i := range stamps {
-		stamps[i] = may(1, 3+6*i, 0)
-	}
-
+	card := Card{"oak", tenDays, series("p", 40, may(1, 3, 0), 6*time.Hour)}
 	right, mistyped := date(2026, time.May, 11), date(2027, time.May, 11)
 	for second, actual := range map[ClockCheck]string{
 		{Actual: right, Shown: mistyped}: "2026-05-11T00:00:00.000Z",
 		{Actual: mistyped, Shown: right}: "2027-05-11T00:00:00.000Z",
 	} {
 		r := open(t)
-		uploadDeer(r, tenDays, stamps...)
+		bothVote(r, "deer", upload(r, card)...)
 		is(t, r.SetClockChecks("oak", []ClockCheck{rightOnMay1}), nil)
 
 		err := r.SetClockChecks("oak", []ClockCheck{second, rightOnMay1})

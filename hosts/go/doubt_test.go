@@ -32,7 +32,7 @@ func hasVisits(t *testing.T, r *Register, want ...visit) {
 // putBack has a clock that was put back by an hour at noon on 11 May.
 func putBack(t *testing.T) *Register {
 	r := open(t)
-	uploadDeer(r, allOfMay, may(11, 10, 59), may(11, 11, 15), may(11, 11, 20), may(11, 12, 0))
+	bothVote(r, "deer", upload(r, oakCard(allOfMay, may(11, 10, 59), may(11, 11, 15), may(11, 11, 20), may(11, 12, 0)))...)
 	noon := may(11, 12, 0)
 	is(t, r.SetClockChecks("oak", []ClockCheck{{noon, noon, false}, {noon, may(11, 11, 0), true}}), nil)
 	return r
@@ -41,87 +41,87 @@ func putBack(t *testing.T) *Register {
 func TestStampsThatWereShownTwiceAreInDoubt(t *testing.T) {
 	r := putBack(t)
 	hasVisits(t, r, visit{
-		"May 11 10:59": sure(may(11, 10, 59)),
-		"May 11 11:15": inDoubt(may(11, 11, 15)),
-		"May 11 11:20": inDoubt(may(11, 11, 20)),
-	}, visit{"May 11 12:00": sure(may(11, 13, 0))})
+		"10:59": sure(may(11, 10, 59)),
+		"11:15": inDoubt(may(11, 11, 15)),
+		"11:20": inDoubt(may(11, 11, 20)),
+	}, visit{"12:00": sure(may(11, 13, 0))})
 	hasCounts(t, r, AllTime(), counts{visits: 2, inDoubt: 1})
 
-	is(t, r.WithdrawVote("May 11 11:15", "bob"), nil)
+	is(t, r.WithdrawVote("11:15", "B"), nil)
 	equal(t, must(r.NeedsOpinion(rules.Agreement)), []Unsettled{{
-		Photo: "May 11 11:15", Camera: "oak", Time: may(11, 11, 15), InDoubt: true,
-		Voters: names("ann"), Present: names(), Open: names("deer"),
+		Photo: "11:15", Camera: "oak", Time: may(11, 11, 15), InDoubt: true,
+		Voters: names("A"), Present: names(), Open: names("deer"),
 	}})
 }
 
 func TestUploadingACardAsTwoClearsItsMarks(t *testing.T) {
 	r := putBack(t)
 	is(t, r.WithdrawCard("oak", allOfMay), nil)
-	uploadDeer(r, Span{allOfMay.Start, may(11, 12, 0)}, may(11, 10, 59), may(11, 11, 15))
-	uploadDeer(r, Span{may(11, 12, 0), allOfMay.End}, may(11, 11, 20), may(11, 12, 0))
+	bothVote(r, "deer", upload(r, oakCard(Span{allOfMay.Start, may(11, 12, 0)}, may(11, 10, 59), may(11, 11, 15)))...)
+	bothVote(r, "deer", upload(r, oakCard(Span{may(11, 12, 0), allOfMay.End}, may(11, 11, 20), may(11, 12, 0)))...)
 	hasVisits(t, r,
-		visit{"May 11 10:59": sure(may(11, 10, 59)), "May 11 11:15": sure(may(11, 11, 15))},
-		visit{"May 11 11:20": sure(may(11, 12, 20))},
-		visit{"May 11 12:00": sure(may(11, 13, 0))})
+		visit{"10:59": sure(may(11, 10, 59)), "11:15": sure(may(11, 11, 15))},
+		visit{"11:20": sure(may(11, 12, 20))},
+		visit{"12:00": sure(may(11, 13, 0))})
 	hasCounts(t, r, AllTime(), counts{visits: 3})
 }
 
 func TestAClockThatIsPutForwardIsInDoubtUntilItsReadingIsGiven(t *testing.T) {
 	r := open(t)
-	uploadDeer(r, allOfMay, may(11, 12, 20), may(11, 12, 40))
+	bothVote(r, "deer", upload(r, oakCard(allOfMay, may(11, 12, 20), may(11, 12, 40)))...)
 	set := ClockCheck{may(11, 12, 0), may(11, 13, 0), true}
 	is(t, r.SetClockChecks("oak", []ClockCheck{set}), nil)
 	hasVisits(t, r,
-		visit{"May 11 12:40": inDoubt(may(11, 11, 40))},
-		visit{"May 11 12:20": inDoubt(may(11, 12, 20))})
+		visit{"12:40": inDoubt(may(11, 11, 40))},
+		visit{"12:20": inDoubt(may(11, 12, 20))})
 	hasCounts(t, r, AllTime(), counts{visits: 2, inDoubt: 2})
 
 	is(t, r.SetClockChecks("oak", []ClockCheck{set, {may(11, 12, 0), may(11, 12, 45), false}}), nil)
-	hasVisits(t, r, visit{"May 11 12:20": sure(may(11, 11, 35)), "May 11 12:40": sure(may(11, 11, 55))})
+	hasVisits(t, r, visit{"12:20": sure(may(11, 11, 35)), "12:40": sure(may(11, 11, 55))})
 	hasCounts(t, r, AllTime(), counts{visits: 1})
 }
 
 func TestAnOutageClearsAMarkIfItLeavesOneSetting(t *testing.T) {
 	r := open(t)
-	uploadDeer(r, allOfMay, may(5, 6, 0))
+	bothVote(r, "deer", upload(r, oakCard(allOfMay, may(5, 6, 0)))...)
 	is(t, r.SetClockChecks("oak", []ClockCheck{{may(11, 0, 0), may(3, 0, 0), true}}), nil)
-	hasVisits(t, r, visit{"May 5 06:00": inDoubt(may(5, 6, 0))})
+	hasVisits(t, r, visit{"06:00": inDoubt(may(5, 6, 0))})
 
 	is(t, r.SetOutages("oak", []Span{{may(3, 0, 0), may(11, 0, 0)}}), nil)
-	hasVisits(t, r, visit{"May 5 06:00": sure(may(13, 6, 0))})
+	hasVisits(t, r, visit{"06:00": sure(may(13, 6, 0))})
 
 	is(t, r.SetOutages("oak", []Span{{may(3, 0, 0), may(20, 0, 0)}}), nil)
-	hasVisits(t, r, visit{"May 5 06:00": inDoubt(may(5, 6, 0))})
+	hasVisits(t, r, visit{"06:00": inDoubt(may(5, 6, 0))})
 	hasCounts(t, r, AllTime(), counts{uncounted: 1})
 }
 
 func TestAResetIsInDoubtUntilItIsBackdated(t *testing.T) {
 	january := func(day int) time.Time { return time.Date(2020, time.January, day, 0, 0, 0, 0, time.UTC) }
 	r := open(t)
-	uploadDeer(r, allOfMay, january(6))
+	bothVote(r, "deer", upload(r, oakCard(allOfMay, january(6)))...)
 	is(t, r.SetClockChecks("oak", []ClockCheck{{may(31, 0, 0), january(11), true}}), nil)
-	hasVisits(t, r, visit{"Jan 6 00:00": inDoubt(january(6))})
+	hasVisits(t, r, visit{"00:00": inDoubt(january(6))})
 	hasCounts(t, r, AllTime(), counts{uncounted: 1})
 
 	is(t, r.SetClockChecks("oak", []ClockCheck{
 		{may(21, 0, 0), january(1), true},
 		{may(31, 0, 0), january(11), false},
 	}), nil)
-	hasVisits(t, r, visit{"Jan 6 00:00": sure(may(26, 0, 0))})
+	hasVisits(t, r, visit{"00:00": sure(may(26, 0, 0))})
 	hasCounts(t, r, AllTime(), counts{visits: 1})
 }
 
 func TestATimePastItsOwnCardIsInDoubtUntilTheDatesAreCorrected(t *testing.T) {
 	r := open(t)
 	next := Span{allOfMay.End, allOfMay.End.Add(30 * day)}
-	uploadDeer(r, allOfMay, may(30, 23, 50), may(31, 0, 0))
-	uploadDeer(r, next)
-	hasVisits(t, r, visit{"May 30 23:50": sure(may(30, 23, 50)), "May 31 00:00": inDoubt(may(31, 0, 0))})
+	bothVote(r, "deer", upload(r, oakCard(allOfMay, may(30, 23, 50), may(31, 0, 0)))...)
+	upload(r, oakCard(next))
+	hasVisits(t, r, visit{"23:50": sure(may(30, 23, 50)), "00:00": inDoubt(may(31, 0, 0))})
 	hasCounts(t, r, allOfMay, counts{visits: 1, inDoubt: 1})
 	hasCounts(t, r, next, counts{})
 
 	is(t, r.WithdrawCard("oak", allOfMay), nil)
 	is(t, r.WithdrawCard("oak", next), nil)
-	uploadDeer(r, Span{allOfMay.Start, may(31, 9, 0)}, may(30, 23, 50), may(31, 0, 0))
-	hasVisits(t, r, visit{"May 30 23:50": sure(may(30, 23, 50)), "May 31 00:00": sure(may(31, 0, 0))})
+	bothVote(r, "deer", upload(r, oakCard(Span{allOfMay.Start, may(31, 9, 0)}, may(30, 23, 50), may(31, 0, 0)))...)
+	hasVisits(t, r, visit{"23:50": sure(may(30, 23, 50)), "00:00": sure(may(31, 0, 0))})
 }

@@ -60,49 +60,39 @@ var rightOnMay1 = ClockCheck{tenDays.Start, tenDays.Start, false}
 
 var rules = Rules{Agreement{MinVotes: 2, MinPercent: 66}, 30 * time.Minute}
 
-func open(t *testing.T) *Register {
-	r := New()
-	t.Cleanup(r.Close)
-	return r
-}
-
-// Each photograph is named for its camera and its stamp, as in "oak-1m0s".
-func card(camera string, span Span, stamps ...time.Duration) Card {
-	return Card{camera, span, convert(stamps, func(stamp time.Duration) Frame {
-		return Frame{fmt.Sprintf("%s-%v", camera, stamp), at(stamp)}
+// oakCard names each photograph for the time of day that it's stamped with, as in "10:20".
+func oakCard(span Span, stamps ...time.Time) Card {
+	return Card{"oak", span, convert(stamps, func(stamp time.Time) Frame {
+		return Frame{stamp.Format("15:04"), stamp}
 	})}
 }
 
-func idsOn(card Card) []string {
-	return convert(card.Frames, func(frame Frame) string { return frame.ID })
+// series returns photographs at a steady interval. Their IDs are the prefix and a number, from 0.
+func series(prefix string, count int, first time.Time, interval time.Duration) []Frame {
+	frames := make([]Frame, count)
+	for i := range frames {
+		frames[i] = Frame{fmt.Sprint(prefix, i), first.Add(time.Duration(i) * interval)}
+	}
+	return frames
 }
 
-// survey has one card, with these stamps on one day of May. Each photograph is named for its stamp.
-func survey(t *testing.T, day int, stamps ...string) *Register {
-	r := open(t)
-	must(r.Upload(Card{"oak", tenDays, convert(stamps, func(stamp string) Frame {
-		clock := must(time.Parse("15:04", stamp))
-		return Frame{stamp, may(day, clock.Hour(), clock.Minute())}
-	})}))
+// open returns a register that holds these cards, and closes it when the test ends.
+func open(t *testing.T, cards ...Card) *Register {
+	r := New()
+	t.Cleanup(r.Close)
+	for _, card := range cards {
+		upload(r, card)
+	}
 	return r
 }
 
-// uploadDeer uploads a card of deer from the oak. Each photograph is named for its stamp.
-func uploadDeer(r *Register, span Span, stamps ...time.Time) {
-	uploadSeen(r, Card{"oak", span, convert(stamps, func(stamp time.Time) Frame {
-		return Frame{stamp.Format("Jan 2 15:04"), stamp}
-	})}, "deer")
-}
-
-// uploadSeen uploads a card on which two volunteers see the same species throughout.
-func uploadSeen(r *Register, card Card, species string) {
+// upload returns the IDs of the card's photographs.
+func upload(r *Register, card Card) []string {
 	must(r.Upload(card))
-	for _, frame := range card.Frames {
-		must(0, r.Vote(frame.ID, "ann", species))
-		must(0, r.Vote(frame.ID, "bob", species))
-	}
+	return convert(card.Frames, func(frame Frame) string { return frame.ID })
 }
 
+// bothVote has volunteers A and B name the species in each photograph.
 func bothVote(r *Register, species string, photos ...string) {
 	for _, photo := range photos {
 		must(0, r.Vote(photo, "A", species))

@@ -9,11 +9,7 @@ import (
 
 func TestUploadersVolunteersAndReadersAtOnce(t *testing.T) {
 	r := open(t)
-	stamps := make([]time.Duration, 90)
-	for i := range stamps {
-		stamps[i] = time.Duration(i) * time.Minute
-	}
-	same := card("oak", days(0, 2), stamps...)
+	same := Card{"oak", days(0, 2), series("p", 90, may(1, 0, 0), time.Minute)}
 
 	added := make([]int, 8)
 	var group sync.WaitGroup
@@ -45,8 +41,8 @@ func TestUploadersVolunteersAndReadersAtOnce(t *testing.T) {
 }
 
 func TestExpertsVolunteersAndReadersAtOnce(t *testing.T) {
-	photos := names("10:00", "10:20", "10:40")
-	r := survey(t, 2, photos...)
+	r := open(t)
+	photos := upload(r, oakCard(tenDays, may(2, 10, 0), may(2, 10, 20), may(2, 10, 40)))
 	bothVote(r, "fox", photos...)
 
 	var group sync.WaitGroup
@@ -75,7 +71,7 @@ func TestExpertsVolunteersAndReadersAtOnce(t *testing.T) {
 }
 
 func TestAliasesVolunteersAndReadersAtOnce(t *testing.T) {
-	r := survey(t, 2, "10:00", "10:20", "10:40")
+	r := open(t, oakCard(tenDays, may(2, 10, 0), may(2, 10, 20), may(2, 10, 40)))
 	bothVote(r, "stoat", "10:00", "10:20")
 	is(t, r.Rule(names("10:40"), "X", names("weasel")), nil)
 
@@ -123,9 +119,9 @@ func TestAMillionPhotographs(t *testing.T) {
 			var outages []Span
 			for month := range time.Duration(20) {
 				span := days(month*30, month*30+30)
-				card := busyCard(name, span)
-				uploadSeen(r, card, "deer")
-				ids = append(ids, idsOn(card)...)
+				photos := upload(r, busyCard(name, span))
+				bothVote(r, "deer", photos...)
+				ids = append(ids, photos...)
 				outages = append(outages, days(month*30+25, month*30+30))
 				checks = append(checks,
 					ClockCheck{span.Start, span.Start, true},
@@ -157,7 +153,7 @@ func TestAMillionSpeciesInOnePhotograph(t *testing.T) {
 		t.Skip("it's too slow under the race detector")
 	}
 
-	r, species := survey(t, 2, "10:00"), make([]string, 1_000_000)
+	r, species := open(t, oakCard(tenDays, may(2, 10, 0))), make([]string, 1_000_000)
 	for i := range species {
 		species[i] = fmt.Sprint(i)
 	}

@@ -14,7 +14,7 @@ func TestTheRatesNameCamerasWithALogAndNoCard(t *testing.T) {
 		}
 	}
 
-	uploadDeer(r, tenDays, may(2, 10, 0))
+	bothVote(r, "deer", upload(r, oakCard(tenDays, may(2, 10, 0)))...)
 	outages, checks := []Span{{may(3, 0, 0), may(8, 0, 0)}}, []ClockCheck{rightOnMay1}
 	is(t, r.SetClockChecks("ash", checks), nil)
 	is(t, r.SetOutages("Oak", outages), nil)
@@ -29,7 +29,7 @@ func TestTheRatesNameCamerasWithALogAndNoCard(t *testing.T) {
 	areNamed("ash")
 	equal(t, tallyOf(t, r, AllTime()), Tally{5 * 86400, 5, []SpeciesRate{{"deer", 1, 0.2}}, 0, 0, 0})
 
-	must(r.Upload(card("ash", tenDays)))
+	upload(r, Card{"ash", tenDays, nil})
 	areNamed()
 	is(t, r.WithdrawCard("ash", tenDays), nil)
 	is(t, r.WithdrawCard("oak", tenDays), nil)

@@ -14,15 +14,13 @@ func workingSeconds(r *Register) int64 {
 }
 
 func TestTheLastFractionOfAnOutageIsNotWorkingTime(t *testing.T) {
-	r := open(t)
-	must(r.Upload(card("oak", millis(0, 100_000))))
+	r := open(t, oakCard(millis(0, 100_000)))
 	is(t, r.SetOutages("oak", []Span{millis(10_000, 20_900)}), nil)
 	equal(t, workingSeconds(r), 89)
 }
 
 func TestABriefOutageDoesNotCostTheOthers(t *testing.T) {
-	r := open(t)
-	must(r.Upload(card("oak", millis(0, 100_000))))
+	r := open(t, oakCard(millis(0, 100_000)))
 	is(t, r.SetOutages("oak", []Span{millis(0, 50_000), millis(60_100, 60_900)}), nil)
 	equal(t, workingSeconds(r), 49)
 }
@@ -31,8 +29,7 @@ func TestABriefOutageDoesNotCostTheOthers(t *testing.T) {
 func TestASecondOnlyCountsIfAnOutageLeavesAllOfIt(t *testing.T) {
 	const length, step = 4 * time.Second, time.Second / 4
 	for _, base := range []time.Time{AllTime().Start, time.Unix(-2, 0), at(0), AllTime().End.Add(-length)} {
-		r := open(t)
-		must(r.Upload(card("oak", Span{base, base.Add(length)})))
+		r := open(t, oakCard(Span{base, base.Add(length)}))
 		for start := time.Duration(0); start < length; start += step {
 			for end := time.Duration(0); end < length+time.Second; end += step {
 				err := r.SetOutages("oak", []Span{{base.Add(start), base.Add(end)}})

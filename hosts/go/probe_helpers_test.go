@@ -16,6 +16,9 @@ func long(name string) string { return name + strings.Repeat(".", 1<<16) }
 var oak, ford, elm = long("oak"), long("ford"), long("elm")
 var deer, otter, fox = long("deer"), long("otter"), long("fox")
 
+// These IDs say what each photograph is in a filled register.
+var settled, ruled, waiting, unknown = long("settled"), long("ruled"), long("waiting"), long("unknown")
+
 func dailyChecks(count time.Duration) (checks []ClockCheck) {
 	for i := range count {
 		checks = append(checks, ClockCheck{at(i * day), at(i * day), true})
@@ -25,10 +28,11 @@ func dailyChecks(count time.Duration) (checks []ClockCheck) {
 
 // fill gives a register something for every list in every report.
 func fill(r *Register) *Register {
-	uploadSeen(r, card(oak, days(0, 7), 0, time.Minute, day), deer)
-	must(r.Upload(card(ford, days(0, 7), 0)))
-	must(0, r.Vote(ford+"-0s", long("ann"), otter))
-	must(0, r.Rule(names(oak+"-1m0s"), long("xi"), names(otter, fox)))
+	frames := []Frame{{settled, may(1, 0, 0)}, {ruled, may(1, 0, 1)}, {long("later"), may(2, 0, 0)}}
+	bothVote(r, deer, upload(r, Card{oak, days(0, 7), frames})...)
+	upload(r, Card{ford, days(0, 7), []Frame{{waiting, may(1, 0, 0)}}})
+	must(0, r.Vote(waiting, long("A"), otter))
+	must(0, r.Rule(names(ruled), long("xi"), names(otter, fox)))
 	must(0, r.SetAliases([]Alias{{otter, long("mustelid")}}))
 	must(0, r.SetOutages(oak, []Span{days(2, 3)}))
 	must(0, r.SetClockChecks(oak, []ClockCheck{{at(day), at(day), true}}))
@@ -66,29 +70,33 @@ var refusedReads = []call{
 	{"bad overruled", func(r *Register) error { return errorOf(r.Overruled(Agreement{})) }, ErrInvalid},
 }
 
+func uploading(card Card) func(*Register) error {
+	return func(r *Register) error { return errorOf(r.Upload(card)) }
+}
+
 var changes = []call{
-	{"upload", func(r *Register) error { return errorOf(r.Upload(card(elm, days(0, 7), 0, day))) }, nil},
+	{"upload", uploading(Card{elm, days(0, 7), series(unknown, 2, may(1, 0, 0), day)}), nil},
 	{"withdraw card", func(r *Register) error { return r.WithdrawCard(oak, days(0, 7)) }, nil},
 	{"outages", func(r *Register) error { return r.SetOutages(elm, []Span{days(0, 1)}) }, nil},
 	{"checks", func(r *Register) error { return r.SetClockChecks(oak, dailyChecks(4096)) }, nil},
-	{"vote", func(r *Register) error { return r.Vote(oak+"-0s", "ann", fox) }, nil},
-	{"several", func(r *Register) error { return r.VoteSeveral(oak+"-0s", "ann", names(fox, deer, fox)) }, nil},
-	{"blank", func(r *Register) error { return r.VoteBlank(ford+"-0s", long("bob")) }, nil},
-	{"withdraw vote", func(r *Register) error { return r.WithdrawVote(oak+"-0s", "ann") }, nil},
-	{"rule", func(r *Register) error { return r.Rule(names(oak+"-0s", oak+"-1m0s"), "yan", names(fox, deer)) }, nil},
-	{"rule blank", func(r *Register) error { return r.RuleBlank(names(ford+"-0s"), long("yan")) }, nil},
-	{"withdraw rulings", func(r *Register) error { return r.WithdrawRulings(names(oak+"-0s", oak+"-1m0s")) }, nil},
+	{"vote", func(r *Register) error { return r.Vote(settled, "A", fox) }, nil},
+	{"several", func(r *Register) error { return r.VoteSeveral(settled, "A", names(fox, deer, fox)) }, nil},
+	{"blank", func(r *Register) error { return r.VoteBlank(waiting, long("B")) }, nil},
+	{"withdraw vote", func(r *Register) error { return r.WithdrawVote(settled, "A") }, nil},
+	{"rule", func(r *Register) error { return r.Rule(names(settled, ruled), "yan", names(fox, deer)) }, nil},
+	{"rule blank", func(r *Register) error { return r.RuleBlank(names(waiting), long("yan")) }, nil},
+	{"withdraw rulings", func(r *Register) error { return r.WithdrawRulings(names(settled, ruled)) }, nil},
 	{"aliases", func(r *Register) error { return r.SetAliases([]Alias{{otter, fox}, {deer, fox}}) }, nil},
 }
 
 var refusedChanges = []call{
-	{"overlap", func(r *Register) error { return errorOf(r.Upload(card(oak, days(6, 9), 8*day))) }, ErrCardOverlaps},
-	{"another card", func(r *Register) error { return errorOf(r.Upload(card(oak, days(0, 7), 2*day))) }, ErrCardOverlaps},
-	{"conflict", func(r *Register) error { return errorOf(r.Upload(card(oak, days(7, 9), 0))) }, ErrPhotoConflict},
+	{"overlap", uploading(Card{oak, days(6, 9), []Frame{{unknown, may(9, 0, 0)}}}), ErrCardOverlaps},
+	{"another card", uploading(Card{oak, days(0, 7), []Frame{{unknown, may(3, 0, 0)}}}), ErrCardOverlaps},
+	{"conflict", uploading(Card{oak, days(7, 9), []Frame{{settled, may(1, 0, 0)}}}), ErrPhotoConflict},
 	{"unknown card", func(r *Register) error { return r.WithdrawCard(oak, days(0, 6)) }, ErrUnknownCard},
-	{"unknown photograph", func(r *Register) error { return r.Vote(elm+"-0s", "ann", fox) }, ErrUnknownPhoto},
+	{"unknown photograph", func(r *Register) error { return r.Vote(unknown, "A", fox) }, ErrUnknownPhoto},
 	{"unknown in a ruling", func(r *Register) error {
-		return r.Rule(names(oak+"-0s", elm+"-0s"), long("yan"), names(fox))
+		return r.Rule(names(settled, unknown), long("yan"), names(fox))
 	}, ErrUnknownPhoto},
 	{"empty ruling", func(r *Register) error { return r.Rule(nil, long("yan"), names(fox)) }, ErrInvalid},
 	{"clock conflict", func(r *Register) error {
@@ -99,7 +107,7 @@ var refusedChanges = []call{
 	}, ErrClockConflict},
 	{"alias conflict", func(r *Register) error { return r.SetAliases([]Alias{{otter, fox}, {otter, deer}}) }, ErrAliasConflict},
 	{"alias chain", func(r *Register) error { return r.SetAliases([]Alias{{otter, fox}, {fox, deer}}) }, ErrAliasConflict},
-	{"not UTF-8", func(r *Register) error { return r.Vote(oak+"-0s", "ann", "\xff") }, ErrInvalid},
+	{"not UTF-8", func(r *Register) error { return r.Vote(settled, "A", "\xff") }, ErrInvalid},
 }
 
 func each(t *testing.T, test func(*testing.T, call), lists ...[]call) {

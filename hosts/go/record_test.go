@@ -1,27 +1,24 @@
 package camtrap
 
-import (
-	"testing"
-	"time"
-)
+import "testing"
 
 func TestUploadCountsOnlyNewPhotographs(t *testing.T) {
 	r := open(t)
-	equal(t, must(r.Upload(card("oak", days(0, 7)))), 0)
-	equal(t, must(r.Upload(card("oak", days(0, 7), time.Minute, time.Hour))), 2)
-	equal(t, must(r.Upload(card("oak", days(0, 7), time.Minute, time.Hour))), 0)
+	equal(t, must(r.Upload(oakCard(days(0, 7)))), 0)
+	equal(t, must(r.Upload(oakCard(days(0, 7), may(1, 0, 1), may(1, 1, 0)))), 2)
+	equal(t, must(r.Upload(oakCard(days(0, 7), may(1, 0, 1), may(1, 1, 0)))), 0)
 
 	is(t, r.WithdrawCard("oak", days(0, 7)), nil)
 	is(t, r.WithdrawCard("oak", days(0, 7)), ErrUnknownCard)
-	equal(t, must(r.Upload(card("oak", days(0, 6), time.Minute, time.Hour))), 2)
+	equal(t, must(r.Upload(oakCard(days(0, 6), may(1, 0, 1), may(1, 1, 0)))), 2)
 }
 
 func TestRefusedUploadsSayWhyAndLeaveTheRegisterOpen(t *testing.T) {
 	r := open(t)
-	good := card("oak", days(0, 7), time.Minute)
-	must(r.Upload(good))
+	good := oakCard(days(0, 7), may(1, 0, 1))
+	upload(r, good)
 
-	err := errorOf(r.Upload(card("oak", days(6, 9))))
+	err := errorOf(r.Upload(oakCard(days(6, 9))))
 	is(t, err, ErrCardOverlaps)
 	equal(t, err.Error(), "camtrap: overlapping card: the camera held another card from "+
 		"2026-05-01T00:00:00.000Z to 2026-05-08T00:00:00.000Z")
@@ -29,13 +26,13 @@ func TestRefusedUploadsSayWhyAndLeaveTheRegisterOpen(t *testing.T) {
 	err = errorOf(r.Upload(Card{"ford", good.Span, good.Frames}))
 	is(t, err, ErrPhotoConflict)
 	equal(t, err.Error(), "camtrap: conflicting photograph: "+
-		"photograph oak-1m0s already has another card or another stamp")
+		"photograph 00:01 already has another card or another stamp")
 
 	for _, bad := range []Card{
 		{},
-		card("\xff", days(0, 7)),
-		card("elm", days(7, 0)),
-		card("elm", Span{End: at(0)}),
+		{"\xff", days(0, 7), nil},
+		{"elm", days(7, 0), nil},
+		{"elm", Span{End: at(0)}, nil},
 		{"elm", days(0, 7), []Frame{{ID: "no stamp"}}},
 		{"elm", days(0, 7), []Frame{{"", at(0)}}},
 		{"elm", days(0, 7), []Frame{{"\xc3", at(0)}}},
@@ -48,5 +45,5 @@ func TestRefusedUploadsSayWhyAndLeaveTheRegisterOpen(t *testing.T) {
 func TestAClosedRegisterRefusesCalls(t *testing.T) {
 	r := open(t)
 	r.Close()
-	is(t, errorOf(r.Upload(card("oak", days(0, 7)))), ErrClosed)
+	is(t, errorOf(r.Upload(oakCard(days(0, 7)))), ErrClosed)
 }

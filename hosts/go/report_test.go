@@ -6,25 +6,24 @@ import (
 )
 
 func TestVotesSettleAndUnsettleAPhotograph(t *testing.T) {
-	r := open(t)
-	must(r.Upload(card("oak", days(0, 7), 0)))
-	equal(t, must(r.NeedsOpinion(rules.Agreement)), []Unsettled{{"oak-0s", "oak", at(0), false, names(), false, names(), names()}})
+	r := open(t, oakCard(days(0, 7), may(1, 0, 0)))
+	equal(t, must(r.NeedsOpinion(rules.Agreement)), []Unsettled{{"00:00", "oak", at(0), false, names(), false, names(), names()}})
 
-	is(t, r.Vote("oak-0s", "zoë", "fox"), nil)
-	is(t, r.VoteBlank("oak-0s", "bob"), nil)
-	equal(t, must(r.NeedsOpinion(rules.Agreement)), []Unsettled{{"oak-0s", "oak", at(0), false, names("bob", "zoë"), true, names(), names("fox")}})
+	is(t, r.Vote("00:00", "zoë", "fox"), nil)
+	is(t, r.VoteBlank("00:00", "bob"), nil)
+	equal(t, must(r.NeedsOpinion(rules.Agreement)), []Unsettled{{"00:00", "oak", at(0), false, names("bob", "zoë"), true, names(), names("fox")}})
 
-	is(t, r.VoteBlank("oak-0s", "zoë"), nil)
+	is(t, r.VoteBlank("00:00", "zoë"), nil)
 	equal(t, must(r.NeedsOpinion(rules.Agreement)), []Unsettled{})
 	equal(t, must(r.Visits(rules)), []Visit{})
 
-	is(t, r.WithdrawVote("oak-0s", "bob"), nil)
-	equal(t, must(r.NeedsOpinion(rules.Agreement)), []Unsettled{{"oak-0s", "oak", at(0), false, names("zoë"), false, names(), names()}})
+	is(t, r.WithdrawVote("00:00", "bob"), nil)
+	equal(t, must(r.NeedsOpinion(rules.Agreement)), []Unsettled{{"00:00", "oak", at(0), false, names("zoë"), false, names(), names()}})
 }
 
 func TestClockChecksRegroupVisits(t *testing.T) {
 	r := open(t)
-	uploadSeen(r, card("oak", days(0, 7), day, day+31*time.Minute), "deer")
+	bothVote(r, "deer", upload(r, oakCard(days(0, 7), may(2, 0, 0), may(2, 0, 31)))...)
 	equal(t, len(must(r.Visits(rules))), 2)
 
 	// The clock ran a fifteenth fast until it was put right, so 31 of its minutes were about 29.
@@ -35,8 +34,8 @@ func TestClockChecksRegroupVisits(t *testing.T) {
 	}), nil)
 	is(t, r.SetOutages("oak", []Span{{at(22*time.Hour + 45*time.Minute), AllTime().End}}), nil)
 	equal(t, must(r.Visits(rules)), []Visit{{"oak", "deer", []Shot{
-		{"oak-24h0m0s", at(22*time.Hour + 30*time.Minute), true, false, ""},
-		{"oak-24h31m0s", at(22*time.Hour + 59*time.Minute + 3*time.Second), false, false, ""},
+		{"00:00", at(22*time.Hour + 30*time.Minute), true, false, ""},
+		{"00:31", at(22*time.Hour + 59*time.Minute + 3*time.Second), false, false, ""},
 	}}})
 
 	is(t, r.SetClockChecks("oak", nil), nil)
@@ -45,15 +44,16 @@ func TestClockChecksRegroupVisits(t *testing.T) {
 
 func TestAFractionOfASecondInTheGapIsNotLost(t *testing.T) {
 	r := open(t)
-	uploadSeen(r, card("oak", days(0, 7), 0, time.Second), "deer")
+	bothVote(r, "deer", upload(r, Card{"oak", days(0, 7), series("p", 2, may(1, 0, 0), time.Second)})...)
 	equal(t, len(must(r.Visits(Rules{rules.Agreement, time.Second}))), 2)
 	equal(t, len(must(r.Visits(Rules{rules.Agreement, time.Second + 1}))), 1)
 }
 
 func TestRatesLeaveOutOutages(t *testing.T) {
 	r := open(t)
-	uploadSeen(r, card("oak", days(0, 6), 0, time.Minute, day, 3*day), "deer")
-	uploadSeen(r, card("ford", days(0, 4), day), "otter")
+	frames := []Frame{{"p", may(1, 0, 0)}, {"q", may(1, 0, 1)}, {"r", may(2, 0, 0)}, {"s", may(4, 0, 0)}}
+	bothVote(r, "deer", upload(r, Card{"oak", days(0, 6), frames})...)
+	bothVote(r, "otter", upload(r, Card{"ford", days(0, 4), []Frame{{"t", may(2, 0, 0)}}})...)
 	is(t, r.SetOutages("oak", []Span{days(2, 4), days(3, 4)}), nil)
 
 	equal(t, must(r.Rates(rules, AllTime())), Rates{
@@ -71,17 +71,16 @@ func TestRatesLeaveOutOutages(t *testing.T) {
 }
 
 func TestBadCallsAreRefused(t *testing.T) {
-	r := open(t)
-	must(r.Upload(card("oak", days(0, 7), 0)))
-	is(t, r.Vote("elm-0s", "ann", "fox"), ErrUnknownPhoto)
+	r := open(t, oakCard(days(0, 7), may(1, 0, 0)))
+	is(t, r.Vote("unknown", "ann", "fox"), ErrUnknownPhoto)
 	is(t, r.SetClockChecks("oak", []ClockCheck{{at(0), at(day), false}, {at(day), at(0), false}}), ErrClockConflict)
 
 	for _, err := range []error{
-		r.Vote("oak-0s", "ann", ""),
-		r.Vote("oak-0s", "ann", "\xff"),
-		r.VoteSeveral("oak-0s", "ann", nil),
-		r.VoteSeveral("oak-0s", "ann", []string{"deer", "\xff"}),
-		r.VoteBlank("oak-0s", ""),
+		r.Vote("00:00", "ann", ""),
+		r.Vote("00:00", "ann", "\xff"),
+		r.VoteSeveral("00:00", "ann", nil),
+		r.VoteSeveral("00:00", "ann", []string{"deer", "\xff"}),
+		r.VoteBlank("00:00", ""),
 		r.WithdrawVote("\xff", "ann"),
 		r.SetOutages("oak", []Span{{Start: at(0)}}),
 		r.SetClockChecks("oak", []ClockCheck{{Actual: at(0)}}),

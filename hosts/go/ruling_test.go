@@ -1,14 +1,13 @@
 package camtrap
 
 import (
-	"fmt"
 	"strings"
 	"testing"
 	"time"
 )
 
 func TestTheWrongAnimal(t *testing.T) {
-	r := survey(t, 2, "10:00", "10:20", "10:40")
+	r := open(t, oakCard(tenDays, may(2, 10, 0), may(2, 10, 20), may(2, 10, 40)))
 	bothVote(r, "fox", "10:00", "10:20", "10:40")
 	is(t, r.Rule(names("10:20"), "X", names("marten")), nil)
 	hasSeen(t, r, rules, "fox [10:00]", "fox [10:40]", "marten [10:20/X]")
@@ -31,13 +30,8 @@ func TestTheWrongAnimal(t *testing.T) {
 }
 
 func TestNinetyFrames(t *testing.T) {
-	r, ninety := open(t), Card{Camera: "oak", Span: tenDays}
-	for i := range 90 {
-		stamp := may(2, 10, 0).Add(time.Duration(i) * 20 * time.Second)
-		ninety.Frames = append(ninety.Frames, Frame{fmt.Sprint(i), stamp})
-	}
-	must(r.Upload(ninety))
-	ids := idsOn(ninety)
+	r, ninety := open(t), Card{"oak", tenDays, series("", 90, may(2, 10, 0), 20*time.Second)}
+	ids := upload(r, ninety)
 	allNinety := "deer [" + strings.Join(ids, "/X ") + "/X]"
 
 	is(t, r.Rule(append(ids, "unknown"), "X", names("deer")), ErrUnknownPhoto)
@@ -58,19 +52,19 @@ func TestNinetyFrames(t *testing.T) {
 	hasSeen(t, r, rules)
 	hasOverruled(t, r, rules.Agreement)
 
-	must(r.Upload(ninety))
+	upload(r, ninety)
 	hasSeen(t, r, rules, allNinety)
 	hasOverruled(t, r, rules.Agreement, first)
 
 	is(t, r.WithdrawCard("oak", tenDays), nil)
 	is(t, r.WithdrawRulings(ids), nil)
-	must(r.Upload(ninety))
+	upload(r, ninety)
 	hasSeen(t, r, rules)
 	equal(t, tallyOf(t, r, AllTime()).Waiting, 89)
 }
 
 func TestRuledBlank(t *testing.T) {
-	r := survey(t, 2, "10:00")
+	r := open(t, oakCard(tenDays, may(2, 10, 0)))
 	bothVote(r, "deer", "10:00")
 	is(t, r.Vote("10:00", "C", "fox"), nil)
 	is(t, r.Vote("10:00", "D", "fox"), nil)
@@ -88,7 +82,7 @@ func TestRuledBlank(t *testing.T) {
 }
 
 func TestASlipWhileASpeciesIsOpen(t *testing.T) {
-	r := survey(t, 2, "10:00")
+	r := open(t, oakCard(tenDays, may(2, 10, 0)))
 	is(t, r.Vote("10:00", "A", "deer"), nil)
 	is(t, r.VoteSeveral("10:00", "B", names("deer", "fox")), nil)
 	is(t, r.RuleBlank(names("10:00"), "X"), nil)
@@ -106,7 +100,7 @@ func TestASlipWhileASpeciesIsOpen(t *testing.T) {
 }
 
 func TestARulingWithAnOutageAndAClock(t *testing.T) {
-	r := survey(t, 3, "12:00", "13:00")
+	r := open(t, oakCard(tenDays, may(3, 12, 0), may(3, 13, 0)))
 	is(t, r.SetOutages("oak", []Span{{may(3, 0, 0), may(4, 0, 0)}}), nil)
 	is(t, r.Rule(names("12:00"), "X", names("deer", "fox")), nil)
 	equal(t, tallyOf(t, r, AllTime()),
@@ -122,7 +116,7 @@ func TestARulingWithAnOutageAndAClock(t *testing.T) {
 }
 
 func TestARulingLeavesATimeInDoubt(t *testing.T) {
-	r, noon := survey(t, 2, "11:15"), may(2, 12, 0)
+	r, noon := open(t, oakCard(tenDays, may(2, 11, 15))), may(2, 12, 0)
 	is(t, r.SetClockChecks("oak", []ClockCheck{{noon, noon, false}, {noon, may(2, 11, 0), true}}), nil)
 	bothVote(r, "deer", "11:15")
 	is(t, r.Rule(names("11:15"), "X", names("deer", "fox")), nil)
@@ -134,14 +128,14 @@ func TestARulingLeavesATimeInDoubt(t *testing.T) {
 }
 
 func TestRulingsThatAreNotThereCanBeWithdrawn(t *testing.T) {
-	r := survey(t, 2, "10:00")
+	r := open(t, oakCard(tenDays, may(2, 10, 0)))
 	for _, photos := range [][]string{nil, {}, {""}, {"10:00", "unknown", "10:00"}} {
 		is(t, r.WithdrawRulings(photos), nil)
 	}
 }
 
 func TestBadRulingsLeaveTheLastOne(t *testing.T) {
-	r := survey(t, 2, "10:00")
+	r := open(t, oakCard(tenDays, may(2, 10, 0)))
 	is(t, r.Rule(names("10:00", "10:00"), "X", names("deer", "deer")), nil)
 	for _, err := range []error{
 		r.Rule(nil, "Y", names("fox")),

@@ -37,7 +37,8 @@ func TestASolarCameraThatResetsEachNight(t *testing.T) {
 
 	r, card := open(t), solarCard(factoryTime, 10*tenYears)
 	outages, checks := solarLog()
-	uploadSeen(r, card, "deer")
+	ids := upload(r, card)
+	bothVote(r, "deer", ids...)
 	is(t, r.SetOutages("oak", outages), nil)
 	is(t, r.SetClockChecks("oak", checks), nil)
 
@@ -50,7 +51,7 @@ func TestASolarCameraThatResetsEachNight(t *testing.T) {
 	equal(t, found, 1)
 	returnsWithin(t, limit, "needs opinion", func() { found = len(must(r.NeedsOpinion(Agreement{3, 66}))) })
 	equal(t, found, len(card.Frames))
-	is(t, r.RuleBlank(idsOn(card), "X"), nil)
+	is(t, r.RuleBlank(ids, "X"), nil)
 	returnsWithin(t, limit, "overruled", func() { found = len(must(r.Overruled(rules.Agreement))) })
 	equal(t, found, len(card.Frames))
 }
@@ -76,7 +77,8 @@ func TestSolarLogsDoNotMultiplyInAnyReport(t *testing.T) {
 		for order, outages := range logs {
 			t.Run(stamps+" "+order, func(t *testing.T) {
 				r, card := open(t), solarCard(factoryTime.Add(first), 2000)
-				uploadSeen(r, card, "deer")
+				ids := upload(r, card)
+				bothVote(r, "deer", ids...)
 				is(t, r.SetOutages("oak", outages), nil)
 				is(t, r.SetClockChecks("oak", checks), nil)
 
@@ -86,7 +88,7 @@ func TestSolarLogsDoNotMultiplyInAnyReport(t *testing.T) {
 				returnsWithin(t, limit, "rates, untagged", func() { must(r.Rates(untagged, AllTime())) })
 				returnsWithin(t, limit, "visits", func() { must(r.Visits(rules)) })
 				returnsWithin(t, limit, "needs opinion", func() { must(r.NeedsOpinion(untagged.Agreement)) })
-				is(t, r.RuleBlank(idsOn(card), "X"), nil)
+				is(t, r.RuleBlank(ids, "X"), nil)
 				returnsWithin(t, limit, "overruled", func() { must(r.Overruled(rules.Agreement)) })
 			})
 		}

@@ -3,7 +3,7 @@ package camtrap
 import "testing"
 
 func TestAFoxBehindADeer(t *testing.T) {
-	r := survey(t, 2, "10:00", "10:20", "10:40")
+	r := open(t, oakCard(tenDays, may(2, 10, 0), may(2, 10, 20), may(2, 10, 40)))
 	bothVote(r, "deer", "10:00", "10:40")
 	is(t, r.VoteSeveral("10:20", "A", names("deer", "fox")), nil)
 	is(t, r.VoteSeveral("10:20", "B", names("fox", "deer", "fox")), nil)
@@ -24,7 +24,7 @@ func TestAFoxBehindADeer(t *testing.T) {
 }
 
 func TestNoAgreement(t *testing.T) {
-	r := survey(t, 2, "10:00", "11:00", "12:00")
+	r := open(t, oakCard(tenDays, may(2, 10, 0), may(2, 11, 0), may(2, 12, 0)))
 	is(t, r.Vote("10:00", "A", "deer"), nil)
 	is(t, r.Vote("10:00", "B", "fox"), nil)
 	is(t, r.Vote("10:00", "C", "badger"), nil)
@@ -46,7 +46,7 @@ func TestNoAgreement(t *testing.T) {
 }
 
 func TestEachSpeciesIsJudgedAlone(t *testing.T) {
-	r := survey(t, 2, "10:00")
+	r := open(t, oakCard(tenDays, may(2, 10, 0)))
 	is(t, r.VoteSeveral("10:00", "A", names("deer", "fox")), nil)
 	is(t, r.VoteSeveral("10:00", "B", names("fox", "badger")), nil)
 	is(t, r.VoteSeveral("10:00", "C", names("badger", "deer")), nil)

@@ -18,26 +18,29 @@ func slowReport(r *Register) func() {
 	}
 }
 
+// cardOfOne has one photograph, whose ID is its camera's name.
+func cardOfOne(camera string) Card { return Card{camera, tenDays, []Frame{{camera, tenDays.Start}}} }
+
 // Each may be made once for each card that numberedCards gives, in any order.
 var numberedChanges = map[string]func(r *Register, n string) error{
-	"upload":           func(r *Register, n string) error { return errorOf(r.Upload(card("new "+n, tenDays, 0))) },
+	"upload":           func(r *Register, n string) error { return errorOf(r.Upload(cardOfOne("new " + n))) },
 	"withdraw card":    func(r *Register, n string) error { return r.WithdrawCard(n, tenDays) },
 	"outages":          func(r *Register, n string) error { return r.SetOutages(n, []Span{days(0, 1)}) },
 	"checks":           func(r *Register, n string) error { return r.SetClockChecks(n, []ClockCheck{rightOnMay1}) },
-	"vote":             func(r *Register, n string) error { return r.Vote(n+"-0s", "cy", "fox") },
-	"several":          func(r *Register, n string) error { return r.VoteSeveral(n+"-0s", "cy", names("fox", "deer")) },
-	"blank":            func(r *Register, n string) error { return r.VoteBlank(n+"-0s", "cy") },
-	"withdraw vote":    func(r *Register, n string) error { return r.WithdrawVote(n+"-0s", "ann") },
-	"rule":             func(r *Register, n string) error { return r.Rule(names(n+"-0s"), "X", names("fox")) },
-	"rule blank":       func(r *Register, n string) error { return r.RuleBlank(names(n+"-0s"), "X") },
-	"withdraw rulings": func(r *Register, n string) error { return r.WithdrawRulings(names(n + "-0s")) },
+	"vote":             func(r *Register, n string) error { return r.Vote(n, "cy", "fox") },
+	"several":          func(r *Register, n string) error { return r.VoteSeveral(n, "cy", names("fox", "deer")) },
+	"blank":            func(r *Register, n string) error { return r.VoteBlank(n, "cy") },
+	"withdraw vote":    func(r *Register, n string) error { return r.WithdrawVote(n, "A") },
+	"rule":             func(r *Register, n string) error { return r.Rule(names(n), "X", names("fox")) },
+	"rule blank":       func(r *Register, n string) error { return r.RuleBlank(names(n), "X") },
+	"withdraw rulings": func(r *Register, n string) error { return r.WithdrawRulings(names(n)) },
 	"aliases":          func(r *Register, n string) error { return r.SetAliases([]Alias{{"deer", n}}) },
 }
 
 func numberedCards(t *testing.T, count int) *Register {
 	r := open(t)
 	for i := range count {
-		uploadSeen(r, card(fmt.Sprint(i), tenDays, 0), "deer")
+		bothVote(r, "deer", upload(r, cardOfOne(fmt.Sprint(i)))...)
 	}
 	return r
 }
@@ -70,12 +73,12 @@ func TestNoKindOfChangeWaitsForAReportEach(t *testing.T) {
 
 func TestChangesDoNotHoldUpReportsForLong(t *testing.T) {
 	for name, change := range map[string]func(*Register){
-		"one vote": func(r *Register) { bothVote(r, "fox", "0-0s") },
+		"one vote": func(r *Register) { bothVote(r, "fox", "0") },
 		"votes without pause": func(r *Register) {
 			end := time.Now().Add(10 * reportTime)
 			allAtOnce(4, func(int) {
 				for time.Now().Before(end) {
-					bothVote(r, "fox", "0-0s")
+					bothVote(r, "fox", "0")
 				}
 			})
 		},
