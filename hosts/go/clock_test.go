@@ -7,7 +7,7 @@ import (
 
 func TestAMistypedYearInAClockCheckIsRefused(t *testing.T) {
 	card := Card{"oak", tenDays, series("p", 40, may(1, 3, 0), 6*time.Hour)}
-	right, mistyped := date(2026, time.May, 11), date(2027, time.May, 11)
+	right, mistyped := tenDays.End, tenDays.End.AddDate(1, 0, 0)
 	for second, actual := range map[ClockCheck]string{
 		{Actual: right, Shown: mistyped}: "2026-05-11T00:00:00.000Z",
 		{Actual: mistyped, Shown: right}: "2027-05-11T00:00:00.000Z",
@@ -38,9 +38,9 @@ func TestAClockMayGainOrLose25HoursInTenDays(t *testing.T) {
 	is(t, shows(rightOnMay1, may(9, 23, 0).Add(-time.Second)), ErrClockConflict)
 
 	// The limit is on how much the error changes, and not on the error.
-	reset := ClockCheck{tenDays.Start, date(2020, time.January, 1), false}
+	reset := ClockCheck{tenDays.Start, factoryTime, false}
 	is(t, r.SetClockChecks("oak", []ClockCheck{reset}), nil)
 	reset.WasSet = true
-	is(t, shows(reset, date(2020, time.January, 11)), nil)
-	is(t, shows(reset, date(2020, time.February, 11)), ErrClockConflict)
+	is(t, shows(reset, factoryTime.Add(10*day)), nil)
+	is(t, shows(reset, factoryTime.Add(41*day)), ErrClockConflict)
 }

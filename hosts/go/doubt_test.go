@@ -96,16 +96,16 @@ func TestAnOutageClearsAMarkIfItLeavesOneSetting(t *testing.T) {
 }
 
 func TestAResetIsInDoubtUntilItIsBackdated(t *testing.T) {
-	january := func(day int) time.Time { return time.Date(2020, time.January, day, 0, 0, 0, 0, time.UTC) }
+	stamp, found := factoryTime.Add(5*day), factoryTime.Add(10*day)
 	r := open(t)
-	bothVote(r, "deer", upload(r, oakCard(allOfMay, january(6)))...)
-	is(t, r.SetClockChecks("oak", []ClockCheck{{may(31, 0, 0), january(11), true}}), nil)
-	hasVisits(t, r, visit{"00:00": inDoubt(january(6))})
+	bothVote(r, "deer", upload(r, oakCard(allOfMay, stamp))...)
+	is(t, r.SetClockChecks("oak", []ClockCheck{{may(31, 0, 0), found, true}}), nil)
+	hasVisits(t, r, visit{"00:00": inDoubt(stamp)})
 	hasCounts(t, r, AllTime(), counts{uncounted: 1})
 
 	is(t, r.SetClockChecks("oak", []ClockCheck{
-		{may(21, 0, 0), january(1), true},
-		{may(31, 0, 0), january(11), false},
+		{may(21, 0, 0), factoryTime, true},
+		{may(31, 0, 0), found, false},
 	}), nil)
 	hasVisits(t, r, visit{"00:00": sure(may(26, 0, 0))})
 	hasCounts(t, r, AllTime(), counts{visits: 1})

@@ -40,19 +40,20 @@ func names(each ...string) []string { return append([]string{}, each...) }
 
 const day = 24 * time.Hour
 
-func at(offset time.Duration) time.Time {
-	return time.Date(2026, 5, 1, 0, 0, 0, 0, time.UTC).Add(offset)
-}
-
+// may is a time in May 2026, when the tests' surveys begin.
 func may(day, hour, minute int) time.Time {
 	return time.Date(2026, time.May, day, hour, minute, 0, 0, time.UTC)
 }
 
-func date(year int, month time.Month, day int) time.Time {
-	return time.Date(year, month, day, 0, 0, 0, 0, time.UTC)
-}
+var surveyStart = may(1, 0, 0)
 
-func days(start, end time.Duration) Span { return Span{at(start * day), at(end * day)} }
+// factoryTime is what a camera's clock shows when it has just reset.
+var factoryTime = time.Date(2020, time.January, 1, 0, 0, 0, 0, time.UTC)
+
+// days counts from surveyStart.
+func days(start, end time.Duration) Span {
+	return Span{surveyStart.Add(start * day), surveyStart.Add(end * day)}
+}
 
 var tenDays = Span{may(1, 0, 0), may(11, 0, 0)}
 

@@ -1,15 +1,12 @@
 package camtrap
 
-import (
-	"testing"
-	"time"
-)
+import "testing"
 
 func TestTheRatesNameCamerasWithALogAndNoCard(t *testing.T) {
 	r := open(t)
 	areNamed := func(want ...string) {
 		t.Helper()
-		for _, period := range []Span{AllTime(), {date(2026, time.June, 1), date(2026, time.July, 1)}} {
+		for _, period := range []Span{AllTime(), days(31, 61)} {
 			equal(t, must(r.Rates(rules, period)).CamerasWithNoCard, names(want...))
 		}
 	}

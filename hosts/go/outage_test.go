@@ -6,7 +6,7 @@ import (
 )
 
 func millis(start, end time.Duration) Span {
-	return Span{at(start * time.Millisecond), at(end * time.Millisecond)}
+	return Span{surveyStart.Add(start * time.Millisecond), surveyStart.Add(end * time.Millisecond)}
 }
 
 func workingSeconds(r *Register) int64 {
@@ -28,7 +28,7 @@ func TestABriefOutageDoesNotCostTheOthers(t *testing.T) {
 // This tries every pair of quarter seconds, on a card of four seconds at each of several dates.
 func TestASecondOnlyCountsIfAnOutageLeavesAllOfIt(t *testing.T) {
 	const length, step = 4 * time.Second, time.Second / 4
-	for _, base := range []time.Time{AllTime().Start, time.Unix(-2, 0), at(0), AllTime().End.Add(-length)} {
+	for _, base := range []time.Time{AllTime().Start, time.Unix(-2, 0), surveyStart, AllTime().End.Add(-length)} {
 		r := open(t, oakCard(Span{base, base.Add(length)}))
 		for start := time.Duration(0); start < length; start += step {
 			for end := time.Duration(0); end < length+time.Second; end += step {

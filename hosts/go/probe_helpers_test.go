@@ -21,7 +21,8 @@ var settled, ruled, waiting, unknown = long("settled"), long("ruled"), long("wai
 
 func dailyChecks(count time.Duration) (checks []ClockCheck) {
 	for i := range count {
-		checks = append(checks, ClockCheck{at(i * day), at(i * day), true})
+		midnight := surveyStart.Add(i * day)
+		checks = append(checks, ClockCheck{midnight, midnight, true})
 	}
 	return checks
 }
@@ -35,7 +36,7 @@ func fill(r *Register) *Register {
 	must(0, r.Rule(names(ruled), long("xi"), names(otter, fox)))
 	must(0, r.SetAliases([]Alias{{otter, long("mustelid")}}))
 	must(0, r.SetOutages(oak, []Span{days(2, 3)}))
-	must(0, r.SetClockChecks(oak, []ClockCheck{{at(day), at(day), true}}))
+	must(0, r.SetClockChecks(oak, []ClockCheck{{may(2, 0, 0), may(2, 0, 0), true}}))
 	must(0, r.SetOutages(long("Oak"), []Span{days(2, 3)}))
 	return r
 }
@@ -100,10 +101,10 @@ var refusedChanges = []call{
 	}, ErrUnknownPhoto},
 	{"empty ruling", func(r *Register) error { return r.Rule(nil, long("yan"), names(fox)) }, ErrInvalid},
 	{"clock conflict", func(r *Register) error {
-		return r.SetClockChecks(oak, []ClockCheck{{at(0), at(day), false}, {at(day), at(0), false}})
+		return r.SetClockChecks(oak, []ClockCheck{{may(1, 0, 0), may(2, 0, 0), false}, {may(2, 0, 0), may(1, 0, 0), false}})
 	}, ErrClockConflict},
 	{"clock drift", func(r *Register) error {
-		return r.SetClockChecks(oak, []ClockCheck{{at(0), at(0), false}, {at(day), at(2 * day), false}})
+		return r.SetClockChecks(oak, []ClockCheck{{may(1, 0, 0), may(1, 0, 0), false}, {may(2, 0, 0), may(3, 0, 0), false}})
 	}, ErrClockConflict},
 	{"alias conflict", func(r *Register) error { return r.SetAliases([]Alias{{otter, fox}, {otter, deer}}) }, ErrAliasConflict},
 	{"alias chain", func(r *Register) error { return r.SetAliases([]Alias{{otter, fox}, {fox, deer}}) }, ErrAliasConflict},

@@ -69,7 +69,7 @@ func TestAnUploadLetsGoOfItsCard(t *testing.T) {
 		collected := make(chan bool, 1)
 		id := new([64]byte)
 		runtime.SetFinalizer(id, func(*[64]byte) { collected <- true })
-		open(t).Upload(Card{camera, days(0, 7), []Frame{{unsafe.String(&id[0], len(id)), at(0)}}})
+		open(t).Upload(Card{camera, days(0, 7), []Frame{{unsafe.String(&id[0], len(id)), may(1, 0, 0)}}})
 
 		runtime.GC()
 		select {

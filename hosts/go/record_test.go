@@ -32,10 +32,10 @@ func TestRefusedUploadsSayWhyAndLeaveTheRegisterOpen(t *testing.T) {
 		{},
 		{"\xff", days(0, 7), nil},
 		{"elm", days(7, 0), nil},
-		{"elm", Span{End: at(0)}, nil},
+		{"elm", Span{End: may(1, 0, 0)}, nil},
 		{"elm", days(0, 7), []Frame{{ID: "no stamp"}}},
-		{"elm", days(0, 7), []Frame{{"", at(0)}}},
-		{"elm", days(0, 7), []Frame{{"\xc3", at(0)}}},
+		{"elm", days(0, 7), []Frame{{"", may(1, 0, 0)}}},
+		{"elm", days(0, 7), []Frame{{"\xc3", may(1, 0, 0)}}},
 	} {
 		is(t, errorOf(r.Upload(bad)), ErrInvalid)
 	}

@@ -7,18 +7,18 @@ import (
 
 func TestVotesSettleAndUnsettleAPhotograph(t *testing.T) {
 	r := open(t, oakCard(days(0, 7), may(1, 0, 0)))
-	equal(t, must(r.NeedsOpinion(rules.Agreement)), []Unsettled{{"00:00", "oak", at(0), false, names(), false, names(), names()}})
+	equal(t, must(r.NeedsOpinion(rules.Agreement)), []Unsettled{{"00:00", "oak", may(1, 0, 0), false, names(), false, names(), names()}})
 
 	is(t, r.Vote("00:00", "zoë", "fox"), nil)
 	is(t, r.VoteBlank("00:00", "bob"), nil)
-	equal(t, must(r.NeedsOpinion(rules.Agreement)), []Unsettled{{"00:00", "oak", at(0), false, names("bob", "zoë"), true, names(), names("fox")}})
+	equal(t, must(r.NeedsOpinion(rules.Agreement)), []Unsettled{{"00:00", "oak", may(1, 0, 0), false, names("bob", "zoë"), true, names(), names("fox")}})
 
 	is(t, r.VoteBlank("00:00", "zoë"), nil)
 	equal(t, must(r.NeedsOpinion(rules.Agreement)), []Unsettled{})
 	equal(t, must(r.Visits(rules)), []Visit{})
 
 	is(t, r.WithdrawVote("00:00", "bob"), nil)
-	equal(t, must(r.NeedsOpinion(rules.Agreement)), []Unsettled{{"00:00", "oak", at(0), false, names("zoë"), false, names(), names()}})
+	equal(t, must(r.NeedsOpinion(rules.Agreement)), []Unsettled{{"00:00", "oak", may(1, 0, 0), false, names("zoë"), false, names(), names()}})
 }
 
 func TestClockChecksRegroupVisits(t *testing.T) {
@@ -28,14 +28,14 @@ func TestClockChecksRegroupVisits(t *testing.T) {
 
 	// The clock ran a fifteenth fast until it was put right, so 31 of its minutes were about 29.
 	is(t, r.SetClockChecks("oak", []ClockCheck{
-		{Actual: at(0), Shown: at(0)},
-		{Actual: at(15 * day), Shown: at(16 * day)},
-		{Actual: at(15 * day), Shown: at(15 * day), WasSet: true},
+		{Actual: may(1, 0, 0), Shown: may(1, 0, 0)},
+		{Actual: may(16, 0, 0), Shown: may(17, 0, 0)},
+		{Actual: may(16, 0, 0), Shown: may(16, 0, 0), WasSet: true},
 	}), nil)
-	is(t, r.SetOutages("oak", []Span{{at(22*time.Hour + 45*time.Minute), AllTime().End}}), nil)
+	is(t, r.SetOutages("oak", []Span{{may(1, 22, 45), AllTime().End}}), nil)
 	equal(t, must(r.Visits(rules)), []Visit{{"oak", "deer", []Shot{
-		{"00:00", at(22*time.Hour + 30*time.Minute), true, false, ""},
-		{"00:31", at(22*time.Hour + 59*time.Minute + 3*time.Second), false, false, ""},
+		{"00:00", may(1, 22, 30), true, false, ""},
+		{"00:31", may(1, 22, 59).Add(3 * time.Second), false, false, ""},
 	}}})
 
 	is(t, r.SetClockChecks("oak", nil), nil)
@@ -73,7 +73,7 @@ func TestRatesLeaveOutOutages(t *testing.T) {
 func TestBadCallsAreRefused(t *testing.T) {
 	r := open(t, oakCard(days(0, 7), may(1, 0, 0)))
 	is(t, r.Vote("unknown", "ann", "fox"), ErrUnknownPhoto)
-	is(t, r.SetClockChecks("oak", []ClockCheck{{at(0), at(day), false}, {at(day), at(0), false}}), ErrClockConflict)
+	is(t, r.SetClockChecks("oak", []ClockCheck{{may(1, 0, 0), may(2, 0, 0), false}, {may(2, 0, 0), may(1, 0, 0), false}}), ErrClockConflict)
 
 	for _, err := range []error{
 		r.Vote("00:00", "ann", ""),
@@ -82,8 +82,8 @@ func TestBadCallsAreRefused(t *testing.T) {
 		r.VoteSeveral("00:00", "ann", []string{"deer", "\xff"}),
 		r.VoteBlank("00:00", ""),
 		r.WithdrawVote("\xff", "ann"),
-		r.SetOutages("oak", []Span{{Start: at(0)}}),
-		r.SetClockChecks("oak", []ClockCheck{{Actual: at(0)}}),
+		r.SetOutages("oak", []Span{{Start: may(1, 0, 0)}}),
+		r.SetClockChecks("oak", []ClockCheck{{Actual: may(1, 0, 0)}}),
 		errorOf(r.NeedsOpinion(Agreement{2, 50})),
 		errorOf(r.Overruled(Agreement{2, 50})),
 		errorOf(r.Visits(Rules{Agreement: rules.Agreement})),

@@ -9,13 +9,11 @@ import (
 
 const tenYears = 3650
 
-var factoryTime = date(2020, time.January, 1)
-
 // solarLog has an outage on each day until 06:00, when the clock starts again at factoryTime.
 func solarLog() (outages []Span, checks []ClockCheck) {
 	for i := range time.Duration(tenYears) {
-		dawn := at(i*day + 6*time.Hour)
-		outages = append(outages, Span{at(i * day), dawn})
+		dawn := surveyStart.Add(i*day + 6*time.Hour)
+		outages = append(outages, Span{surveyStart.Add(i * day), dawn})
 		checks = append(checks, ClockCheck{dawn, factoryTime, true})
 	}
 	return outages, checks

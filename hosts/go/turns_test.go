@@ -116,7 +116,7 @@ func TestAReportSeesEachChangeThatHasReturned(t *testing.T) {
 	allAtOnce(8, func(caller int) {
 		camera := fmt.Sprint(caller)
 		for out := int64(1); out <= 200; out++ {
-			must(0, r.SetOutages(camera, []Span{{at(0), at(time.Duration(out) * time.Second)}}))
+			must(0, r.SetOutages(camera, []Span{{surveyStart, surveyStart.Add(time.Duration(out) * time.Second)}}))
 			if got := must(r.Rates(rules, AllTime())).Cameras[caller].WorkingSeconds; got != 10*86400-out {
 				t.Errorf("after an outage of %d seconds, camera %s had worked for %d", out, camera, got)
 			}
