@@ -11,10 +11,12 @@ func TestAnotherCamerasCardIsNotTakenForMoreOfThisOne(t *testing.T) {
 	is(t, err, ErrCardOverlaps)
 	equal(t, err.Error(), "camtrap: overlapping card: the camera already has a card with those dates, "+
 		"and this one shares no photograph with it")
-	equal(t, tallyOf(t, r, AllTime()), Tally{10 * 86400, 10, []SpeciesRate{{"deer", 1, 0.1}}, 0, 0, 0})
+	equal(t, tallyOf(t, r, AllTime()),
+		Tally{WorkingSeconds: 10 * 86400, WorkingDays: 10, Species: []SpeciesRate{{"deer", 1, 0.1}}})
 
 	bothVote(r, "deer", upload(r, Card{"ash", tenDays, ashs})...)
-	equal(t, must(r.Rates(rules, AllTime())).Overall, Tally{20 * 86400, 20, []SpeciesRate{{"deer", 2, 0.1}}, 0, 0, 0})
+	equal(t, must(r.Rates(rules, AllTime())).Overall,
+		Tally{WorkingSeconds: 20 * 86400, WorkingDays: 20, Species: []SpeciesRate{{"deer", 2, 0.1}}})
 }
 
 func TestACardGoesInByPartsThatShareAPhotograph(t *testing.T) {

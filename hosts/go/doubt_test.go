@@ -45,7 +45,8 @@ func TestStampsThatWereShownTwiceAreInDoubt(t *testing.T) {
 		"11:15": inDoubt(may(11, 11, 15)),
 		"11:20": inDoubt(may(11, 11, 20)),
 	}, visit{"12:00": sure(may(11, 13, 0))})
-	hasCounts(t, r, AllTime(), counts{visits: 2, inDoubt: 1})
+	equal(t, tallyOf(t, r, AllTime()),
+		Tally{WorkingSeconds: 30 * 86400, WorkingDays: 30, Species: []SpeciesRate{{"deer", 2, 2.0 / 30}}, VisitsInDoubt: 1})
 
 	is(t, r.WithdrawVote("11:15", "B"), nil)
 	equal(t, must(r.NeedsOpinion(rules.Agreement)), []Unsettled{{
@@ -63,7 +64,8 @@ func TestUploadingACardAsTwoClearsItsMarks(t *testing.T) {
 		visit{"10:59": sure(may(11, 10, 59)), "11:15": sure(may(11, 11, 15))},
 		visit{"11:20": sure(may(11, 12, 20))},
 		visit{"12:00": sure(may(11, 13, 0))})
-	hasCounts(t, r, AllTime(), counts{visits: 3})
+	equal(t, tallyOf(t, r, AllTime()),
+		Tally{WorkingSeconds: 30 * 86400, WorkingDays: 30, Species: []SpeciesRate{{"deer", 3, 3.0 / 30}}})
 }
 
 func TestAClockThatIsPutForwardIsInDoubtUntilItsReadingIsGiven(t *testing.T) {
@@ -74,11 +76,13 @@ func TestAClockThatIsPutForwardIsInDoubtUntilItsReadingIsGiven(t *testing.T) {
 	hasVisits(t, r,
 		visit{"12:40": inDoubt(may(11, 11, 40))},
 		visit{"12:20": inDoubt(may(11, 12, 20))})
-	hasCounts(t, r, AllTime(), counts{visits: 2, inDoubt: 2})
+	equal(t, tallyOf(t, r, AllTime()),
+		Tally{WorkingSeconds: 30 * 86400, WorkingDays: 30, Species: []SpeciesRate{{"deer", 2, 2.0 / 30}}, VisitsInDoubt: 2})
 
 	is(t, r.SetClockChecks("oak", []ClockCheck{set, {may(11, 12, 0), may(11, 12, 45), false}}), nil)
 	hasVisits(t, r, visit{"12:20": sure(may(11, 11, 35)), "12:40": sure(may(11, 11, 55))})
-	hasCounts(t, r, AllTime(), counts{visits: 1})
+	equal(t, tallyOf(t, r, AllTime()),
+		Tally{WorkingSeconds: 30 * 86400, WorkingDays: 30, Species: []SpeciesRate{{"deer", 1, 1.0 / 30}}})
 }
 
 func TestAnOutageClearsAMarkIfItLeavesOneSetting(t *testing.T) {
@@ -92,7 +96,8 @@ func TestAnOutageClearsAMarkIfItLeavesOneSetting(t *testing.T) {
 
 	is(t, r.SetOutages("oak", []Span{{may(3, 0, 0), may(20, 0, 0)}}), nil)
 	hasVisits(t, r, visit{"06:00": inDoubt(may(5, 6, 0))})
-	hasCounts(t, r, AllTime(), counts{uncounted: 1})
+	equal(t, tallyOf(t, r, AllTime()),
+		Tally{WorkingSeconds: 13 * 86400, WorkingDays: 13, Species: []SpeciesRate{}, UncountedVisits: 1})
 }
 
 func TestAResetIsInDoubtUntilItIsBackdated(t *testing.T) {
@@ -101,14 +106,16 @@ func TestAResetIsInDoubtUntilItIsBackdated(t *testing.T) {
 	bothVote(r, "deer", upload(r, oakCard(allOfMay, stamp))...)
 	is(t, r.SetClockChecks("oak", []ClockCheck{{may(31, 0, 0), found, true}}), nil)
 	hasVisits(t, r, visit{"00:00": inDoubt(stamp)})
-	hasCounts(t, r, AllTime(), counts{uncounted: 1})
+	equal(t, tallyOf(t, r, AllTime()),
+		Tally{WorkingSeconds: 30 * 86400, WorkingDays: 30, Species: []SpeciesRate{}, UncountedVisits: 1})
 
 	is(t, r.SetClockChecks("oak", []ClockCheck{
 		{may(21, 0, 0), factoryTime, true},
 		{may(31, 0, 0), found, false},
 	}), nil)
 	hasVisits(t, r, visit{"00:00": sure(may(26, 0, 0))})
-	hasCounts(t, r, AllTime(), counts{visits: 1})
+	equal(t, tallyOf(t, r, AllTime()),
+		Tally{WorkingSeconds: 30 * 86400, WorkingDays: 30, Species: []SpeciesRate{{"deer", 1, 1.0 / 30}}})
 }
 
 func TestATimePastItsOwnCardIsInDoubtUntilTheDatesAreCorrected(t *testing.T) {
@@ -117,8 +124,10 @@ func TestATimePastItsOwnCardIsInDoubtUntilTheDatesAreCorrected(t *testing.T) {
 	bothVote(r, "deer", upload(r, oakCard(allOfMay, may(30, 23, 50), may(31, 0, 0)))...)
 	upload(r, oakCard(next))
 	hasVisits(t, r, visit{"23:50": sure(may(30, 23, 50)), "00:00": inDoubt(may(31, 0, 0))})
-	hasCounts(t, r, allOfMay, counts{visits: 1, inDoubt: 1})
-	hasCounts(t, r, next, counts{})
+	equal(t, tallyOf(t, r, allOfMay),
+		Tally{WorkingSeconds: 30 * 86400, WorkingDays: 30, Species: []SpeciesRate{{"deer", 1, 1.0 / 30}}, VisitsInDoubt: 1})
+	equal(t, tallyOf(t, r, next),
+		Tally{WorkingSeconds: 30 * 86400, WorkingDays: 30, Species: []SpeciesRate{}})
 
 	is(t, r.WithdrawCard("oak", allOfMay), nil)
 	is(t, r.WithdrawCard("oak", next), nil)

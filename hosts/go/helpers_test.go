@@ -120,27 +120,12 @@ func queue(r *Register, agreement Agreement) []string {
 	return convert(must(r.NeedsOpinion(agreement)), func(each Unsettled) string { return each.Photo })
 }
 
-// There's one camera, so its own figures and the overall ones are the same.
+// tallyOf checks that oak is the only camera, and that its figures are the overall ones.
 func tallyOf(t *testing.T, r *Register, period Span) Tally {
 	t.Helper()
 	rates := must(r.Rates(rules, period))
 	equal(t, rates.Cameras, []CameraTally{{"oak", rates.Overall}})
 	return rates.Overall
-}
-
-type counts struct{ visits, inDoubt, uncounted int }
-
-// There's one camera, so its own figures and the overall ones are the same.
-func hasCounts(t *testing.T, r *Register, period Span, want counts) {
-	t.Helper()
-	rates := must(r.Rates(rules, period))
-	equal(t, rates.Cameras, []CameraTally{{"oak", rates.Overall}})
-
-	got := counts{inDoubt: rates.Overall.VisitsInDoubt, uncounted: rates.Overall.UncountedVisits}
-	for _, rate := range rates.Overall.Species {
-		got.visits += rate.Visits
-	}
-	equal(t, got, want)
 }
 
 func timeOf(call func()) time.Duration {

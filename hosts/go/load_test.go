@@ -133,7 +133,7 @@ func TestAMillionPhotographs(t *testing.T) {
 	})
 	timed("rates", func() {
 		equal(t, must(r.Rates(rules, AllTime())).Overall,
-			Tally{50_000 * 86400, 50_000, []SpeciesRate{{"deer", 100_000, 2}}, 0, 0, 0})
+			Tally{WorkingSeconds: 50_000 * 86400, WorkingDays: 50_000, Species: []SpeciesRate{{"deer", 100_000, 2}}})
 	})
 	timed("visits", func() { equal(t, len(must(r.Visits(rules))), 100_000) })
 	timed("needs opinion", func() { equal(t, len(must(r.NeedsOpinion(Agreement{3, 66}))), 1_000_000) })

@@ -18,13 +18,15 @@ func TestTheRatesNameCamerasWithALogAndNoCard(t *testing.T) {
 	areNamed("Oak", "ash")
 	is(t, r.SetClockChecks("Oak", checks), nil)
 	areNamed("Oak", "ash")
-	equal(t, tallyOf(t, r, AllTime()), Tally{10 * 86400, 10, []SpeciesRate{{"deer", 1, 0.1}}, 0, 0, 0})
+	equal(t, tallyOf(t, r, AllTime()),
+		Tally{WorkingSeconds: 10 * 86400, WorkingDays: 10, Species: []SpeciesRate{{"deer", 1, 0.1}}})
 
 	is(t, r.SetOutages("Oak", nil), nil)
 	is(t, r.SetClockChecks("Oak", nil), nil)
 	is(t, r.SetOutages("oak", outages), nil)
 	areNamed("ash")
-	equal(t, tallyOf(t, r, AllTime()), Tally{5 * 86400, 5, []SpeciesRate{{"deer", 1, 0.2}}, 0, 0, 0})
+	equal(t, tallyOf(t, r, AllTime()),
+		Tally{WorkingSeconds: 5 * 86400, WorkingDays: 5, Species: []SpeciesRate{{"deer", 1, 0.2}}})
 
 	upload(r, Card{"ash", tenDays, nil})
 	areNamed()

@@ -56,15 +56,16 @@ func TestRatesLeaveOutOutages(t *testing.T) {
 	bothVote(r, "otter", upload(r, Card{"ford", days(0, 4), []Frame{{"t", may(2, 0, 0)}}})...)
 	is(t, r.SetOutages("oak", []Span{days(2, 4), days(3, 4)}), nil)
 
+	atFord := Tally{WorkingSeconds: 4 * 86400, WorkingDays: 4, Species: []SpeciesRate{{"otter", 1, 0.25}}}
+	atOak := Tally{WorkingSeconds: 4 * 86400, WorkingDays: 4, Species: []SpeciesRate{{"deer", 2, 0.5}}, UncountedVisits: 1}
+	both := []SpeciesRate{{"deer", 2, 0.25}, {"otter", 1, 0.125}}
 	equal(t, must(r.Rates(rules, AllTime())), Rates{
-		Cameras: []CameraTally{
-			{"ford", Tally{4 * 86400, 4, []SpeciesRate{{"otter", 1, 0.25}}, 0, 0, 0}},
-			{"oak", Tally{4 * 86400, 4, []SpeciesRate{{"deer", 2, 0.5}}, 1, 0, 0}},
-		},
-		Overall:           Tally{8 * 86400, 8, []SpeciesRate{{"deer", 2, 0.25}, {"otter", 1, 0.125}}, 1, 0, 0},
+		Cameras:           []CameraTally{{"ford", atFord}, {"oak", atOak}},
+		Overall:           Tally{WorkingSeconds: 8 * 86400, WorkingDays: 8, Species: both, UncountedVisits: 1},
 		CamerasWithNoCard: names(),
 	})
-	equal(t, must(r.Rates(rules, days(4, 9))).Overall, Tally{2 * 86400, 2, []SpeciesRate{}, 1, 0, 0})
+	equal(t, must(r.Rates(rules, days(4, 9))).Overall,
+		Tally{WorkingSeconds: 2 * 86400, WorkingDays: 2, Species: []SpeciesRate{}, UncountedVisits: 1})
 
 	is(t, r.SetOutages("oak", nil), nil)
 	equal(t, must(r.Rates(rules, AllTime())).Overall.WorkingDays, 10)

@@ -122,7 +122,8 @@ func TestARulingLeavesATimeInDoubt(t *testing.T) {
 	is(t, r.Rule(names("11:15"), "X", names("deer", "fox")), nil)
 	shots := []Shot{{Photo: "11:15", Time: may(2, 11, 15), InWorkingTime: true, InDoubt: true, Expert: "X"}}
 	equal(t, must(r.Visits(rules)), []Visit{{"oak", "deer", shots}, {"oak", "fox", shots}})
-	hasCounts(t, r, AllTime(), counts{visits: 2, inDoubt: 2})
+	equal(t, tallyOf(t, r, AllTime()),
+		Tally{WorkingSeconds: 10 * 86400, WorkingDays: 10, Species: []SpeciesRate{{"deer", 1, 0.1}, {"fox", 1, 0.1}}, VisitsInDoubt: 2})
 	hasOverruled(t, r, rules.Agreement,
 		Overruled{"11:15", "oak", may(2, 11, 15), true, "X", names("deer", "fox"), names("deer")})
 }

@@ -44,7 +44,8 @@ func TestASolarCameraThatResetsEachNight(t *testing.T) {
 	var found int
 	const limit = 10 * time.Second
 	returnsWithin(t, limit, "rates", func() { rates = must(r.Rates(rules, AllTime())) })
-	equal(t, rates.Overall, Tally{2737.5 * 86400, 2737.5, []SpeciesRate{{"deer", 1, 1 / 2737.5}}, 0, 1, 0})
+	equal(t, rates.Overall,
+		Tally{WorkingSeconds: 2737.5 * 86400, WorkingDays: 2737.5, Species: []SpeciesRate{{"deer", 1, 1 / 2737.5}}, VisitsInDoubt: 1})
 	returnsWithin(t, limit, "visits", func() { found = len(must(r.Visits(rules))) })
 	equal(t, found, 1)
 	returnsWithin(t, limit, "needs opinion", func() { found = len(must(r.NeedsOpinion(Agreement{3, 66}))) })
