@@ -5,7 +5,6 @@ package camtrap
 import (
 	"errors"
 	"strings"
-	"sync"
 	"testing"
 )
 
@@ -104,15 +103,7 @@ func TestCallersThatWaitedForAnAbortedChangeFindItClosed(t *testing.T) {
 	r := fill(open(t))
 	errs := make([]error, 8)
 	ration(0, func() {
-		var group sync.WaitGroup
-		for i := range errs {
-			group.Add(1)
-			go func() {
-				defer group.Done()
-				errs[i] = r.Vote(settled, "cy", fox)
-			}()
-		}
-		group.Wait()
+		allAtOnce(len(errs), func(i int) { errs[i] = r.Vote(settled, "cy", fox) })
 	})
 
 	aborted := 0

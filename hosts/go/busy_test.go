@@ -36,7 +36,7 @@ func TestABusyPage(t *testing.T) {
 	stop := keepAsking(second/2, rates)
 	defer func() {
 		slowest := stop()
-		t.Log("the slowest report", slowest.Round(time.Millisecond))
+		t.Log("the slowest report", slowest)
 		equal(t, slowest < 5*second, true)
 	}()
 

@@ -131,7 +131,7 @@ func tallyOf(t *testing.T, r *Register, period Span) Tally {
 func timeOf(call func()) time.Duration {
 	start := time.Now()
 	call()
-	return time.Since(start)
+	return time.Since(start).Round(time.Millisecond)
 }
 
 // returnsWithin doesn't wait beyond the limit, so the call may still be under way if the test fails.
@@ -141,12 +141,13 @@ func returnsWithin(t *testing.T, limit time.Duration, name string, call func()) 
 	go func() { took <- timeOf(call) }()
 	select {
 	case elapsed := <-took:
-		t.Log(name, elapsed.Round(time.Millisecond))
+		t.Log(name, elapsed)
 	case <-time.After(limit):
 		t.Fatalf("%s took over %v", name, limit)
 	}
 }
 
+// allAtOnce makes each call in its own goroutine, and waits for them all.
 func allAtOnce(count int, call func(int)) {
 	var group sync.WaitGroup
 	for i := range count {

@@ -2,7 +2,6 @@ package camtrap
 
 import (
 	"fmt"
-	"sync"
 	"testing"
 	"time"
 )
@@ -12,24 +11,18 @@ func TestUploadersVolunteersAndReadersAtOnce(t *testing.T) {
 	same := Card{"oak", days(0, 2), series("p", 90, may(1, 0, 0), time.Minute)}
 
 	added := make([]int, 8)
-	var group sync.WaitGroup
-	for worker := range added {
-		group.Add(1)
-		go func() {
-			defer group.Done()
-			added[worker] = must(r.Upload(same))
-			for _, frame := range same.Frames {
-				must(0, r.Vote(frame.ID, fmt.Sprint("volunteer ", worker), "deer"))
+	allAtOnce(len(added), func(worker int) {
+		added[worker] = must(r.Upload(same))
+		for _, frame := range same.Frames {
+			must(0, r.Vote(frame.ID, fmt.Sprint("volunteer ", worker), "deer"))
 
-				// Everyone votes in order, so what's settled is always one unbroken run.
-				tally := must(r.Rates(rules, AllTime())).Overall
-				if tally.WorkingDays != 2 || len(must(r.Visits(rules))) > 1 {
-					t.Errorf("saw a half-made change: %+v", tally)
-				}
+			// Everyone votes in order, so what's settled is always one unbroken run.
+			tally := must(r.Rates(rules, AllTime())).Overall
+			if tally.WorkingDays != 2 || len(must(r.Visits(rules))) > 1 {
+				t.Errorf("saw a half-made change: %+v", tally)
 			}
-		}()
-	}
-	group.Wait()
+		}
+	})
 
 	total := 0
 	for _, count := range added {
@@ -45,26 +38,20 @@ func TestExpertsVolunteersAndReadersAtOnce(t *testing.T) {
 	photos := upload(r, oakCard(tenDays, may(2, 10, 0), may(2, 10, 20), may(2, 10, 40)))
 	bothVote(r, "fox", photos...)
 
-	var group sync.WaitGroup
-	for worker := range 8 {
-		group.Add(1)
-		go func() {
-			defer group.Done()
-			name := fmt.Sprint("worker ", worker)
-			for range 50 {
-				must(0, r.Rule(photos, name, names(name+"'s marten")))
-				must(0, r.Vote("10:20", name, "fox"))
+	allAtOnce(8, func(worker int) {
+		name := fmt.Sprint("worker ", worker)
+		for range 50 {
+			must(0, r.Rule(photos, name, names(name+"'s marten")))
+			must(0, r.Vote("10:20", name, "fox"))
 
-				// Each ruling and each withdrawal takes all three photographs at once.
-				visits, overruled := must(r.Visits(rules)), must(r.Overruled(rules.Agreement))
-				if len(visits) != 1 || len(visits[0].Shots) != 3 || len(overruled)%3 != 0 {
-					t.Errorf("saw a half-made change: %+v and %+v", visits, overruled)
-				}
-				must(0, r.WithdrawRulings(photos))
+			// Each ruling and each withdrawal takes all three photographs at once.
+			visits, overruled := must(r.Visits(rules)), must(r.Overruled(rules.Agreement))
+			if len(visits) != 1 || len(visits[0].Shots) != 3 || len(overruled)%3 != 0 {
+				t.Errorf("saw a half-made change: %+v and %+v", visits, overruled)
 			}
-		}()
-	}
-	group.Wait()
+			must(0, r.WithdrawRulings(photos))
+		}
+	})
 
 	hasSeen(t, r, rules, "fox [10:00 10:20 10:40]")
 	equal(t, queue(r, Agreement{MinVotes: 10, MinPercent: 100}), names("10:00", "10:40"))
@@ -75,24 +62,18 @@ func TestAliasesVolunteersAndReadersAtOnce(t *testing.T) {
 	bothVote(r, "stoat", "10:00", "10:20")
 	is(t, r.Rule(names("10:40"), "X", names("weasel")), nil)
 
-	var group sync.WaitGroup
-	for worker := range 8 {
-		group.Add(1)
-		go func() {
-			defer group.Done()
-			name := fmt.Sprint("worker ", worker)
-			for range 50 {
-				must(0, r.SetAliases([]Alias{{"stoat", name + "'s mustelid"}, {"weasel", name + "'s mustelid"}}))
-				must(0, r.Vote("10:20", name, "weasel"))
+	allAtOnce(8, func(worker int) {
+		name := fmt.Sprint("worker ", worker)
+		for range 50 {
+			must(0, r.SetAliases([]Alias{{"stoat", name + "'s mustelid"}, {"weasel", name + "'s mustelid"}}))
+			must(0, r.Vote("10:20", name, "weasel"))
 
-				// Whoever gave the list, it makes one species of the two.
-				if visits := must(r.Visits(rules)); len(visits) != 1 || len(visits[0].Shots) != 3 {
-					t.Errorf("saw a half-made change: %+v", visits)
-				}
+			// Whoever gave the list, it makes one species of the two.
+			if visits := must(r.Visits(rules)); len(visits) != 1 || len(visits[0].Shots) != 3 {
+				t.Errorf("saw a half-made change: %+v", visits)
 			}
-		}()
-	}
-	group.Wait()
+		}
+	})
 
 	is(t, r.SetAliases([]Alias{}), nil)
 	hasSeen(t, r, rules, "stoat [10:00]", "weasel [10:20 10:40/X]")
@@ -105,14 +86,8 @@ func TestAMillionPhotographs(t *testing.T) {
 	}
 
 	r := open(t)
-	timed := func(name string, step func()) {
-		start := time.Now()
-		step()
-		t.Log(name, time.Since(start).Round(time.Millisecond))
-	}
-
 	var ids []string
-	timed("fill", func() {
+	t.Log("fill", timeOf(func() {
 		for camera := range 100 {
 			name := fmt.Sprint("camera ", camera)
 			var checks []ClockCheck
@@ -130,21 +105,21 @@ func TestAMillionPhotographs(t *testing.T) {
 			must(0, r.SetOutages(name, outages))
 			must(0, r.SetClockChecks(name, checks))
 		}
-	})
-	timed("rates", func() {
+	}))
+	t.Log("rates", timeOf(func() {
 		equal(t, must(r.Rates(rules, AllTime())).Overall,
 			Tally{WorkingSeconds: 50_000 * 86400, WorkingDays: 50_000, Species: []SpeciesRate{{"deer", 100_000, 2}}})
-	})
-	timed("visits", func() { equal(t, len(must(r.Visits(rules))), 100_000) })
-	timed("needs opinion", func() { equal(t, len(must(r.NeedsOpinion(Agreement{3, 66}))), 1_000_000) })
-	timed("rule", func() { is(t, r.Rule(ids, "X", names("marten")), nil) })
-	timed("overruled", func() { equal(t, len(must(r.Overruled(rules.Agreement))), 1_000_000) })
-	timed("withdraw rulings", func() { is(t, r.WithdrawRulings(ids), nil) })
-	timed("rates with every vote renamed", func() {
+	}))
+	t.Log("visits", timeOf(func() { equal(t, len(must(r.Visits(rules))), 100_000) }))
+	t.Log("needs opinion", timeOf(func() { equal(t, len(must(r.NeedsOpinion(Agreement{3, 66}))), 1_000_000) }))
+	t.Log("rule", timeOf(func() { is(t, r.Rule(ids, "X", names("marten")), nil) }))
+	t.Log("overruled", timeOf(func() { equal(t, len(must(r.Overruled(rules.Agreement))), 1_000_000) }))
+	t.Log("withdraw rulings", timeOf(func() { is(t, r.WithdrawRulings(ids), nil) }))
+	t.Log("rates with every vote renamed", timeOf(func() {
 		is(t, r.SetAliases([]Alias{{"deer", "roe"}}), nil)
 		equal(t, must(r.Rates(rules, AllTime())).Overall.Species, []SpeciesRate{{"roe", 100_000, 2}})
-	})
-	timed("withdraw", func() { is(t, r.WithdrawCard("camera 0", days(0, 30)), nil) })
+	}))
+	t.Log("withdraw", timeOf(func() { is(t, r.WithdrawCard("camera 0", days(0, 30)), nil) }))
 }
 
 // A list of species has no limit, so nothing may go through one for each of its names.
