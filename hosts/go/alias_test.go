@@ -101,3 +101,19 @@ func TestARefusedListSaysWhichNameIsAtFault(t *testing.T) {
 	equal(t, r.SetAliases([]Alias{{"Roe", "roe"}, {"roe", "deer"}}).Error(),
 		`camtrap: conflicting aliases: a name counts as "roe", so that can't count as another`)
 }
+
+func TestAnAliasReopensAPhotograph(t *testing.T) {
+	r := open(t, oakCard(tenDays, may(2, 10, 0)))
+	bothVote(r, "deer", "10:00")
+	is(t, r.VoteSeveral("10:00", "C", names("deer", "stoat")), nil)
+	is(t, r.VoteSeveral("10:00", "D", names("deer", "weasel")), nil)
+	equal(t, queue(r, rules.Agreement), names())
+
+	is(t, r.SetAliases([]Alias{{"stoat", "mustelid"}, {"weasel", "mustelid"}}), nil)
+	equal(t, must(r.NeedsOpinion(rules.Agreement)), []Unsettled{{
+		Photo: "10:00", Camera: "oak", Time: may(2, 10, 0),
+		Voters: names("A", "B", "C", "D"), Disputed: true, Present: names("deer"), Open: names("mustelid"),
+	}})
+	hasSeen(t, r, rules, "deer [10:00]")
+	equal(t, tallyOf(t, r, AllTime()).Waiting, 1)
+}

@@ -1,6 +1,9 @@
 package camtrap
 
-import "testing"
+import (
+	"testing"
+	"time"
+)
 
 func TestAnotherCamerasCardIsNotTakenForMoreOfThisOne(t *testing.T) {
 	r := open(t)
@@ -34,4 +37,38 @@ func TestACardGoesInByPartsThatShareAPhotograph(t *testing.T) {
 
 	is(t, r.WithdrawCard("oak", tenDays), nil)
 	equal(t, must(part("s")), 1)
+}
+
+func TestACardsOwnFaultComesBeforeItsOverlap(t *testing.T) {
+	r := open(t)
+	bothVote(r, "deer", upload(r, oakCard(tenDays, may(2, 10, 0)))...)
+	is(t, errorOf(r.Upload(Card{"oak", tenDays, []Frame{{"q", time.Time{}}}})), ErrInvalid)
+	is(t, errorOf(r.Upload(Card{"oak", tenDays, []Frame{{"q", may(3, 10, 0)}}})), ErrCardOverlaps)
+	is(t, r.Vote("q", "A", "deer"), ErrUnknownPhoto)
+	equal(t, tallyOf(t, r, AllTime()),
+		Tally{WorkingSeconds: 10 * 86400, WorkingDays: 10, Species: []SpeciesRate{{"deer", 1, 0.1}}})
+}
+
+func TestAnEmptyCardIsTheSameCard(t *testing.T) {
+	r, card := open(t), oakCard(tenDays, may(2, 10, 0))
+	bothVote(r, "deer", upload(r, card)...)
+	equal(t, must(r.Upload(oakCard(tenDays))), 0)
+
+	is(t, r.WithdrawCard("oak", tenDays), nil)
+	equal(t, must(r.Rates(rules, AllTime())),
+		Rates{Cameras: []CameraTally{}, Overall: Tally{Species: []SpeciesRate{}}, CamerasWithNoCard: names()})
+
+	equal(t, must(r.Upload(card)), 1)
+	equal(t, tallyOf(t, r, AllTime()),
+		Tally{WorkingSeconds: 10 * 86400, WorkingDays: 10, Species: []SpeciesRate{{"deer", 1, 0.1}}})
+}
+
+func TestACardInAnotherTimeZoneIsTheSameCard(t *testing.T) {
+	r, east := open(t), time.FixedZone("two hours east", 2*60*60)
+	span, stamp := Span{tenDays.Start.In(east), tenDays.End.In(east)}, may(2, 10, 0)
+	equal(t, must(r.Upload(Card{"oak", span, []Frame{{"p", stamp.Add(900 * time.Millisecond).In(east)}}})), 1)
+	equal(t, must(r.Upload(Card{"oak", tenDays, []Frame{{"p", stamp}}})), 0)
+	equal(t, must(r.NeedsOpinion(rules.Agreement)), []Unsettled{
+		{Photo: "p", Camera: "oak", Time: stamp, Voters: names(), Present: names(), Open: names()},
+	})
 }

@@ -44,3 +44,38 @@ func TestAClockMayGainOrLose25HoursInTenDays(t *testing.T) {
 	is(t, shows(reset, factoryTime.Add(10*day)), nil)
 	is(t, shows(reset, factoryTime.Add(41*day)), ErrClockConflict)
 }
+
+func TestChecksWithTwoFaultsAreRefusedForTheEarlier(t *testing.T) {
+	r := open(t)
+	bothVote(r, "deer", upload(r, oakCard(tenDays, may(2, 10, 0)))...)
+	tooFast := ClockCheck{Actual: may(3, 0, 0), Shown: may(10, 0, 0)}
+	for made, wants := range map[time.Time]error{may(11, 0, 0): ErrClockConflict, may(2, 0, 0): ErrInvalid} {
+		showsYear1 := ClockCheck{Actual: made}
+		is(t, r.SetClockChecks("oak", []ClockCheck{rightOnMay1, tooFast, showsYear1}), wants)
+		is(t, r.SetClockChecks("oak", []ClockCheck{showsYear1, tooFast, rightOnMay1}), wants)
+		equal(t, must(r.Visits(rules))[0].Shots[0].Time, may(2, 10, 0))
+	}
+}
+
+func TestRoundingCanPutAPhotographJustInsideAnOutage(t *testing.T) {
+	r := open(t)
+	p, q := Frame{"p", may(2, 12, 30).Add(9 * time.Second)}, Frame{"q", may(2, 12, 30).Add(10 * time.Second)}
+	bothVote(r, "deer", upload(r, Card{"oak", tenDays, []Frame{p}})...)
+	is(t, r.SetOutages("oak", []Span{{may(2, 9, 0), may(2, 11, 30)}}), nil)
+	is(t, r.SetClockChecks("oak", []ClockCheck{
+		{Actual: may(2, 0, 0), Shown: may(2, 1, 0)},
+		{Actual: may(2, 12, 0), Shown: may(2, 13, 0).Add(10 * time.Second)},
+	}), nil)
+
+	inOutage := Shot{Photo: "p", Time: may(2, 11, 30).Add(-time.Second)}
+	equal(t, must(r.Visits(rules)), []Visit{{"oak", "deer", []Shot{inOutage}}})
+	equal(t, tallyOf(t, r, AllTime()).Species, []SpeciesRate{})
+	equal(t, tallyOf(t, r, AllTime()).UncountedVisits, 1)
+
+	upload(r, Card{"oak", tenDays, []Frame{p, q}})
+	bothVote(r, "deer", "q")
+	afterOutage := Shot{Photo: "q", Time: may(2, 11, 30), InWorkingTime: true}
+	equal(t, must(r.Visits(rules)), []Visit{{"oak", "deer", []Shot{inOutage, afterOutage}}})
+	equal(t, tallyOf(t, r, AllTime()).Species[0].Visits, 1)
+	equal(t, tallyOf(t, r, AllTime()).UncountedVisits, 0)
+}

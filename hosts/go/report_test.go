@@ -97,3 +97,17 @@ func TestBadCallsAreRefused(t *testing.T) {
 	r.Close()
 	is(t, errorOf(r.Visits(rules)), ErrClosed)
 }
+
+func TestAVoteMovesAVisitToTheDayBefore(t *testing.T) {
+	r := open(t, oakCard(tenDays, may(1, 23, 50), may(2, 0, 5)))
+	may1, may2 := days(0, 1), days(1, 2)
+	noVisit, oneVisit := []SpeciesRate{}, []SpeciesRate{{"deer", 1, 1}}
+
+	bothVote(r, "deer", "00:05")
+	equal(t, tallyOf(t, r, may1), Tally{WorkingSeconds: 86400, WorkingDays: 1, Species: noVisit, Waiting: 1})
+	equal(t, tallyOf(t, r, may2), Tally{WorkingSeconds: 86400, WorkingDays: 1, Species: oneVisit})
+
+	bothVote(r, "deer", "23:50")
+	equal(t, tallyOf(t, r, may1), Tally{WorkingSeconds: 86400, WorkingDays: 1, Species: oneVisit})
+	equal(t, tallyOf(t, r, may2), Tally{WorkingSeconds: 86400, WorkingDays: 1, Species: noVisit})
+}

@@ -59,3 +59,18 @@ func TestEachSpeciesIsJudgedAlone(t *testing.T) {
 		{"10:00", "oak", may(2, 10, 0), false, names("A", "B", "C"), true, names(), names("badger", "deer", "fox")},
 	})
 }
+
+func TestBlankIsANameLikeAnyOther(t *testing.T) {
+	r := open(t, oakCard(tenDays, may(2, 10, 0)))
+	bothVote(r, "deer", "10:00")
+	bothVote(r, "blank", "10:00")
+	hasSeen(t, r, rules, "blank [10:00]")
+	equal(t, tallyOf(t, r, AllTime()).Species, []SpeciesRate{{"blank", 1, 0.1}})
+
+	is(t, r.VoteBlank("10:00", "B"), nil)
+	hasSeen(t, r, rules)
+	equal(t, must(r.NeedsOpinion(rules.Agreement)), []Unsettled{{
+		Photo: "10:00", Camera: "oak", Time: may(2, 10, 0),
+		Voters: names("A", "B"), Disputed: true, Present: names(), Open: names("blank"),
+	}})
+}
