@@ -2,9 +2,11 @@
 
 import ./clock { CameraClock }
 import ./problems { Problem }
-import ./spans { Span, SpanSet, any_has, counted_seconds, covers, depth }
+import ./spans { Span, SpanSet, covers, depth }
 
 pub type Camera {
+  // These aren't a SpanSet, which would sort and merge them. Two cards that meet are still two, and
+  // a refusal names the first to be uploaded of those that are in the way.
   pub readonly cards: List<Span> = [],
   pub outages: SpanSet = SpanSet(),
   pub clock: CameraClock = CameraClock(),
@@ -13,7 +15,7 @@ pub type Camera {
   claim every time: Int { depth(@cards, time) <= 1 }
 
 pub fn Camera.new() -> Camera {
-  claim result.cards.is_empty() and result.outages.spans.is_empty() and result.clock.follows([])
+  claim result.cards.is_empty() and result.outages.is_empty() and result.clock.follows([])
 
   Camera {}
 }
@@ -54,13 +56,13 @@ pub fn Camera.remove_card(edit self, card: Span) fails Problem {
 }
 
 pub fn Camera.has_log(self) -> Bool {
-  claim result == (@outages.spans.size > 0 or @clock.has_checks())
+  claim result == ((any time: Int { @outages.covers(time) }) or @clock.has_checks())
 
-  not @outages.spans.is_empty() or @clock.has_checks()
+  not @outages.is_empty() or @clock.has_checks()
 }
 
 pub spec fn Camera.is_watching(self, time: Int) -> Bool {
-  covers(@cards, time) and not covers(@outages.spans, time)
+  covers(@cards, time) and not @outages.covers(time)
 }
 
 // Goes from start to end a second at a time, and counts those in which the camera was watching.
@@ -79,19 +81,17 @@ pub spec fn Camera.seconds_watching(self, start: Int, end: Int) -> Int {
 pub fn Camera.is_working(self, time: Int) -> Bool {
   claim result == @is_watching(time)
 
-  any_has(@cards, time) and not @outages.has(time)
+  @cards.any(card => card.has(time)) and not @outages.has(time)
 }
 
 pub fn Camera.working_seconds(self, period: Span) -> Int {
   claim result == @seconds_watching(period.start, period.end)
 
   // Neither an outage nor time with no card in ever adds to the count.
-  claim if @outages.spans.any(out => out.start <= period.start and period.end <= out.end) {
-    result == 0
-  }
+  claim if (every time in period.start..period.end { @outages.covers(time) }) { result == 0 }
 
   claim if not @cards.any(card => card.overlaps(period)) { result == 0 }
 
-  working = spans.without(@cards, @outages.spans)
+  working = spans.without(@cards, @outages)
   spans.seconds_within(working, period)
 }

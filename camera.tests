@@ -21,6 +21,13 @@ test "a card can follow another at once, but can't overlap it" {
   expect camera.working_seconds(span(0, 100)) == 60
 }
 
+test "a card that overlaps several is refused for the first that was added" {
+  var camera = Camera()
+  camera.add_card(span(30, 60))
+  camera.add_card(span(0, 30))
+  expect camera.add_card(span(20, 40)) fails :card_overlaps(Span { start: 30, end: 60 })
+}
+
 test "a card that's removed takes its time with it" {
   var camera = Camera()
   camera.add_card(span(0, 30))

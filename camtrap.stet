@@ -238,8 +238,8 @@ export fn Register.set_outages(edit self, camera: Str, outages: [Span]) fails Pr
   claim if fails { identical(self, old self) }
   claim if succeeds {
     @cameras.get(camera) is some(known)
-      and known.outages.spans.is_empty() == outages.is_empty()
-      and every time: Int { covers(known.outages.spans, time) == covers(outages, time) }
+      and known.outages.is_empty() == outages.is_empty()
+      and every time: Int { known.outages.covers(time) == covers(outages, time) }
   }
 
   spec before = (old self).camera_named(camera)

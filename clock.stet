@@ -178,7 +178,7 @@ spec fn Setting.misfit(self, stamp: Time, card: Span, outages: SpanSet) -> (Int,
   time = @drift.true_time(stamp)
   (
     max(0, max(max(@span.start, card.start) - time, time + 1 - min(@span.end, card.end))),
-    covers(outages.spans, time),
+    outages.covers(time),
   )
 }
 
@@ -213,8 +213,7 @@ spec fn fits_count(settings: [Setting], stamp: Time, card: Span) -> Int {
 // How many settings fit, and also keep the photograph out of the outages.
 spec fn working_fits_count(settings: [Setting], stamp: Time, card: Span, outages: SpanSet) -> Int {
   settings.count(
-    setting => setting.fits(stamp, card)
-      and not covers(outages.spans, setting.drift.true_time(stamp))
+    setting => setting.fits(stamp, card) and not outages.covers(setting.drift.true_time(stamp))
   )
 }
 
@@ -243,16 +242,14 @@ pub fn CameraClock.timing(self, stamp: Time, card: Span, outages: SpanSet) -> Ti
 
   // If the camera can have taken the photograph while it was working, it gets such a time.
   claim every time: Int {
-    if @showed(stamp, time) and card.has(time) and not covers(outages.spans, time) {
-      @showed(stamp, result.time)
-        and card.has(result.time)
-        and not covers(outages.spans, result.time)
+    if @showed(stamp, time) and card.has(time) and not outages.covers(time) {
+      @showed(stamp, result.time) and card.has(result.time) and not outages.covers(result.time)
     }
   }
 
   // And whichever such time it was taken at, it gets that one or is marked.
   claim every time: Int {
-    if @showed(stamp, time) and card.has(time) and not covers(outages.spans, time) {
+    if @showed(stamp, time) and card.has(time) and not outages.covers(time) {
       result.time == time or result.is_in_doubt
     }
   }
@@ -273,7 +270,7 @@ pub fn CameraClock.timing(self, stamp: Time, card: Span, outages: SpanSet) -> Ti
     }
 
     invariant if is_best_out is some(is_out) {
-      best is some((time, _)) and is_out == covers(outages.spans, time)
+      best is some((time, _)) and is_out == outages.covers(time)
     }
 
     // Once a setting fits, the best one's equals are those that fit on the same side of the
@@ -284,7 +281,7 @@ pub fn CameraClock.timing(self, stamp: Time, card: Span, outages: SpanSet) -> Ti
       0 <= working <= fits
         and if best is some((time, 0)) {
           fits > 0
-            and (working == 0) == covers(outages.spans, time)
+            and (working == 0) == outages.covers(time)
             and is_tied == (if working == 0 { fits > 1 } else { working > 1 })
         } else {
           fits == 0

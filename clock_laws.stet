@@ -81,8 +81,8 @@ pub proof fn never_swaps_unmarked(
   outages: SpanSet,
 ) {
   require cards.0.is_valid(), cards.1.is_valid(), taken.0 < taken.1
-  require clock.showed(stamps.0, taken.0), cards.0.has(taken.0), not covers(outages.spans, taken.0)
-  require clock.showed(stamps.1, taken.1), cards.1.has(taken.1), not covers(outages.spans, taken.1)
+  require clock.showed(stamps.0, taken.0), cards.0.has(taken.0), not outages.covers(taken.0)
+  require clock.showed(stamps.1, taken.1), cards.1.has(taken.1), not outages.covers(taken.1)
   claim {
     first = clock.timing(stamps.0, cards.0, outages)
     second = clock.timing(stamps.1, cards.1, outages)

@@ -52,14 +52,8 @@ pub spec fn covers(spans: [Span], time: Int) -> Bool {
   any span in spans { span.start <= time < span.end }
 }
 
-pub fn any_has(spans: [Span], time: Int) -> Bool {
-  claim result == covers(spans, time)
-
-  spans.any(span => span.has(time))
-}
-
 // The times that some spans cover, kept so that a time is found without going through them all.
-pub type SpanSet { pub readonly spans: List<Span> = [] }
+pub type SpanSet { spans: List<Span> = [] }
   claim are_separate(@spans)
 
 // They're in order, none is empty, and no two meet.
@@ -69,13 +63,15 @@ spec fn are_separate(spans: [Span]) -> Bool {
   }
 }
 
+pub spec fn SpanSet.covers(self, time: Int) -> Bool { covers(@spans, time) }
+
 pub fn SpanSet.new() -> SpanSet { SpanSet {} }
 
 // The spans may overlap, in any order.
 pub fn SpanSet.of(spans: [Span]) -> SpanSet {
   proved require every span in spans { span.start < span.end }
-  claim every time: Int { covers(result.spans, time) == covers(spans, time) }
-  claim result.spans.is_empty() == spans.is_empty()
+  claim every time: Int { result.covers(time) == covers(spans, time) }
+  claim result.is_empty() == spans.is_empty()
 
   in_order = spans.sorted_by(span => span.start)
   var merged = List<Span>()
@@ -93,10 +89,21 @@ pub fn SpanSet.of(spans: [Span]) -> SpanSet {
   SpanSet { spans: merged }
 }
 
-pub fn SpanSet.has(self, time: Int) -> Bool {
-  claim result == covers(@spans, time)
+pub fn SpanSet.is_empty(self) -> Bool {
+  claim result == not any time: Int { @covers(time) }
 
-  @spans.get(@spans.partition_point(span => span.end <= time)) is some(span) and span.has(time)
+  prove if @spans.first() is some(span) { @covers(span.start) }
+  @spans.is_empty()
+}
+
+pub fn SpanSet.has(self, time: Int) -> Bool {
+  claim result == @covers(time)
+
+  @spans.get(@count_ended_by(time)) is some(span) and span.has(time)
+}
+
+fn SpanSet.count_ended_by(self, time: Int) -> Int {
+  @spans.partition_point(span => span.end <= time)
 }
 
 // How many of the spans include this time.
@@ -104,35 +111,41 @@ pub spec fn depth(spans: [Span], time: Int) -> Int {
   spans.count(span => span.start <= time < span.end)
 }
 
-// Returns the parts of the spans that are outside every gap. The gaps may overlap, in any order.
-pub fn without(spans: [Span], gaps: [Span]) -> List<Span> {
+// Returns the parts of the spans that are outside the gaps.
+pub fn without(spans: [Span], gaps: SpanSet) -> List<Span> {
   claim every time: Int {
-    depth(result, time) == if covers(gaps, time) { 0 } else { depth(spans, time) }
+    depth(result, time) == if gaps.covers(time) { 0 } else { depth(spans, time) }
   }
 
-  var left = copy spans
-  for gap in gaps { left = without_one(left, gap) }
+  var parts = List<Span>()
+  for span in spans { push_parts(edit parts, span, gaps) }
 
-  left
+  parts
 }
 
-fn without_one(spans: [Span], gap: Span) -> List<Span> {
+// Adds the parts of one span that are outside the gaps. Those are in order and apart, so each part
+// runs from the end of one gap to the start of the next.
+fn push_parts(edit parts: List<Span>, span: Span, gaps: SpanSet) {
   claim every time: Int {
-    depth(result, time) == if gap.start <= time < gap.end { 0 } else { depth(spans, time) }
+    depth(parts, time) == depth(old parts, time) + Int(span.has(time) and not gaps.covers(time))
   }
 
-  var left = List<Span>()
-  for span in spans {
-    if not span.overlaps(gap) {
-      left.push(span)
-      continue
+  var start = span.start
+  for at in gaps.count_ended_by(span.start)..gaps.spans.size {
+    invariant span.start <= start
+    invariant every i, gap in gaps.spans { (i < at) == (gap.end <= start) }
+    invariant every time: Int {
+      depth(parts, time)
+        == depth(old parts, time) + Int(time < start and span.has(time) and not gaps.covers(time))
     }
 
-    if span.start < gap.start { left.push(Span { start: span.start, end: gap.start }) }
-    if gap.end < span.end { left.push(Span { start: gap.end, end: span.end }) }
+    gap = gaps.spans[at]
+    if gap.start >= span.end { break }
+    if start < gap.start { parts.push(Span { start, end: gap.start }) }
+    start = gap.end
   }
 
-  left
+  if start < span.end { parts.push(Span { start, end: span.end }) }
 }
 
 // Goes through the period a second at a time, and counts the spans that include each.
