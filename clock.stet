@@ -255,68 +255,103 @@ pub fn CameraClock.timing(self, stamp: Time, card: Span, outages: SpanSet) -> Ti
   }
 
   prove any setting in @settings { setting.span.has(card.start) }
-  var best: (TrueTime, Int)? = none
-  var is_tied = false
 
-  // This is only looked up at a tie, and then only once.
-  var is_best_out: Bool? = none
-  spec var chosen = 0
-  for at, setting in @settings {
-    invariant (best is none) == every each in @settings[..at] { not each.span.overlaps(card) }
-    invariant if best is some((time, least)) {
-      fits_best(@settings[..at], chosen, stamp, card, outages)
-        and time == @settings[chosen].drift.true_time(stamp)
-        and least == @settings[chosen].misfit(stamp, card, outages).0
+  // The settings to try run from the one that the card went in with until the card came out.
+  first = @settings.find_where(setting => setting.span.has(card.start)) else never
+  var best = @settings[first].choice(stamp, card)
+  spec var chosen = first
+  for at in first + 1..@settings.size {
+    invariant fits_best(@settings[..at], chosen, stamp, card, outages)
+    invariant best.is_from(@settings[chosen], stamp, card, outages)
+    invariant best.sums_up(@settings[..at], stamp, card, outages)
+
+    setting = @settings[at]
+    if setting.span.start >= card.end {
+      proof later_settings_dont_fit(@settings, at, stamp, card, outages)
+      break
     }
 
-    invariant if is_best_out is some(is_out) {
-      best is some((time, _)) and is_out == outages.covers(time)
+    rival = setting.choice(stamp, card)
+    spec is_better =
+      setting.misfit(stamp, card, outages) < @settings[chosen].misfit(stamp, card, outages)
+    spec chosen = if is_better { at } else { chosen }
+    if rival.distance < best.distance {
+      best = copy rival
+    } else if rival.distance == best.distance {
+      best.break_tie(rival.time, outages)
+      if best.is_final() { break }
     }
-
-    // Once a setting fits, the best one's equals are those that fit on the same side of the
-    // outages.
-    invariant {
-      fits = fits_count(@settings[..at], stamp, card)
-      working = working_fits_count(@settings[..at], stamp, card, outages)
-      0 <= working <= fits
-        and if best is some((time, 0)) {
-          fits > 0
-            and (working == 0) == outages.covers(time)
-            and is_tied == (if working == 0 { fits > 1 } else { working > 1 })
-        } else {
-          fits == 0
-        }
-    }
-
-    if not setting.span.overlaps(card) { continue }
-    time = setting.drift.true_time(stamp)
-    distance = max(setting.span.distance_to(time), card.distance_to(time))
-    if best is some((rival, least)) {
-      if distance > least { continue }
-      if distance == least {
-        is_rival_out = is_best_out else outages.has(rival)
-        is_best_out = is_rival_out
-        if not is_rival_out {
-          is_tied = is_tied or not outages.has(time)
-
-          // No later setting can beat this one, or clear the doubt.
-          if is_tied and least == 0 { return Timing { time: rival, is_in_doubt: true } }
-          continue
-        }
-
-        if outages.has(time) {
-          is_tied = true
-          continue
-        }
-      }
-    }
-
-    best = (time, distance)
-    is_tied = false
-    is_best_out = none
-    spec chosen = at
   }
 
-  (time, distance) = best else never
-  Timing { time, is_in_doubt: distance > 0 or is_tied }
+  Timing { time: best.time, is_in_doubt: best.is_in_doubt() }
+}
+
+// The best of the settings that have been tried for a photograph.
+data Choice {
+  time: TrueTime,
+  // How many seconds that is from when the setting and the card were both in use. At 0, it fits.
+  distance: Int,
+  tie: Tie,
+}
+
+// If several settings are equally near, this says how many keep the photograph out of the outages.
+table Tie         | casts_doubt: Bool {
+  untied          | false
+  none_working    | true
+  one_working     | false
+  several_working | true
+}
+
+fn Setting.choice(self, stamp: Time, card: Span) -> Choice {
+  time = @drift.true_time(stamp)
+  Choice { time, distance: max(@span.distance_to(time), card.distance_to(time)), tie: :untied }
+}
+
+// Takes in the time from a later setting that's just as near. That only wins if it's the first to
+// keep the photograph out of the outages.
+fn Choice.break_tie(edit self, rival: TrueTime, outages: SpanSet) {
+  // Searching the outages for every setting would be slow, so that waits until there's a tie.
+  if @tie is :untied {
+    @tie = if outages.has(@time) { :none_working } else { :one_working }
+  }
+
+  if @tie is :several_working or outages.has(rival) { return }
+
+  if @tie is :none_working {
+    @time = rival
+    @tie = :one_working
+  } else {
+    @tie = :several_working
+  }
+}
+
+fn Choice.is_in_doubt(self) -> Bool { @distance > 0 or @tie.casts_doubt }
+
+// No later setting can beat this one, or clear the doubt.
+fn Choice.is_final(self) -> Bool { @distance == 0 and @tie is :several_working }
+
+spec fn Choice.is_from(self, setting: Setting, stamp: Time, card: Span, outages: SpanSet) -> Bool {
+  (distance, is_out) = setting.misfit(stamp, card, outages)
+  @time == setting.drift.true_time(stamp)
+    and @distance == distance
+    and (@tie is :untied or (@tie is :none_working) == is_out)
+}
+
+// The choice fits if any of these settings does, and its tie is then among all those that do.
+spec fn Choice.sums_up(
+  self,
+  settings: [Setting],
+  stamp: Time,
+  card: Span,
+  outages: SpanSet,
+) -> Bool {
+  fits = fits_count(settings, stamp, card)
+  working = working_fits_count(settings, stamp, card, outages)
+  if @distance > 0 { return fits == 0 and working == 0 }
+  match @tie {
+    :untied => fits == 1 and working == Int(not outages.covers(@time))
+    :none_working => fits > 1 and working == 0
+    :one_working => fits > 1 and working == 1
+    :several_working => fits > 1 and working > 1
+  }
 }

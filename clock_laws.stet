@@ -105,3 +105,17 @@ proof fn order_is_ignored(a: [ClockCheck], b: [ClockCheck]) {
   claim are_consistent(a) == are_consistent(b)
   claim every setting: Setting { setting.follows(a) == setting.follows(b) }
 }
+
+proof fn later_settings_dont_fit(
+  settings: [Setting],
+  at: Int,
+  stamp: Time,
+  card: Span,
+  outages: SpanSet,
+) {
+  require 0 <= at <= settings.size,
+    every setting in settings[at..] { setting.span.start >= card.end }
+  claim fits_count(settings, stamp, card) == fits_count(settings[..at], stamp, card)
+  claim working_fits_count(settings, stamp, card, outages)
+    == working_fits_count(settings[..at], stamp, card, outages)
+}
