@@ -117,6 +117,8 @@ pub fn without(spans: [Span], gaps: SpanSet) -> List<Span> {
     depth(result, time) == if gaps.covers(time) { 0 } else { depth(spans, time) }
   }
 
+  if gaps.is_empty() { return copy spans }
+
   var parts = List<Span>()
   for span in spans { push_parts(edit parts, span, gaps) }
 
