@@ -1,5 +1,5 @@
-// A register of camera trap photographs. It keeps only what it's told, and works out each answer
-// afresh, so no correction can leave a stale visit behind.
+// A register of camera trap photographs. It keeps what it's told, and one index that only uploads
+// read. Each report is worked out afresh, so no correction can leave a stale visit behind.
 //
 // Times are whole seconds since 1970. Arguments are plain values that each call checks, so that bad
 // input is a Problem and never stops a call.
@@ -29,7 +29,8 @@ data Ruling { expert: Text, species: SpeciesSet }
 pub type Register {
   cameras: Map<Text, Camera> = Map(),
   photos: Map<Text, Photo> = Map(),
-  // The camera and dates of each card that has a photograph, so that an upload needn't search them.
+  // An index of `photos`, so that an upload needn't search them. It has the camera and dates of
+  // each card that has a photograph.
   filled_cards: Set<(Text, Span)> = Set(),
   // These are kept apart from the photographs, so that withdrawing a card loses nobody's work.
   ballots: Map<Text, Ballot> = Map(),
@@ -42,6 +43,7 @@ pub type Register {
     photo.card.is_valid() and has_card(@cameras, photo.camera, photo.card)
   }
 
+  // The index has just the cards that have a photograph.
   claim every _, photo in @photos { @filled_cards.has((photo.camera, photo.card)) }
   claim every key in @filled_cards {
     any _, photo in @photos { photo.is_on(key.0, key.1) }
@@ -141,12 +143,12 @@ export fn Register.upload(edit self, card: Card) -> Int fails Problem {
 
   // This is the last step that can fail, and it can't for a new camera.
   @cameras.get_or_insert(card.camera, Camera()).add_card(card.span)
-  add_all(edit @photos, fresh)
+  add_photos(edit @photos, fresh)
   if is_all_new { @filled_cards.add((card.camera, card.span)) }
   fresh.size
 }
 
-fn add_all(edit photos: Map<Text, Photo>, fresh: Map<Text, Photo>) {
+fn add_photos(edit photos: Map<Text, Photo>, fresh: Map<Text, Photo>) {
   proved require every id, _ in fresh { not photos.has(id) }
   claim every id: Text { photos.get(id) == (fresh.get(id) else (old photos).get(id)) }
   claim photos.size == old photos.size + fresh.size
@@ -218,17 +220,17 @@ export fn Register.withdraw_card(edit self, camera: Str, span: Span) fails Probl
   edit known = @cameras.get(camera) else fail :unknown_card
   known.remove_card(span)
   @photos.retain((_, photo) => photo.camera != camera or photo.card != span)
-
-  remove_card(edit @filled_cards, camera, span)
+  unmark_filled(edit @filled_cards, camera, span)
 }
 
-// This goes through them all, since making a key would need memory, and withdrawing never does.
-fn remove_card(edit cards: Set<(Text, Span)>, camera: Str, span: Span) {
+// Takes a card out of the index. This goes through it all, since making a key would need memory,
+// and withdrawing never does.
+fn unmark_filled(edit filled: Set<(Text, Span)>, camera: Str, span: Span) {
   claim every key: (Text, Span) {
-    cards.has(key) == ((old cards).has(key) and (key.0 != camera or key.1 != span))
+    filled.has(key) == ((old filled).has(key) and (key.0 != camera or key.1 != span))
   }
 
-  cards.retain(key => key.0 != camera or key.1 != span)
+  filled.retain(key => key.0 != camera or key.1 != span)
 }
 
 // Replaces all of a camera's outages. They may overlap, and may come before its cards do.
