@@ -4,6 +4,7 @@
 // Times are whole seconds since 1970. Arguments are plain values that each call checks, so that bad
 // input is a Problem and never stops a call.
 
+part changes/cards, changes/logs, changes/tagging
 part camtrap_laws
 
 import ./aliases { Alias, Aliases }
@@ -14,13 +15,6 @@ import ./rates { Rates, are_rows_for, are_those_with_no_card }
 import ./spans { Span, SpanSet, Time, covers }
 import ./tags { Agreement, Ballot, SpeciesSet, Tag, Verdict, Vote, are_voters, differ, is_present }
 import ./visits { Shot, Sighting, Visit, appearances, are_grouped, times_sighted }
-
-// A photograph as it's found on a card. Its id has to be the same each time the card is read, and
-// its stamp is the time by the camera's own clock.
-pub data Frame { id: Text, stamp: Int }
-
-// A memory card, with the true times at which it went into its camera and came out.
-pub data Card { camera: Text, span: Span, frames: List<Frame> }
 
 data Photo { camera: Text, card: Span, stamp: Time }
 
@@ -60,47 +54,7 @@ export fn Register.new() -> Register {
   Register {}
 }
 
-spec fn is_from(photo: Photo, card: Card, frame: Frame) -> Bool {
-  photo.camera == card.camera and photo.card == card.span and photo.stamp == frame.stamp
-}
-
-// Whether the card, and everything on it, is already in the register.
-spec fn Register.holds(self, card: Card) -> Bool {
-  has_card(@cameras, card.camera, card.span) and every frame in card.frames {
-    @photos.get(frame.id) is some(photo) and is_from(photo, card, frame)
-  }
-}
-
-// Whether the card is well formed, and contradicts neither itself nor the register.
-spec fn Register.accepts(self, card: Card) -> Bool {
-  not card.camera.is_empty()
-    and card.span.is_valid()
-    and (every other in @camera_named(card.camera).cards {
-      other == card.span or not other.overlaps(card.span)
-    })
-    and @accepts_frames(card, card.frames)
-    and not @is_another_card(card)
-}
-
-// It has photographs, and so has a held card with its camera and dates, but they share none.
-spec fn Register.is_another_card(self, card: Card) -> Bool {
-  not card.frames.is_empty()
-    and (any _, photo in @photos { photo.is_on(card.camera, card.span) })
-    and not any frame in card.frames {
-      @photos.get(frame.id) is some(photo) and photo.is_on(card.camera, card.span)
-    }
-}
-
 spec fn Photo.is_on(self, camera: Str, card: Span) -> Bool { @camera == camera and @card == card }
-
-spec fn Register.accepts_frames(self, card: Card, frames: [Frame]) -> Bool {
-  every frame in frames {
-    not frame.id.is_empty()
-      and spans.is_time(frame.stamp)
-      and (if @photos.get(frame.id) is some(photo) { is_from(photo, card, frame) })
-      and every other in frames { other.id != frame.id or other.stamp == frame.stamp }
-  }
-}
 
 // A camera that the register hasn't heard of is like one with no cards, outages or clock checks.
 spec fn Register.camera_named(self, name: Str) -> Camera { @cameras.get(name) else Camera() }
@@ -115,268 +69,10 @@ spec fn Register.keeps_the_rest(self, before: Register, camera: Str) -> Bool {
     }
 }
 
-// Records a card, and returns how many of its photographs are new. A card may come in several
-// parts, each with the same camera and span. Once it has photographs, a part that has any has to
-// repeat one of them, or it could be another camera's card that was given this one's name.
-export fn Register.upload(edit self, card: Card) -> Int fails Problem {
-  claim never panics
-  claim succeeds == (old self).accepts(card)
-  claim if succeeds { @holds(card) and result == @photos.size - old @photos.size }
-  claim if fails or (old self).holds(card) { identical(self, old self) }
-
-  // It adds nothing else, and takes nothing away.
-  claim every id, photo in old @photos { @photos.get(id) == photo }
-  claim every id, _ in @photos {
-    (old @photos).has(id) or any frame in card.frames { frame.id == id }
-  }
-
-  claim @keeps_the_rest(old self, card.camera)
-  claim if succeeds {
-    @camera_named(card.camera).is_with_card((old self).camera_named(card.camera), card.span)
-  }
-
-  if card.camera.is_empty() { fail :empty_name }
-  if not card.span.is_valid() { fail :invalid_span }
-  fresh = @new_photos(card)
-  is_all_new = not card.frames.is_empty() and card.frames.all(frame => fresh.has(frame.id))
-  if is_all_new and @filled_cards.has((card.camera, card.span)) { fail :card_shares_no_photo }
-
-  // This is the last step that can fail, and it can't for a new camera.
-  @cameras.get_or_insert(card.camera, Camera()).add_card(card.span)
-  add_photos(edit @photos, fresh)
-  if is_all_new { @filled_cards.add((card.camera, card.span)) }
-  fresh.size
-}
-
-fn add_photos(edit photos: Map<Text, Photo>, fresh: Map<Text, Photo>) {
-  proved require every id, _ in fresh { not photos.has(id) }
-  claim every id: Text { photos.get(id) == (fresh.get(id) else (old photos).get(id)) }
-  claim photos.size == old photos.size + fresh.size
-  claim if fresh.is_empty() { identical(photos, old photos) }
-
-  for id, photo in fresh { photos[id] = photo }
-}
-
-// Checks each of a card's frames, and returns those that the register doesn't have.
-fn Register.new_photos(self, card: Card) -> Map<Text, Photo> fails Problem {
-  claim succeeds == @accepts_frames(card, card.frames)
-  claim if succeeds { @are_new_photos(result, card, card.frames) }
-
-  var fresh = Map<Text, Photo>()
-  for at, frame in card.frames {
-    invariant @accepts_frames(card, card.frames[..at])
-    invariant @are_new_photos(fresh, card, card.frames[..at])
-
-    if frame.id.is_empty() { fail :empty_name }
-    stamp = Time.of(frame.stamp) else fail :invalid_time
-    photo = Photo { camera: card.camera, card: card.span, stamp }
-
-    if (@photos.get(frame.id) else fresh.get(frame.id)) is some(known) {
-      if known != photo { fail :photo_conflict(frame.id) }
-    } else {
-      fresh[frame.id] = photo
-    }
-  }
-
-  fresh
-}
-
-spec fn Register.are_new_photos(
-  self,
-  fresh: Map<Text, Photo>,
-  card: Card,
-  frames: [Frame],
-) -> Bool {
-  (every id, photo in fresh {
-    not @photos.has(id) and any frame in frames { frame.id == id and is_from(photo, card, frame) }
-  })
-    and every frame in frames {
-      (@photos.get(frame.id) else fresh.get(frame.id)) is some(photo)
-        and is_from(photo, card, frame)
-    }
-}
-
-// Takes out a card and its photographs, so that it can be uploaded with the right camera or dates.
-// Their votes and rulings count again when they come back.
-export fn Register.withdraw_card(edit self, camera: Str, span: Span) fails Problem {
-  claim never panics
-  claim succeeds == has_card(old @cameras, camera, span)
-  claim if fails { identical(self, old self) }
-
-  // It takes that card and the photographs on it, and nothing else.
-  claim @camera_named(camera).is_without_card((old self).camera_named(camera), span)
-  claim every id: Text {
-    @photos.get(id)
-      == if (old @photos).get(id) is some(photo)
-          and (photo.camera != camera or photo.card != span) {
-            photo
-          } else {
-            none
-          }
-  }
-
-  claim @keeps_the_rest(old self, camera)
-
-  edit known = @cameras.get(camera) else fail :unknown_card
-  known.remove_card(span)
-  @photos.retain((_, photo) => photo.camera != camera or photo.card != span)
-  unmark_filled(edit @filled_cards, camera, span)
-}
-
-// Takes a card out of the index. This goes through it all, since making a key would need memory,
-// and withdrawing never does.
-fn unmark_filled(edit filled: Set<(Text, Span)>, camera: Str, span: Span) {
-  claim every key: (Text, Span) {
-    filled.has(key) == ((old filled).has(key) and (key.0 != camera or key.1 != span))
-  }
-
-  filled.retain(key => key.0 != camera or key.1 != span)
-}
-
-// Replaces all of a camera's outages. They may overlap, and may come before its cards do.
-export fn Register.set_outages(edit self, camera: Str, outages: [Span]) fails Problem {
-  claim never panics
-  claim succeeds == (not camera.is_empty() and every outage in outages { outage.is_valid() })
-  claim if fails { identical(self, old self) }
-  claim if succeeds {
-    @cameras.get(camera) is some(known)
-      and known.outages.is_empty() == outages.is_empty()
-      and every time: Int { known.outages.covers(time) == covers(outages, time) }
-  }
-
-  spec before = (old self).camera_named(camera)
-  claim @camera_named(camera).cards == before.cards
-    and identical(@camera_named(camera).clock, before.clock)
-  claim identical(@photos, old @photos) and @keeps_the_rest(old self, camera)
-
-  if camera.is_empty() { fail :empty_name }
-  if not outages.all(outage => outage.is_valid()) { fail :invalid_span }
-  @cameras.get_or_insert(camera, Camera()).outages = SpanSet.of(outages)
-}
-
-// Replaces all of a camera's clock checks. They may be in any order.
-export fn Register.set_clock_checks(edit self, camera: Str, checks: [ClockCheck]) fails Problem {
-  claim never panics
-  claim succeeds == (not camera.is_empty() and are_consistent(checks))
-  claim if fails { identical(self, old self) }
-
-  // Nothing is left of the earlier checks.
-  claim if succeeds {
-    identical(@camera_named(camera).clock, CameraClock.of(checks))
-  }
-
-  spec before = (old self).camera_named(camera)
-  claim @camera_named(camera).cards == before.cards
-    and identical(@camera_named(camera).outages, before.outages)
-  claim identical(@photos, old @photos) and @keeps_the_rest(old self, camera)
-
-  if camera.is_empty() { fail :empty_name }
-  clock = CameraClock.of(checks)
-  @cameras.get_or_insert(camera, Camera()).clock = clock
-}
-
-// Records a volunteer's tag for a photograph, in place of all that they gave it before.
-export fn Register.vote(edit self, photo: Str, volunteer: Str, tag: Tag) fails Problem {
-  claim never panics
-  claim succeeds == ((old @photos).has(photo) and not volunteer.is_empty() and tag.is_valid())
-  claim if fails { identical(self, old self) }
-  claim if succeeds {
-    @votes_on(photo)
-      == (old self).votes_of_others(photo, volunteer)
-        + [Vote { volunteer, species: SpeciesSet.of(tag) }]
-  }
-
-  claim @keeps_all_but_votes_on(old self, photo)
-
-  if volunteer.is_empty() { fail :empty_name }
-  species = SpeciesSet.of(tag)
-  if not @photos.has(photo) { fail :unknown_photo(photo) }
-  @ballots.get_or_insert(photo, Ballot()).cast(volunteer, species)
-}
-
-// Takes back a volunteer's vote on a photograph, if they gave one.
-export fn Register.withdraw_vote(edit self, photo: Str, volunteer: Str) {
-  claim never panics
-  claim not @votes_on(photo).any(vote => vote.volunteer == volunteer)
-  claim @votes_on(photo) == (old self).votes_of_others(photo, volunteer)
-  claim @keeps_all_but_votes_on(old self, photo)
-
-  if edit @ballots.get(photo) is some(ballot) { ballot.withdraw(volunteer) }
-}
-
-spec fn Register.votes_of_others(self, photo: Str, volunteer: Str) -> [Vote] {
-  @votes_on(photo).filter(vote => vote.volunteer != volunteer)
-}
-
-spec fn Register.keeps_all_but_votes_on(self, before: Register, photo: Str) -> Bool {
-  identical(@cameras, before.cameras)
-    and identical(@photos, before.photos)
-    and identical(@rulings, before.rulings)
-    and identical(@aliases, before.aliases)
-    and every other: Text { other == photo or @votes_on(other) == before.votes_on(other) }
-}
-
 fn Register.votes_on(self, photo: Str) -> [Vote] {
   claim if @ballots.has(photo) { result == @ballots[photo].votes } else { result.is_empty() }
 
   if @ballots.get(photo) is some(ballot) { ballot.votes[..] } else { [] }
-}
-
-// Records an expert's tag for each of the photographs, in place of any ruling that it had.
-export fn Register.rule(edit self, photos: [Text], expert: Str, tag: Tag) fails Problem {
-  claim never panics
-  claim succeeds
-    == (not expert.is_empty()
-      and tag.is_valid()
-      and not photos.is_empty()
-      and every id in photos { (old @photos).has(id) })
-  claim if fails { identical(self, old self) }
-  claim if succeeds {
-    every id in photos {
-      @rulings.get(id) == Ruling { expert, species: SpeciesSet.of(tag) }
-    }
-  }
-
-  claim @keeps_all_but_rulings_on(old self, photos)
-
-  if expert.is_empty() { fail :empty_name }
-  ruling = Ruling { expert, species: SpeciesSet.of(tag) }
-  if photos.is_empty() { fail :empty_list }
-  if photos.first_where(id => not @photos.has(id)) is some(id) { fail :unknown_photo(id) }
-  for id in photos { @rulings[id] = ruling }
-}
-
-// Leaves each of the photographs with no ruling, whether or not it had one or is on a card.
-export fn Register.withdraw_rulings(edit self, photos: [Text]) {
-  claim never panics
-  claim every id in photos { not @rulings.has(id) }
-  claim @keeps_all_but_rulings_on(old self, photos)
-
-  for id in photos { @rulings.swap_remove(id) }
-}
-
-spec fn Register.keeps_all_but_rulings_on(self, before: Register, photos: [Text]) -> Bool {
-  identical(@cameras, before.cameras)
-    and identical(@photos, before.photos)
-    and identical(@ballots, before.ballots)
-    and identical(@aliases, before.aliases)
-    and every other: Text {
-      photos.has(other) or @rulings.get(other) == before.rulings.get(other)
-    }
-}
-
-// Replaces the whole list of species names that count as others.
-export fn Register.set_aliases(edit self, list: [Alias]) fails Problem {
-  claim never panics
-  claim succeeds == aliases.are_valid(list)
-  claim if fails { identical(self, old self) }
-
-  // Nothing is left of the earlier list, and nothing else changes.
-  claim if succeeds {
-    identical(self, Register { ..old self, aliases: Aliases.of(list) })
-  }
-
-  @aliases = Aliases.of(list)
 }
 
 fn Register.counted_votes(self, photo: Str) -> List<Vote> {
