@@ -77,8 +77,24 @@ func freeHeap(heap *C.camtrap_Heap) {
 	C.free(unsafe.Pointer(heap))
 }
 
-// edit makes a call that changes the register. It then calls outcome, with the lock still held.
-func (r *Register) edit(args *arguments, call func() C.camtrap_TryStatus, outcome func() error) error {
+// An outcome is how a call to the library ended. If that call can be refused, it also has the two
+// fields of its result, whose union holds either the answer or a Problem.
+type outcome struct {
+	status C.camtrap_TryStatus
+	kind   C.uint8_t
+	union  []byte
+}
+
+// problem returns nil unless the call was refused. Every type of result numbers its kinds alike.
+func (o outcome) problem() *C.camtrap_Problem {
+	if o.kind != C.camtrap_NothingOrProblem_failed {
+		return nil
+	}
+	return member[C.camtrap_Problem](o.union)
+}
+
+// edit makes a call that changes the register.
+func (r *Register) edit(args *arguments, call func() outcome) error {
 	defer args.pinner.Unpin()
 	if args.err != nil {
 		return args.err
@@ -86,19 +102,35 @@ func (r *Register) edit(args *arguments, call func() C.camtrap_TryStatus, outcom
 
 	r.mu.Lock()
 	defer r.mu.Unlock()
-	err := r.attempt(call)
+	ended, err := r.attempt(call)
 	if errors.Is(err, ErrAborted) {
 		r.free()
 	}
 	if err != nil {
 		return err
 	}
-	return outcome()
+	if problem := ended.problem(); problem != nil {
+		// It's in the register's heap, so it has to be freed while the lock is held.
+		defer C.camtrap_try_drop_Problem(r.heap, problem)
+		return refusal(problem)
+	}
+	return nil
 }
 
-// read makes a call that leaves the register as it is, and has outcome copy its result into Go.
+// editOrRefuse is edit for the usual call, which has no result unless it's refused.
+func (r *Register) editOrRefuse(args *arguments, call func(*C.camtrap_NothingOrProblem) C.camtrap_TryStatus) error {
+	var result C.camtrap_NothingOrProblem
+	return r.edit(args, func() outcome {
+		status := call(&result)
+		return outcome{status, result.kind, result.anon0[:]}
+	})
+}
+
+// read makes a call that leaves the register as it is. toGo copies the answer into Go, and has to
+// take the type that the call's union holds.
+//
 // Each has a heap of its own, so that reads run side by side and an aborted one loses only that.
-func read[T any](r *Register, call func(*C.camtrap_Heap) C.camtrap_TryStatus, outcome func() (T, error)) (T, error) {
+func read[Answer, T any](r *Register, toGo func(*Answer) T, call func(*C.camtrap_Heap) outcome) (T, error) {
 	var nothing T
 	heap := newHeap()
 	if heap == nil {
@@ -107,27 +139,31 @@ func read[T any](r *Register, call func(*C.camtrap_Heap) C.camtrap_TryStatus, ou
 	defer freeHeap(heap)
 
 	r.mu.RLock()
-	err := r.attempt(func() C.camtrap_TryStatus { return call(heap) })
+	ended, err := r.attempt(func() outcome { return call(heap) })
 	r.mu.RUnlock()
 	if err != nil {
 		return nothing, err
 	}
-	return outcome()
+	if problem := ended.problem(); problem != nil {
+		return nothing, refusal(problem)
+	}
+	return toGo(member[Answer](ended.union)), nil
 }
 
 // attempt needs the lock to be held.
-func (r *Register) attempt(call func() C.camtrap_TryStatus) error {
+func (r *Register) attempt(call func() outcome) (outcome, error) {
 	if r.handle == nil {
-		return ErrClosed
+		return outcome{}, ErrClosed
 	}
 
 	// The reason that a call stopped is kept for each thread.
 	runtime.LockOSThread()
 	defer runtime.UnlockOSThread()
-	if call() != C.camtrap_RETURNED {
-		return fmt.Errorf("%w: %s", ErrAborted, C.GoString(C.camtrap_stopped()))
+	ended := call()
+	if ended.status != C.camtrap_RETURNED {
+		return outcome{}, fmt.Errorf("%w: %s", ErrAborted, C.GoString(C.camtrap_stopped()))
 	}
-	return nil
+	return ended, nil
 }
 
 // arguments lends Go's memory to the library for one call.
@@ -168,9 +204,8 @@ func goStrings(list C.camtrap_TextList) []string {
 // member returns a C union, which cgo shows as bytes, as one of its members.
 func member[T any](union []byte) *T { return (*T)(unsafe.Pointer(&union[0])) }
 
-// refusal turns the Problem in a result's union into an error.
-func refusal(union []byte) error {
-	problem := member[C.camtrap_Problem](union)
+// refusal turns a Problem into an error.
+func refusal(problem *C.camtrap_Problem) error {
 	kind := ErrInvalid
 	switch problem.kind {
 	case C.camtrap_Problem_card_overlaps, C.camtrap_Problem_card_shares_no_photo:
@@ -199,23 +234,6 @@ func refusal(union []byte) error {
 		return kind
 	}
 	return fmt.Errorf("%w: %s", kind, goString(message))
-}
-
-// editOrRefuse makes a call that changes the register, and has no result unless it's refused.
-func (r *Register) editOrRefuse(args *arguments, call func(*C.camtrap_NothingOrProblem) C.camtrap_TryStatus) error {
-	var result C.camtrap_NothingOrProblem
-	return r.edit(args, func() C.camtrap_TryStatus { return call(&result) }, func() error {
-		if result.kind != C.camtrap_NothingOrProblem_ok {
-			return r.refusedEdit(result.anon0[:])
-		}
-		return nil
-	})
-}
-
-// refusedEdit is refusal for a Problem in the register's heap, and frees it. It needs the lock.
-func (r *Register) refusedEdit(union []byte) error {
-	defer C.camtrap_try_drop_Problem(r.heap, member[C.camtrap_Problem](union))
-	return refusal(union)
 }
 
 func convert[A, B any](items []A, f func(A) B) []B {

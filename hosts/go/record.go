@@ -55,13 +55,9 @@ func (r *Register) Upload(card Card) (int, error) {
 	}
 
 	var result C.camtrap_IntOrProblem
-	err := r.edit(&args, func() C.camtrap_TryStatus {
-		return C.camtrap_try_Register_upload(r.heap, r.handle, &input, &result)
-	}, func() error {
-		if result.kind != C.camtrap_IntOrProblem_ok {
-			return r.refusedEdit(result.anon0[:])
-		}
-		return nil
+	err := r.edit(&args, func() outcome {
+		status := C.camtrap_try_Register_upload(r.heap, r.handle, &input, &result)
+		return outcome{status, result.kind, result.anon0[:]}
 	})
 	if err != nil {
 		return 0, err
@@ -168,9 +164,9 @@ func (r *Register) vote(args *arguments, photo, volunteer string, tag *C.camtrap
 func (r *Register) WithdrawVote(photo, volunteer string) error {
 	var args arguments
 	id, name := args.str(photo), args.str(volunteer)
-	return r.edit(&args, func() C.camtrap_TryStatus {
-		return C.camtrap_try_Register_withdraw_vote(r.heap, r.handle, id, name)
-	}, func() error { return nil })
+	return r.edit(&args, func() outcome {
+		return outcome{status: C.camtrap_try_Register_withdraw_vote(r.heap, r.handle, id, name)}
+	})
 }
 
 // Rule records the species that an expert sees in each of the photographs, in place of any earlier
@@ -199,9 +195,9 @@ func (r *Register) rule(args *arguments, photos []string, expert string, tag *C.
 func (r *Register) WithdrawRulings(photos []string) error {
 	var args arguments
 	ids := args.texts(photos)
-	return r.edit(&args, func() C.camtrap_TryStatus {
-		return C.camtrap_try_Register_withdraw_rulings(r.heap, r.handle, ids)
-	}, func() error { return nil })
+	return r.edit(&args, func() outcome {
+		return outcome{status: C.camtrap_try_Register_withdraw_rulings(r.heap, r.handle, ids)}
+	})
 }
 
 // An Alias says that the species Name counts as CountsAs, which needn't be in any vote.

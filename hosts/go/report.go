@@ -64,27 +64,25 @@ type Unsettled struct {
 // camera and time.
 func (r *Register) NeedsOpinion(agreement Agreement) ([]Unsettled, error) {
 	input := agreement.toC()
-	var result C.camtrap_UnsettledListOrProblem
-	return read(r, func(heap *C.camtrap_Heap) C.camtrap_TryStatus {
-		return C.camtrap_try_Register_needs_opinion(heap, r.handle, &input, &result)
-	}, func() ([]Unsettled, error) {
-		if result.kind != C.camtrap_UnsettledListOrProblem_ok {
-			return nil, refusal(result.anon0[:])
-		}
+	return read(r, goUnsettledList, func(heap *C.camtrap_Heap) outcome {
+		var result C.camtrap_UnsettledListOrProblem
+		status := C.camtrap_try_Register_needs_opinion(heap, r.handle, &input, &result)
+		return outcome{status, result.kind, result.anon0[:]}
+	})
+}
 
-		list := member[C.camtrap_UnsettledList](result.anon0[:])
-		return convert(unsafe.Slice(list.data, list.size), func(each C.camtrap_Unsettled) Unsettled {
-			return Unsettled{
-				Photo:    goString(each.photo),
-				Camera:   goString(each.camera),
-				Time:     goTime(each.time),
-				InDoubt:  bool(each.is_in_doubt),
-				Voters:   goStrings(each.voters),
-				Disputed: bool(each.is_disputed),
-				Present:  goStrings(each.present),
-				Open:     goStrings(each.open),
-			}
-		}), nil
+func goUnsettledList(list *C.camtrap_UnsettledList) []Unsettled {
+	return convert(unsafe.Slice(list.data, list.size), func(each C.camtrap_Unsettled) Unsettled {
+		return Unsettled{
+			Photo:    goString(each.photo),
+			Camera:   goString(each.camera),
+			Time:     goTime(each.time),
+			InDoubt:  bool(each.is_in_doubt),
+			Voters:   goStrings(each.voters),
+			Disputed: bool(each.is_disputed),
+			Present:  goStrings(each.present),
+			Open:     goStrings(each.open),
+		}
 	})
 }
 
@@ -106,26 +104,24 @@ type Overruled struct {
 // time and ID. It leaves out any whose card has been withdrawn.
 func (r *Register) Overruled(agreement Agreement) ([]Overruled, error) {
 	input := agreement.toC()
-	var result C.camtrap_OverruledListOrProblem
-	return read(r, func(heap *C.camtrap_Heap) C.camtrap_TryStatus {
-		return C.camtrap_try_Register_overruled(heap, r.handle, &input, &result)
-	}, func() ([]Overruled, error) {
-		if result.kind != C.camtrap_OverruledListOrProblem_ok {
-			return nil, refusal(result.anon0[:])
-		}
+	return read(r, goOverruledList, func(heap *C.camtrap_Heap) outcome {
+		var result C.camtrap_OverruledListOrProblem
+		status := C.camtrap_try_Register_overruled(heap, r.handle, &input, &result)
+		return outcome{status, result.kind, result.anon0[:]}
+	})
+}
 
-		list := member[C.camtrap_OverruledList](result.anon0[:])
-		return convert(unsafe.Slice(list.data, list.size), func(each C.camtrap_Overruled) Overruled {
-			return Overruled{
-				Photo:   goString(each.photo),
-				Camera:  goString(each.camera),
-				Time:    goTime(each.time),
-				InDoubt: bool(each.is_in_doubt),
-				Expert:  goString(each.expert),
-				Ruled:   goStrings(each.ruled),
-				Present: goStrings(each.present),
-			}
-		}), nil
+func goOverruledList(list *C.camtrap_OverruledList) []Overruled {
+	return convert(unsafe.Slice(list.data, list.size), func(each C.camtrap_Overruled) Overruled {
+		return Overruled{
+			Photo:   goString(each.photo),
+			Camera:  goString(each.camera),
+			Time:    goTime(each.time),
+			InDoubt: bool(each.is_in_doubt),
+			Expert:  goString(each.expert),
+			Ruled:   goStrings(each.ruled),
+			Present: goStrings(each.present),
+		}
 	})
 }
 
@@ -153,19 +149,17 @@ type Visit struct {
 // of its species, ruled or else present.
 func (r *Register) Visits(rules Rules) ([]Visit, error) {
 	input := rules.toC()
-	var result C.camtrap_VisitListOrProblem
-	return read(r, func(heap *C.camtrap_Heap) C.camtrap_TryStatus {
-		return C.camtrap_try_Register_visits(heap, r.handle, &input, &result)
-	}, func() ([]Visit, error) {
-		if result.kind != C.camtrap_VisitListOrProblem_ok {
-			return nil, refusal(result.anon0[:])
-		}
+	return read(r, goVisitList, func(heap *C.camtrap_Heap) outcome {
+		var result C.camtrap_VisitListOrProblem
+		status := C.camtrap_try_Register_visits(heap, r.handle, &input, &result)
+		return outcome{status, result.kind, result.anon0[:]}
+	})
+}
 
-		list := member[C.camtrap_VisitList](result.anon0[:])
-		return convert(unsafe.Slice(list.data, list.size), func(visit C.camtrap_Visit) Visit {
-			shots := convert(unsafe.Slice(visit.shots.data, visit.shots.size), goShot)
-			return Visit{goString(visit.camera), goString(visit.species), shots}
-		}), nil
+func goVisitList(list *C.camtrap_VisitList) []Visit {
+	return convert(unsafe.Slice(list.data, list.size), func(visit C.camtrap_Visit) Visit {
+		shots := convert(unsafe.Slice(visit.shots.data, visit.shots.size), goShot)
+		return Visit{goString(visit.camera), goString(visit.species), shots}
 	})
 }
 
@@ -222,21 +216,19 @@ type Rates struct {
 // has its first photograph in working time.
 func (r *Register) Rates(rules Rules, period Span) (Rates, error) {
 	input, dates := rules.toC(), period.toC()
-	var result C.camtrap_RatesOrProblem
-	return read(r, func(heap *C.camtrap_Heap) C.camtrap_TryStatus {
-		return C.camtrap_try_Register_rates(heap, r.handle, &input, &dates, &result)
-	}, func() (Rates, error) {
-		if result.kind != C.camtrap_RatesOrProblem_ok {
-			return Rates{}, refusal(result.anon0[:])
-		}
-
-		rates := member[C.camtrap_Rates](result.anon0[:])
-		rows := unsafe.Slice(rates.cameras.data, rates.cameras.size)
-		cameras := convert(rows, func(row C.camtrap_CameraTally) CameraTally {
-			return CameraTally{goString(row.camera), goTally(row.tally)}
-		})
-		return Rates{cameras, goTally(rates.overall), goStrings(rates.cameras_with_no_card)}, nil
+	return read(r, goRates, func(heap *C.camtrap_Heap) outcome {
+		var result C.camtrap_RatesOrProblem
+		status := C.camtrap_try_Register_rates(heap, r.handle, &input, &dates, &result)
+		return outcome{status, result.kind, result.anon0[:]}
 	})
+}
+
+func goRates(rates *C.camtrap_Rates) Rates {
+	rows := unsafe.Slice(rates.cameras.data, rates.cameras.size)
+	cameras := convert(rows, func(row C.camtrap_CameraTally) CameraTally {
+		return CameraTally{goString(row.camera), goTally(row.tally)}
+	})
+	return Rates{cameras, goTally(rates.overall), goStrings(rates.cameras_with_no_card)}
 }
 
 func goTally(tally C.camtrap_Tally) Tally {
