@@ -1,14 +1,14 @@
 // Commas part the species, and "-" is a blank frame.
-fn seen(word: Str) -> SpeciesSet {
+fn species_set(word: Str) -> SpeciesSet {
   SpeciesSet.of(if word == "-" { :blank } else { :species(word.split(',').map(name => copy name)) })
 }
 
-expect seen("fox,deer,fox").names == ["deer", "fox"]
+expect species_set("fox,deer,fox").names == ["deer", "fox"]
 
 // Each word is one volunteer's vote.
 fn verdict(words: Str, min_votes: Int = 2, min_percent: Int = 66) -> Verdict {
   var ballot = Ballot {}
-  for index, word in words.words().list() { ballot.cast("volunteer {index}", seen(word)) }
+  for index, word in words.words().list() { ballot.cast("volunteer {index}", species_set(word)) }
 
   judge(ballot.votes, Agreement { min_votes, min_percent })
 }
@@ -45,9 +45,9 @@ expect verdict("deer fox badger", min_votes: 3).open == ["badger", "deer", "fox"
 
 test "a volunteer who votes again changes their vote, and doesn't add one" {
   var ballot = Ballot {}
-  ballot.cast("ann", seen("deer,fox"))
-  ballot.cast("ann", seen("dog"))
-  expect ballot.votes == [Vote { volunteer: "ann", species: seen("dog") }]
+  ballot.cast("ann", species_set("deer,fox"))
+  ballot.cast("ann", species_set("dog"))
+  expect ballot.votes == [Vote { volunteer: "ann", species: species_set("dog") }]
 
   ballot.withdraw("bob")
   expect ballot.votes.size == 1

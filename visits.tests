@@ -1,4 +1,4 @@
-fn seen(time: Int, species: Str = "deer", camera: Str = "oak") -> Sighting {
+fn sighting(time: Int, species: Str = "deer", camera: Str = "oak") -> Sighting {
   shot = Shot {
     photo: "{camera}-{species}-{time}",
     time,
@@ -17,16 +17,16 @@ fn times(take sightings: List<Sighting>, quiet_gap: Int) -> List<List<Int>> {
 expect times([], 10).is_empty()
 
 test "ninety photographs of a lingering deer are one visit, though it outlasts the gap" {
-  visits = group(List.filled_by(90, i => seen(i * 60)), 1800)
+  visits = group(List.filled_by(90, i => sighting(i * 60)), 1800)
   expect visits.map(visit => visit.shots.size) == [90]
 }
 
 test "a quiet of exactly the gap starts a new visit" {
-  expect times([seen(19), seen(0), seen(9)], 10) == [[0, 9], [19]]
+  expect times([sighting(19), sighting(0), sighting(9)], 10) == [[0, 9], [19]]
 }
 
 test "another species or another camera neither joins a visit nor breaks one" {
-  expect times([seen(0), seen(1, "fox"), seen(2), seen(3, camera: "ford")], 10)
+  expect times([sighting(0), sighting(1, "fox"), sighting(2), sighting(3, camera: "ford")], 10)
     == [[3], [0, 2], [1]]
-  expect times([seen(0), seen(6, "fox"), seen(12)], 10) == [[0], [12], [6]]
+  expect times([sighting(0), sighting(6, "fox"), sighting(12)], 10) == [[0], [12], [6]]
 }
