@@ -98,7 +98,8 @@ fn Model.upload(edit self, site: Site, card: Span, photos: [Photo]) -> Int? {
   @photos.size - before
 }
 
-fn is_consistent(checks: [ClockCheck]) -> Bool {
+// Whether, between settings, a later check always shows a later time.
+fn only_runs_forward(checks: [ClockCheck]) -> Bool {
   checks.all(a => checks.all(b => {
     if a == b or set_at(checks, a) != set_at(checks, b) { return true }
     (a.actual - b.actual) * (a.shown - b.shown) > 0
@@ -123,31 +124,34 @@ fn set_at(checks: [ClockCheck], check: ClockCheck) -> Int {
     else -1
 }
 
-// Tries the clock as it was set at each second that the card was in, and keeps the best fit.
-fn Model.time_of(self, photo: Photo) -> Int {
+// At this second, the clock had last been set at `since`, and so would give a photograph this time.
+data Trial { second: Int, since: Int, time: Int }
+
+// Tries the clock as it was set at each second that the card was in.
+fn Model.trials(self, photo: Photo) -> List<Trial> {
   checks = @checks.get(photo.site) else []
-  var best = (Int.max_value(), false, 0, 0)
+  var trials = List<Trial>()
   for second in photo.card.start..photo.card.end {
     since = set_at(checks, ClockCheck { actual: second + 1, shown: 0 })
     time = drifted(checks.filter(check => set_at(checks, check) == since), photo.stamp)
-    best = min(best, ((time - second).abs(), @is_out(photo.site, time), since, time))
+    trials.push(Trial { second, since, time })
   }
 
-  best.3
+  trials
 }
 
-// Tries each second that the card was in, to see whether the clock as it was then set would put the
-// photograph there. A setting gives a stamp one time, so each that fits is found once.
-fn Model.is_in_doubt(self, photo: Photo) -> Bool {
-  checks = @checks.get(photo.site) else []
-  var fits = List<Int>()
-  for second in photo.card.start..photo.card.end {
-    since = set_at(checks, ClockCheck { actual: second + 1, shown: 0 })
-    time = drifted(checks.filter(check => set_at(checks, check) == since), photo.stamp)
-    if time == second { fits.push(time) }
-  }
+fn Model.time_of(self, photo: Photo) -> Int {
+  trials = @trials(photo)
+  best = trials.min_by(
+    each => ((each.time - each.second).abs(), @is_out(photo.site, each.time), each.since)
+  )
+  best?.time else panic("a card is in for at least a second")
+}
 
-  fits.size != 1 and fits.count(time => not @is_out(photo.site, time)) != 1
+// A setting gives a stamp one time, so each that fits is found once.
+fn Model.is_in_doubt(self, photo: Photo) -> Bool {
+  fits = @trials(photo).filter(each => each.time == each.second)
+  fits.size != 1 and fits.count(each => not @is_out(photo.site, each.time)) != 1
 }
 
 fn drifted(checks: [ClockCheck], stamp: Int) -> Int {
@@ -365,13 +369,13 @@ fn Run.set_aliases(edit self, pairs: [(Animal, Animal)]) {
 }
 
 fn Run.set_checks(edit self, site: Site, checks: [ClockCheck]) {
-  if drifts_too_far(checks) and is_consistent(checks) {
+  if drifts_too_far(checks) and only_runs_forward(checks) {
     expect @register.set_clock_checks(site.name, checks) fails :clock_drifts_too_far(_)
   } else if drifts_too_far(checks) {
     // It has both faults, and either is a reason.
     expect @register.set_clock_checks(site.name, checks) fails :clock_drifts_too_far(_)
       | :clock_runs_backward(_)
-  } else if not is_consistent(checks) {
+  } else if not only_runs_forward(checks) {
     expect @register.set_clock_checks(site.name, checks) fails :clock_runs_backward(_)
   } else {
     @register.set_clock_checks(site.name, checks)
@@ -449,41 +453,42 @@ fn Run.take_step(edit self, step: Step) {
   }
 }
 
-// Returns a tally's working seconds, its visits for each species, its uncounted visits and its
-// visits in doubt.
-fn Model.tally(
-  self,
-  sites: [Site],
-  stays: [Stay],
-  period: Span,
-) -> (Int, List<(Text, Int)>, Int, Int) {
-  var seconds = 0, counted = List<Text>(), uncounted = 0, in_doubt = 0
+// A tally's whole numbers. `visits` has a count for each species that has any.
+data Figures {
+  working_seconds: Int = 0,
+  visits: List<(Text, Int)> = [],
+  uncounted: Int = 0,
+  in_doubt: Int = 0,
+  waiting: Int = 0,
+}
+
+fn Model.tally(self, sites: [Site], stays: [Stay], queue: [Unsettled], period: Span) -> Figures {
+  var figures = Figures {}, counted = List<Text>()
   for site in sites {
     for time in period.start..period.end {
-      if @is_working(site, time) { seconds += 1 }
+      if @is_working(site, time) { figures.working_seconds += 1 }
     }
 
     for stay in stays.filter(stay => stay.site == site) {
       match stay.shots.map(shot => shot.0).filter(time => @is_working(site, time)).min() {
         some(time) => if includes(period, time) {
           counted.push(stay.seen.name)
-          if stay.shots.any(shot => shot.2) { in_doubt += 1 }
+          if stay.shots.any(shot => shot.2) { figures.in_doubt += 1 }
         }
-        none => uncounted += 1
+        none => figures.uncounted += 1
       }
     }
+
+    figures.waiting += queue.count(
+      each => each.camera == site.name
+        and @is_working(site, each.time)
+        and includes(period, each.time)
+    )
   }
 
   counts = names_of(Animal.all).map(name => (copy name, counted.count(each => each == name)))
-  (seconds, counts.filter(((_, n)) => n > 0), uncounted, in_doubt)
-}
-
-fn Model.waiting(self, site: Site, queue: [Unsettled], period: Span) -> Int {
-  queue.count(
-    each => each.camera == site.name
-      and @is_working(site, each.time)
-      and includes(period, each.time)
-  )
+  figures.visits = counts.filter(((_, n)) => n > 0)
+  figures
 }
 
 fn compare(model: Model, register: Register, rules: Rules, period: Span) {
@@ -516,11 +521,15 @@ fn compare(model: Model, register: Register, rules: Rules, period: Span) {
     == logged.filter(site => not sites.has(site)).map(site => copy site.name)
   for at, tally in rates.cameras.map(row => copy row.tally) + [rates.overall] {
     its_sites = if at < sites.size { sites[at..at + 1] } else { sites[..] }
-    counts = tally.species.map(rate => (copy rate.species, rate.visits))
-    expect (tally.working_seconds, counts, tally.uncounted_visits, tally.visits_in_doubt)
-      == model.tally(its_sites, stays, period)
-    expect tally.waiting == its_sites.sum(site => model.waiting(site, queue, period))
+    found = Figures {
+      working_seconds: tally.working_seconds,
+      visits: tally.species.map(rate => (copy rate.species, rate.visits)),
+      uncounted: tally.uncounted_visits,
+      in_doubt: tally.visits_in_doubt,
+      waiting: tally.waiting,
+    }
 
+    expect found == model.tally(its_sites, stays, queue, period)
     expect tally.working_days == F64(tally.working_seconds) / 86_400.0
     for rate in tally.species {
       expect (rate.per_day * F64(tally.working_seconds) / 86_400.0 - F64(rate.visits)).abs() < 1e-9
