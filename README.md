@@ -1,20 +1,37 @@
 # camtrap
 
-A register that groups camera trap photographs into visits and counts working camera days. It's a
-library for a Go service to call. Give it cards, volunteers' votes, experts' rulings, outages and clock
-checks, and ask for visits, visits per working camera day, or the photographs that need another look.
-Each answer is worked out afresh, so a corrected tag or clock regroups the visits at once.
+One deer that lingers by a camera trap can leave ninety photographs, which should count as one visit. This
+library groups photographs into visits, and says how many visits each species made for each day that the
+cameras were working. It's written in Stet, for a Go service to call.
 
-## Build it and run the demo
-You need Stet, Go 1.22 or later, and a C compiler for cgo.
+Your service keeps the images, and tells a *register* what happened in the field:
+- A **card** is one stint of a memory card in a camera. It has the times when it went in and came out, and
+  each photograph's ID and **stamp**, which is the time by the camera's own clock.
+- A **vote** says which species a volunteer sees in a photograph. A species counts once its votes meet the
+  **agreement** that you choose, such as two votes and 66 percent. An expert's **ruling** overrides the votes.
+- An **outage** is a stretch when a camera was out of action. A camera's **working time** is the time that
+  its uploaded cards cover, less its outages.
+- A **clock check** says what a camera's clock showed at a known time, so that its stamps can be corrected.
 
-    stet release camtrap.stet --lib c -o hosts/go/native
+A **visit** is a run of photographs of one species at one camera. It ends when the camera goes for the
+**quiet gap**, such as 30 minutes, without another. You can ask for the visits, their rates, or the
+photographs that need another opinion. Each answer is worked out afresh, so a corrected vote or clock check
+regroups the visits at once.
+
+## Build it
+You need Stet, Go 1.22 or later, and a C compiler for cgo. Start in the folder that has this README.md.
+These commands build the library, run a demo of a small survey, and run the quick Go tests.
+
+    stet build --lib c camtrap.stet -o hosts/go/native
     cd hosts/go
     go run ./demo
-    go test ./...
+    go test -short ./...
 
-To use it from your own module, run
-`go mod edit -require camtrap@v0.0.0 -replace camtrap=PATH/hosts/go`, where PATH is this folder.
+For a library that you'll ship, write `stet release` in place of `stet build`. That also checks the proofs,
+which takes a few minutes.
+
+## Count visits from your own program
+Make an empty folder somewhere else, and save this in it as main.go.
 
 ```go
 package main
@@ -31,22 +48,33 @@ func main() {
 	register := camtrap.New()
 	defer register.Close()
 
+	// The card was in for ten days. A deer stayed for two photographs, and came back the next day.
 	start := time.Date(2026, time.May, 1, 0, 0, 0, 0, time.UTC)
-	_, err := register.Upload(camtrap.Card{
+	card := camtrap.Card{
 		Camera: "oak",
 		Span:   camtrap.Span{Start: start, End: start.AddDate(0, 0, 10)},
-		Frames: []camtrap.Frame{{ID: "sha256:9f2c", Stamp: start.Add(5 * time.Hour)}},
-	})
+		Frames: []camtrap.Frame{
+			{ID: "sha256:9f2c", Stamp: start.Add(5 * time.Hour)},
+			{ID: "sha256:41d7", Stamp: start.Add(5*time.Hour + time.Minute)},
+			{ID: "sha256:e08b", Stamp: start.Add(30 * time.Hour)},
+		},
+	}
+	_, err := register.Upload(card)
 	check(err)
-	check(register.Vote("sha256:9f2c", "ann", "roe deer"))
-	check(register.Vote("sha256:9f2c", "bob", "roe deer"))
+
+	for _, frame := range card.Frames {
+		check(register.Vote(frame.ID, "ann", "roe deer"))
+		check(register.Vote(frame.ID, "bob", "roe deer"))
+	}
 
 	rates, err := register.Rates(camtrap.Rules{
 		Agreement: camtrap.Agreement{MinVotes: 2, MinPercent: 66},
 		QuietGap:  30 * time.Minute,
 	}, camtrap.AllTime())
 	check(err)
-	fmt.Printf("%+v\n", rates.Overall.Species) // [{Species:roe deer Visits:1 PerDay:0.1}]
+	for _, rate := range rates.Overall.Species {
+		fmt.Printf("%s: %d visits, or %g a day\n", rate.Species, rate.Visits, rate.PerDay)
+	}
 }
 
 func check(err error) {
@@ -56,14 +84,26 @@ func check(err error) {
 }
 ```
 
+Then run these commands in that new folder. In place of PATH, write the full path of the top of this
+repository, which is the folder that has this README.md and camtrap.stet.
+
+    go mod init survey
+    go mod edit -require camtrap@v0.0.0 -replace camtrap=PATH/hosts/go
+    go run .
+
+The program prints this line.
+
+    roe deer: 2 visits, or 0.2 a day
+
+## The calls
 | To | Call |
 |-|-|
 | Add a card, or take out one with the wrong camera or dates | `Upload`, `WithdrawCard` |
-| Give, change or take back a volunteer's tag | `Vote`, `VoteSeveral`, `VoteBlank`, `WithdrawVote` |
+| Give, change or take back a volunteer's vote | `Vote`, `VoteSeveral`, `VoteBlank`, `WithdrawVote` |
 | Give, replace or take back an expert's ruling on a list of photographs | `Rule`, `RuleBlank`, `WithdrawRulings` |
 | Give or replace the whole list of species names that count as others | `SetAliases` |
 | Give or correct a camera's whole list of outages or clock checks | `SetOutages`, `SetClockChecks` |
-| Get answers | `Visits`, `Rates`, `NeedsOpinion`, `Overruled` |
+| Ask for one of the four reports | `Visits`, `Rates`, `NeedsOpinion`, `Overruled` |
 
 `go doc -all` in hosts/go has the details, and NOTES.md has the finer rules. Three things matter most:
 - **A photograph's ID has to be the same each time its card is read.** Use a hash of the image.
@@ -72,33 +112,9 @@ func check(err error) {
   with each card before its votes and rulings. Give those, and a card's parts, in the order that they
   were first given. The latest list of aliases can go in at any point.
 
-## Many callers, and what calls cost
-Goroutines may share a register. Reports run side by side, and take turns with changes. A change waits for
-the reports that are under way, and then begins a turn in which any others go straight in. That lasts half
-as long as it waited, up to half a second, and new reports wait for it to end. A report sees every change
-that returned before it was asked for, and never half of one.
-
-These times are for a million photographs and two million votes, on four shared cores. Filling a register
-took about three seconds, each report took one or two, and the process peaked at 1.3 to 2 GB. Repeated
-reports took that to 2.5 GB, since glibc keeps freed memory for each thread. With `MALLOC_ARENA_MAX=1` it
-stayed at 1.3 GB.
-
-With the rates asked for every half second, 200 votes were in within 1.5 seconds, at once or one after
-another. While four callers voted without pause, each report returned within 4.5 seconds. Changes get a
-third of the time or less while reports keep coming, so a run of them that's long anyway takes several
-times as long. `WithdrawCard` goes through every photograph, and takes about 40 ms.
-
-A report goes through a camera's cards and clock settings for each of its photographs, so long logs slow
-it. `Rates` does that for untagged photographs too, to see which are waiting. With an outage and a setting
-on every day of ten years, a report took:
-
-| Each morning, the clock | Cards of 30 days | One card |
-|-|-|-|
-| Resets to the same reading | 4 s | 2 s, and under 0.1 s for 36,500 photographs |
-| Is set to the right time | 5 s | 28 s |
-| Resets, and every stamp falls in an outage on every day, which is the worst case | 7 s | 110 s, and 4 s for 36,500 photographs |
-
 ## Cards in parts, and cards with the wrong camera
+A camera holds one card at a time, so a card whose dates overlap another's is refused.
+
 A card is known by its camera and dates. It can go in by parts, if **each later part repeats a photograph
 that's already on the card**. An upload is refused with `ErrCardOverlaps` if it has a held card's camera and
 dates, both have photographs, and they share none. That's what happens when two cameras are visited on
@@ -109,8 +125,8 @@ the same days, and one's card is given the other's name.
 card that had the wrong camera, upload that camera's own card for those dates again, if it has one.
 
 ## Several species, and rulings
-A vote may name several species. Each one that somebody named is judged alone, among all who voted on
-the photograph.
+A vote names one species or several, or is *blank* if there's no animal. It replaces that volunteer's whole
+earlier vote. Each species that somebody named is judged alone, among all who voted on the photograph.
 
 | A species is | If the agreement is met by |
 |-|-|
@@ -158,10 +174,10 @@ different ones or there's a chain (`ErrAliasConflict`). To add "Stoat" to the li
 With every vote on a million photographs renamed, a report took up to 0.4 seconds longer.
 
 ## Logs with no card
-Outages and clock checks are accepted for any name, since a log may come before its card. So a log for "Oak"
-does nothing for "oak". **Look in `Rates.CamerasWithNoCard` for such slips.** It names each camera that has
-an outage or a clock check and no card, once, in order of name, whatever the period, and changes no row or
-figure. To clear a misspelled name, give it empty lists of outages and checks.
+A camera's outages and clock checks are its *log*. That's accepted for any name, since it may come before
+its card. So a log for "Oak" does nothing for "oak". **Look in `Rates.CamerasWithNoCard` for such slips.** It
+names each camera that has an outage or a clock check and no card, once, in order of name, whatever the
+period, and changes no row or figure. To clear a misspelled name, give it empty lists of outages and checks.
 
 ## Slips in clock checks
 From one check to the next, unless the later has `WasSet`, a clock may gain or lose at most **an hour plus
@@ -183,7 +199,8 @@ can then be swapped, and two visits can count as one, or one as two. So each pho
 `NeedsOpinion` and `Overruled` has `InDoubt`, and `Rates` has `VisitsInDoubt` for each camera and
 overall. It's only a warning, and changes no time, visit, count or rate.
 
-A setting of the clock *fits* a photograph if it puts it at a time when that setting and the
+A *setting* is the clock from one time that it was set until the next. A clock with no checks has one.
+A setting *fits* a photograph if it puts it at a time when that setting and the
 photograph's own card were both in use. A time is sure if exactly one setting fits, or if several do
 and exactly one of those keeps it out of the outages. Any other time is in doubt.
 
@@ -210,7 +227,7 @@ instead, and the photograph gets 26 May, is sure, and counts.
 These hold for every call of the Stet library that returns. The proofs stop at its C interface, so
 none covers the Go wrapper. In a report, a species is the name that's counted.
 
-**Visits and tags**
+**Visits and votes**
 - Each photograph is in exactly one visit for each of its species, ruled or else present, and in no
   other. Those visits are at its own camera, and name the expert who ruled on it, if any.
 - Within a visit, each photograph follows the last by less than the quiet gap. Two visits of one
@@ -274,7 +291,7 @@ A stamp is *exact* for a time if correcting it, by the setting that was then in 
 second. **On a clock that drifts, many photographs come out a second off, even with good checks, and the
 two rules about exact stamps aren't proved for those.** It matters at the edges: one from the first
 second or so of working time can be put just before it, and go uncounted. If the clock was also set with
-its card in, it can get a quite different time with no mark, as NOTES.md describes.
+its card in, and showed the same stamp again in working time, it gets that other time and is called sure.
 
 **Times in doubt**
 - A photograph is marked exactly when its time is in doubt, as defined above. Marked or not, its
@@ -305,20 +322,62 @@ photographs. That isn't proved for `Rates`, and any call can still run out of me
 
 ## What's only tested
 The first two are compared with a plain model, through generated runs of uploads and corrections.
-- That the answers after any run of corrections are those of a survey with no mistakes. Each
+- The answers after any run of corrections are those of a survey with no mistakes. Each
   correction's effect is proved, but not that the order of the changes never shows in an answer.
-- The order of each list, other than a photograph's species and the cameras with no card, and of
-  photographs that were taken in the same second.
-- Which reason a refusal gives, and its message.
-- How long any call takes.
-- All of the Go wrapper. That includes how it rounds fractions of a second, many callers at once and
+- Each list is in its stated order, and so are photographs that were taken in the same second. The order
+  of a photograph's species, and of the cameras with no card, is proved too.
+- A refusal gives the right reason and message.
+- Calls return in good time.
+- The Go wrapper works. That includes how it rounds fractions of a second, many callers at once and
   their turns, that it frees the library's reports, refusals and registers and its own blocks, and what
   it does when any one of the library's requests for memory fails. Those last two run with
-  `go test -tags probe .` The tests of its own blocks need glibc 2.33 or later, and are skipped
-  elsewhere. `slow/busy.sh` times votes beside reports at full size.
+  `go test -short -tags probe .` in hosts/go. The tests of its own blocks need glibc 2.33 or later, and
+  are skipped elsewhere.
 
 ## What's checked at run time
-- That the sums in `Rates` don't overflow. If one did, the call would return `ErrAborted`, as any
+- The sums in `Rates` are checked for overflow. If one overflowed, the call would return `ErrAborted`, as any
   call does that runs out of memory. Tests only reach that error by a lack of memory.
-- That the dates in a refusal's message can be printed.
-- That text is UTF-8. The wrapper returns `ErrInvalid` if it isn't.
+- The dates in a refusal's message are checked before they're printed.
+- The wrapper checks that text is UTF-8, and returns `ErrInvalid` if it isn't.
+
+## Many callers, and what calls cost
+Goroutines may share a register. Reports run side by side, and take turns with changes. A change waits for
+the reports that are under way, and then begins a turn in which any others go straight in. That lasts half
+as long as it waited, up to half a second, and new reports wait for it to end. A report sees every change
+that returned before it was asked for, and never half of one.
+
+These times are for a million photographs and two million votes, on four shared cores, and can double when
+those are busy. Filling a register took about three seconds, each report took one or two, and the process
+peaked at 1.3 to 2 GB. Repeated reports took that to 2.5 GB, since glibc keeps freed memory for each thread.
+With `MALLOC_ARENA_MAX=1` it stayed at 1.3 GB.
+
+With the rates asked for every half second, 200 votes were in within 1.5 seconds, at once or one after
+another. While four callers voted without pause, each report returned within 4.5 seconds. Changes get a
+third of the time or less while reports keep coming, so a run of them that's long anyway takes several
+times as long. `WithdrawCard` goes through every photograph, and takes about 40 ms.
+
+A report goes through a camera's cards and clock settings for each of its photographs, so long logs slow
+it. `Rates` does that for untagged photographs too, to see which are waiting. With an outage and a setting
+on every day of ten years, a report took:
+
+| Each morning, the clock | Cards of 30 days | One card |
+|-|-|-|
+| Resets to the same reading | 4 s | 2 s, and under 0.1 s for 36,500 photographs |
+| Is set to the right time | 5 s | 28 s |
+| Resets, and every stamp falls in an outage on every day, which is the worst case | 7 s | 110 s, and 4 s for 36,500 photographs |
+
+## Working on the library
+| To find | Look in |
+|-|-|
+| What a register holds | camtrap.stet |
+| The calls that change it, and those that read it | changes/ and reports/ |
+| How votes are judged | tags.stet and aliases.stet |
+| How stamps are corrected | clock.stet and drift.stet |
+| How working time, visits and rates are worked out | camera.stet, spans.stet, visits.stet and rates.stet |
+| Claims that span several calls | The files that end in _laws.stet |
+| The slow, plain model that the library is compared with | tests/model.tests |
+| The Go wrapper and its tests | hosts/go, where helpers_test.go has the helpers that tests share |
+
+Before you commit, run `stet prove --thorough` and then `stet test --thorough --scripts`, which includes the
+Go tests of a million photographs. `sh slow/busy.sh` times votes beside reports at full size, and needs four
+idle cores. So does `go test` without `-short`, since it includes that test.
