@@ -110,7 +110,8 @@ The program prints this line.
 - **A card's span is when its camera was in the field.** Working time is that, less the outages.
 - **The register saves nothing.** Keep what you give it, and fill it again when the service starts,
   with each card before its votes and rulings. Give those, and a card's parts, in the order that they
-  were first given. The latest list of aliases can go in at any point.
+  were first given, and include the cards that were withdrawn (see Known limits).
+  The latest list of aliases can go in at any point.
 
 ## Cards in parts, and cards with the wrong camera
 A camera holds one card at a time, so a card whose dates overlap another's is refused.
@@ -222,6 +223,27 @@ instead, and the photograph gets 26 May, is sure, and counts.
 |-|-|-|
 | 21 May 2026 | 1 January 2020 | true |
 | 31 May 2026 | 11 January 2020 | false |
+
+## Known limits
+- **A refill after a restart has to replay withdrawn cards,** for their votes and rulings to last. Upload
+  each, give its votes and rulings, and withdraw it again. Otherwise its votes are refused, and so is the
+  whole of any ruling that lists one of its photographs.
+- **A service that runs `go mod vendor` doesn't build,** since that leaves out headers in hosts/go/native.
+- **One photograph with no date has its whole card refused,** and the error doesn't say which it is.
+- **A card with no photographs hides a wrong camera name.** Uploaded for both "ash" and "Ash", its days
+  count twice. Given another card's camera and dates, it becomes that card, and withdrawing takes out both.
+- **A rate can still change when its period has nothing `Waiting`.** A vote on a photograph from just before
+  the period can move a visit out of it. And a card with no votes, whose clock had reset, adds its days with
+  no warning in `Rates`. Only `NeedsOpinion` shows its photographs.
+- **An alias can put a settled photograph back in the queue,** if two absent species make one that's open.
+- **Rounding can lose a visit.** On a clock that drifts, a photograph from the first second or so of working
+  time can be put just before it.
+- **A wrong time can be called sure.** If a clock was put back, a photograph that was really taken in an
+  outage can get the later time, and count. If a clock reset twice and only the second reset is given,
+  photographs from after the first are dated from the second. A small slip in a check is taken for drift.
+- **Some jobs are slow with a million photographs.** Withdrawing and uploading each of 2,000 cards can take
+  minutes, where filling a new register takes seconds. A report can take minutes too, if one card lasts
+  through thousands of settings of the clock.
 
 ## What's proved
 These hold for every call of the Stet library that returns. The proofs stop at its C interface, so
